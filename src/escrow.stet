@@ -1,0 +1,106 @@
+// Holds the outcomes apart from the feature rows. Each label is sealed, and `Escrow.release` is the
+// only way for one to leave this module.
+import time { Timestamp }
+
+sealed Sealed
+
+pub type Outcome { pub readonly entity: Text, pub readonly time: Timestamp, label: Sealed<Text> }
+
+pub fn Outcome.new(take entity: Text, time: Timestamp, take label: Text) -> Outcome {
+  claim result.entity == old entity and result.time == time and result.has_label(old label)
+
+  Outcome { entity, time, label: Sealed(label) }
+}
+
+fn Outcome.opened(self) -> Str { (reveal @label)[..] }
+
+// The label is in the key so that outcomes at the same time agree if the first and the last do.
+fn Outcome.sort_key(self) -> (Str, Timestamp, Str) { (@entity[..], @time, @opened()) }
+
+pub type Escrow { pub readonly outcomes: List<Outcome> }
+  claim every i in 0..@outcomes.size, j in i..@outcomes.size {
+    @outcomes[i].sort_key() <= @outcomes[j].sort_key()
+  }
+
+pub fn Escrow.new(take outcomes: List<Outcome>) -> Escrow {
+  claim is_permutation(result.outcomes, old outcomes)
+
+  outcomes.sort_by(outcome => outcome.sort_key())
+  Escrow { outcomes }
+}
+
+pub type Refusal = no_outcome | outcome_not_after_cutoff | conflicting_labels | blank_label
+pub type Verdict = released(Text) | refused(Refusal)
+
+// Opens the label of the entity's first outcome after the cutoff.
+pub fn Escrow.release(self, entity: Str, cutoff: Timestamp) -> Verdict {
+  claim match result {
+    :released(label) => @is_right_label(entity, cutoff, label)
+    :refused(refusal) => @justifies(entity, cutoff, refusal)
+  }
+
+  // A label that was already known at the cutoff, or that's someone else's, never gets out.
+  claim if result is :released(label) {
+    any outcome in @outcomes {
+      outcome.entity == entity and cutoff < outcome.time and outcome.has_label(label)
+    }
+  }
+
+  next = @position_after(entity, cutoff)
+  if not @belongs_to(next, entity) {
+    has_earlier_outcome = @belongs_to(next - 1, entity)
+    return :refused(if has_earlier_outcome { :outcome_not_after_cutoff } else { :no_outcome })
+  }
+
+  first = @outcomes[next]
+  last = @outcomes[@position_after(entity, first.time) - 1]
+  if first.opened() != last.opened() { return :refused(:conflicting_labels) }
+  if first.opened().is_blank() { return :refused(:blank_label) }
+  :released(first.opened())
+}
+
+// Returns the position just past the entity's outcomes that are at or before this time.
+fn Escrow.position_after(self, entity: Str, time: Timestamp) -> Int {
+  @outcomes.partition_point(outcome => (outcome.entity[..], outcome.time) <= (entity, time))
+}
+
+fn Escrow.belongs_to(self, position: Int, entity: Str) -> Bool {
+  @outcomes.get(position) is some(outcome) and outcome.entity == entity
+}
+
+// The rest defines the terms that the claims use. None of it depends on the outcomes' order.
+
+pub spec fn Outcome.has_label(self, label: Str) -> Bool { @opened() == label }
+
+// True if the outcome is the entity's, comes after the cutoff, and has no other between them.
+spec fn Escrow.is_next(self, outcome: Outcome, entity: Str, cutoff: Timestamp) -> Bool {
+  outcome.entity == entity and cutoff < outcome.time and every other in @outcomes {
+    not (other.entity == entity and cutoff < other.time < outcome.time)
+  }
+}
+
+// True if the label isn't blank, and the entity's next outcomes exist and all have it.
+pub spec fn Escrow.is_right_label(self, entity: Str, cutoff: Timestamp, label: Str) -> Bool {
+  not label.is_blank()
+    and (any outcome in @outcomes { @is_next(outcome, entity, cutoff) })
+    and every outcome in @outcomes {
+      if @is_next(outcome, entity, cutoff) { outcome.has_label(label) }
+    }
+}
+
+// True if what the refusal says is so.
+pub spec fn Escrow.justifies(self, entity: Str, cutoff: Timestamp, refusal: Refusal) -> Bool {
+  match refusal {
+    :no_outcome => every outcome in @outcomes { outcome.entity != entity }
+    :outcome_not_after_cutoff => (any outcome in @outcomes { outcome.entity == entity })
+      and every outcome in @outcomes {
+        if outcome.entity == entity { outcome.time <= cutoff }
+      }
+    :conflicting_labels => any a in @outcomes, b in @outcomes {
+      @is_next(a, entity, cutoff) and @is_next(b, entity, cutoff) and a.opened() != b.opened()
+    }
+    :blank_label => any outcome in @outcomes {
+      @is_next(outcome, entity, cutoff) and outcome.opened().is_blank()
+    }
+  }
+}
