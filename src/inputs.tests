@@ -1,0 +1,28 @@
+import time { Timestamp }
+
+test "outcomes are found by their columns' names, with spaces around ids and times ignored" {
+  text = "\u{feff}label,note, time ,entity\r\n\r\n\" a,b\",x, 2026-03-01 , ann\u{a0}\r\n"
+  held = read_outcomes(text, Layout {})
+  expect held.release("ann", Timestamp.parse("2026-02-28T23:59:59Z")) == :released(" a,b")
+  expect held.release("ann", Timestamp.parse("2026-03-01T00:00:00Z"))
+    == :refused(:outcome_not_after_cutoff)
+}
+
+test "an outcomes file needs each of its columns once" {
+  expect read_outcomes("\n", Layout {}) fails :no_header
+  expect read_outcomes("entity,label\n", Layout {}) fails :missing_column("time")
+  expect read_outcomes("entity,time,label,label \n", Layout {}) fails :repeated_column("label")
+  expect read_outcomes("entity,time,label\n", Layout {}).outcomes.is_empty()
+}
+
+fn read_with_third_line(line: Str) -> Escrow {
+  read_outcomes("entity,time,label\nann,2026-03-01,1\n{line}\n", Layout {})
+}
+
+test "one bad outcome refuses the file" {
+  expect read_with_third_line("bob,2026-03-01") fails :wrong_cell_count(3)
+  expect read_with_third_line("bob,2026-03-01,1,5") fails :wrong_cell_count(3)
+  expect read_with_third_line(" ,2026-03-01,1") fails :blank_entity(3)
+  expect read_with_third_line("bob,March,1") fails :bad_time(3)
+  expect read_with_third_line("bob,2026-03-01,\"1") fails :not_csv(_)
+}
