@@ -1,5 +1,6 @@
 // Reads the CSV input files.
 import csv
+import time { Timestamp }
 import unicode
 import ./escrow { Escrow, Outcome }
 import ./times
@@ -17,6 +18,7 @@ pub type Problem =
   | no_header
   | missing_column(Text)
   | repeated_column(Text)
+  | already_labeled(Text)
   | not_csv(csv.ParseError)
   | wrong_cell_count(line: Size)
   | blank_entity(line: Size)
@@ -28,6 +30,7 @@ pub Problem is Shown {
       :no_header => "there's no header row"
       :missing_column(name) => "there's no column called {name}"
       :repeated_column(name) => "more than one column is called {name}"
+      :already_labeled(name) => "there's already a column called {name}, which the join adds"
       :not_csv(error) => "line {error.line}: {error.kind.message()}"
       :wrong_cell_count(line) => "line {line}: the row doesn't have one cell for each column"
       :blank_entity(line) => "line {line}: the entity is blank"
@@ -39,6 +42,11 @@ pub Problem is Shown {
 // One bad outcome refuses the file. If it were skipped, the rows that it belongs to would get a
 // later outcome's label.
 pub fn read_outcomes(text: Str, layout: Layout) -> Escrow {
+  // No outcome is lost in reading.
+  claim if succeeds {
+    result.outcomes.size == row_count(csv.without_bom(text, true)) - 1
+  }
+
   var reader = csv.reader(text, ',')
   header = read_header(edit reader)
   entity_column = find_column(header, layout.entity)
@@ -47,16 +55,76 @@ pub fn read_outcomes(text: Str, layout: Layout) -> Escrow {
 
   var outcomes = List<Outcome>()
   while next_row(edit reader) {
+    invariant has_read(reader, text, 1 + outcomes.size)
+
     (cells, line) = (reader.row[..], reader.line)
     if cells.size != header.size { fail Problem.wrong_cell_count(line) }
-    entity = unicode.trim(cells[entity_column])
+    entity = trimmed_cell(cells, entity_column)
     if entity.is_empty() { fail Problem.blank_entity(line) }
     time =
-      times.read_outcome_time(unicode.trim(cells[time_column])) else fail Problem.bad_time(line)
+      times.read_outcome_time(trimmed_cell(cells, time_column)) else fail Problem.bad_time(line)
     outcomes.push(Outcome(entity, time, cells[label_column]))
   }
 
   Escrow(outcomes)
+}
+
+pub data Features { header: List<Text>, rows: List<Row> }
+
+pub data Row {
+  line: Size,
+  fits_header: Bool,
+  entity: Text,
+  cutoff_text: Text,
+  cutoff: Timestamp?,  // This is none if `cutoff_text` isn't a time.
+  // All the cells, as CSV with no line ending. A list of them would take many times the memory.
+  record: Text,
+}
+
+// A bad row is kept, so that it can be reported. Only broken CSV refuses the file, since then
+// there's no telling where its rows end.
+pub fn read_features(text: Str, layout: Layout) -> Features {
+  // No row is lost in reading.
+  claim if succeeds {
+    result.rows.size == row_count(csv.without_bom(text, true)) - 1
+  }
+
+  var reader = csv.reader(text, ',')
+  header = read_header(edit reader)
+  entity_column = find_column(header, layout.entity)
+  cutoff_column = find_column(header, layout.cutoff)
+  if header.any(heading => is_called(heading, layout.label)) {
+    fail Problem.already_labeled(layout.label)
+  }
+
+  var rows = List<Row>()
+  while next_row(edit reader) {
+    invariant has_read(reader, text, 1 + rows.size)
+
+    cells = reader.row[..]
+    cutoff_text = trimmed_cell(cells, cutoff_column)
+    rows.push(Row {
+      line: reader.line,
+      fits_header: cells.size == header.size,
+      entity: trimmed_cell(cells, entity_column),
+      cutoff_text,
+      cutoff: times.read_cutoff(cutoff_text),
+      record: record_of(cells),
+    })
+  }
+
+  Features { header, rows }
+}
+
+// A short row may not reach the column.
+fn trimmed_cell(cells: [Text], column: Int) -> Str {
+  if cells.get(column) is some(cell) { unicode.trim(cell) } else { "" }
+}
+
+fn record_of(cells: [Text]) -> Text {
+  var line = ""
+  csv.add_exact_row(edit line, cells, ',', line_ending: :lf)
+  line.trim_suffix("\n")
 }
 
 fn next_row(edit reader: csv.Reader) -> Bool {
@@ -74,3 +142,13 @@ fn find_column(header: [Text], name: Str) -> Int {
 }
 
 fn is_called(heading: Str, name: Str) -> Bool { unicode.trim(heading) == name }
+
+// The number of rows in this CSV, not counting blank lines.
+spec fn row_count(text: [u8]) -> Int { csv.table_of(text, ',').size }
+
+// True if the reader has passed exactly `count` of the text's rows.
+spec fn has_read(reader: csv.Reader, text: Str, count: Int) -> Bool {
+  reader.separator_byte() == ','
+    and not reader.is_exact()
+    and count + row_count(reader.remaining()) == row_count(csv.without_bom(text, true))
+}

@@ -1,5 +1,3 @@
-import time { Timestamp }
-
 test "outcomes are found by their columns' names, with spaces around ids and times ignored" {
   text = "\u{feff}label,note, time ,entity\r\n\r\n\" a,b\",x, 2026-03-01 , ann\u{a0}\r\n"
   held = read_outcomes(text, Layout {})
@@ -25,4 +23,32 @@ test "one bad outcome refuses the file" {
   expect read_with_third_line(" ,2026-03-01,1") fails :blank_entity(3)
   expect read_with_third_line("bob,March,1") fails :bad_time(3)
   expect read_with_third_line("bob,2026-03-01,\"1") fails :not_csv(_)
+}
+
+test "a feature row keeps its cells, and the line that it starts on" {
+  text = "note,entity,cutoff\r\n\"two\nlines\", ann ,2026-03-01\r\n\r\n\"a\"\"b\",\"bob\",soon"
+  [first, second] = read_features(text, Layout {}).rows else panic("two rows")
+  expect first == Row {
+    line: 2,
+    fits_header: true,
+    entity: "ann",
+    cutoff_text: "2026-03-01",
+    cutoff: Timestamp.parse("2026-03-01T23:59:59.999999999Z"),
+    record: "\"two\nlines\", ann ,2026-03-01",
+  }
+
+  expect second.line == 5 and second.cutoff is none and second.record == `"a""b",bob,soon`
+}
+
+test "feature rows of the wrong length are kept" {
+  rows = read_features("entity,cutoff\nann\nbob,2026-03-01,1\n,\n", Layout {}).rows
+  expect rows.map(row => row.fits_header) == [false, false, true]
+}
+
+test "a features file is refused for its header or its quotes" {
+  expect read_features("", Layout {}) fails :no_header
+  expect read_features("entity,x\n", Layout {}) fails :missing_column("cutoff")
+  expect read_features("entity,cutoff,entity\n", Layout {}) fails :repeated_column("entity")
+  expect read_features("entity,cutoff,label\n", Layout {}) fails :already_labeled("label")
+  expect read_features("entity,cutoff\n\"ann,2026-03-01\n", Layout {}) fails :not_csv(_)
 }
