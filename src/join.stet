@@ -1,0 +1,93 @@
+// Decides where each feature row goes: to the training set, the test set or the report.
+import ./escrow { Escrow, Refusal }
+import ./inputs { Row }
+import ./split
+
+// A row with several of these faults gets the first.
+pub type Reason = wrong_cell_count | blank_entity | bad_cutoff | refused(Refusal)
+
+pub data Example { row: read Row, label: Text }
+pub data Withheld { row: read Row, reason: Reason }
+pub data Dataset { train: List<Example>, test: List<Example>, withheld: List<Withheld> }
+
+type Fate = labeled(Text) | withheld(Reason)
+
+fn fate_of(row: Row, held: Escrow) -> Fate {
+  claim match result {
+    :labeled(label) => is_right_label(row, held, label)
+    :withheld(reason) => is_true_reason(row, held, reason)
+  }
+
+  if not row.fits_header { return :withheld(:wrong_cell_count) }
+  if row.entity.is_empty() { return :withheld(:blank_entity) }
+  cutoff = row.cutoff else return :withheld(:bad_cutoff)
+
+  match held.release(row.entity, cutoff) {
+    :released(label) => :labeled(label)
+    :refused(refusal) => :withheld(:refused(refusal))
+  }
+}
+
+pub fn join(rows: [Row], held: Escrow, seed: u64) -> Dataset {
+  // No entity is in both sets.
+  claim every a in result.train, b in result.test { a.row.entity != b.row.entity }
+
+  // No label comes from another entity, or from at or before its row's cutoff.
+  claim every example in result.train + result.test {
+    example.row.cutoff is some(cutoff) and any outcome in held.outcomes {
+      outcome.entity == example.row.entity
+        and cutoff < outcome.time
+        and outcome.has_label(example.label)
+    }
+  }
+
+  // Every row comes out, exactly once.
+  claim result.train.size + result.test.size + result.withheld.size == rows.size
+  claim every row: Row { result.copies_of(row) == rows.count(other => other == row) }
+
+  // Nothing but its id and the seed chooses an entity's set.
+  claim every example in result.train { split.side_of(example.row.entity, seed) is :train }
+  claim every example in result.test { split.side_of(example.row.entity, seed) is :test }
+
+  // Each label is the next outcome's, and a row is only withheld for a reason that's true.
+  claim every example in result.train + result.test {
+    is_right_label(example.row, held, example.label)
+  }
+
+  claim every entry in result.withheld { is_true_reason(entry.row, held, entry.reason) }
+
+  var dataset = Dataset { train: [], test: [], withheld: [] }
+  for row in rows {
+    match fate_of(row, held) {
+      :labeled(label) => match split.side_of(row.entity, seed) {
+        :train => dataset.train.push(Example { row, label })
+        :test => dataset.test.push(Example { row, label })
+      }
+      :withheld(reason) => dataset.withheld.push(Withheld { row, reason })
+    }
+  }
+
+  dataset
+}
+
+spec fn Dataset.copies_of(self, row: Row) -> Int {
+  @train.count(example => example.row == row)
+    + @test.count(example => example.row == row)
+    + @withheld.count(entry => entry.row == row)
+}
+
+spec fn is_right_label(row: Row, held: Escrow, label: Str) -> Bool {
+  row.fits_header
+    and row.entity != ""
+    and row.cutoff is some(cutoff)
+    and held.is_right_label(row.entity, cutoff, label)
+}
+
+spec fn is_true_reason(row: Row, held: Escrow, reason: Reason) -> Bool {
+  match reason {
+    :wrong_cell_count => not row.fits_header
+    :blank_entity => row.entity == ""
+    :bad_cutoff => row.cutoff is none
+    :refused(refusal) => row.cutoff is some(cutoff) and held.justifies(row.entity, cutoff, refusal)
+  }
+}
