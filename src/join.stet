@@ -6,6 +6,15 @@ import ./split
 // A row with several of these faults gets the first.
 pub type Reason = wrong_cell_count | blank_entity | bad_cutoff | refused(Refusal)
 
+pub fn Reason.code(self) -> Str {
+  match self {
+    :wrong_cell_count => "wrong_cell_count"
+    :blank_entity => "blank_entity"
+    :bad_cutoff => "bad_cutoff"
+    :refused(refusal) => refusal.name
+  }
+}
+
 pub data Example { row: read Row, label: Text }
 pub data Withheld { row: read Row, reason: Reason }
 pub data Dataset { train: List<Example>, test: List<Example>, withheld: List<Withheld> }
