@@ -1,5 +1,7 @@
 // These tests run the real main on a simulated machine.
-import server/scenarios { CommandResult, read_file, run_command, write_file }
+import server/scenarios {
+  CommandResult, check_all_or_nothing, check_concurrent, read_file, run_command, write_file,
+}
 
 const features = """
   entity,cutoff,spend
@@ -92,5 +94,114 @@ test "neither an earlier run nor an input is ever overwritten" with scenarios {
     }
 
     expect read_file("out/train.csv") == first_train and read_file("features") == features
+  })
+}
+
+test "whatever fails, the three files all appear or none does" with scenarios {
+  with_tool(() => check_all_or_nothing(command))
+}
+
+test "two runs with different seeds never mix their files" with scenarios {
+  with_tool(() => check_concurrent(command, "features outcomes --seed 2 --out out", busy: [
+    "in progress",
+  ]))
+}
+
+// The model's world is small, so that entities and times often collide. `in_test` is for seed 1.
+table Entity | cell: Str | id: Str | in_test: Bool {
+  ann        | "ann"     | "ann"   | true
+  padded_ann | " ann "   | "ann"   | true
+  cy         | "cy"      | "cy"    | false
+  zoe        | "zoë"     | "zoë"   | false
+}
+
+// `first` and `last` rank the earliest and the latest instant that the cell could mean.
+table When   | cell: Str                   | first: Int | last: Int {
+  eve        | "2026-02-28"                | 0          | 1
+  day        | "2026-03-01"                | 2          | 5
+  midnight   | "2026-03-01T00:00:00Z"      | 2          | 2
+  morning    | "2026-03-01T12:00:00+02:00" | 3          | 3
+  noon       | "2026-03-01T07:00:00-05:00" | 4          | 4
+  far_future | "9999-12-31"                | 6          | 7
+}
+
+table Label | cell: Str {
+  yes       | "yes"
+  quoted    | "\"no, \"\"never\"\"\""
+  blank     | ""
+}
+
+type FeatureLine = valid(Entity, When) | extra_cell | no_entity | no_cutoff
+data OutcomeLine { entity: Entity, when: When, label: Label }
+type Answer = label(Label) | reason(Text)
+
+fn model_answer(entity: Entity, cutoff: When, all: [OutcomeLine]) -> Answer {
+  own = all.filter(outcome => outcome.entity.id == entity.id)
+  if own.is_empty() { return :reason("no_outcome") }
+  later = own.filter(outcome => cutoff.last < outcome.when.first)
+  next = later.min_by(outcome => outcome.when.first) else return :reason("outcome_not_after_cutoff")
+  if later.any(other => other.when.first == next.when.first and other.label != next.label) {
+    return :reason("conflicting_labels")
+  }
+
+  if next.label is :blank { :reason("blank_label") } else { :label(next.label) }
+}
+
+test "all three files match a simple model" (rows: List<FeatureLine>, all: List<OutcomeLine>)
+    with scenarios {
+  var input = "n,cutoff,entity\n", withheld = "line,entity,cutoff,reason\n"
+  var train = "n,cutoff,entity,label\n", tested = "n,cutoff,entity,label\n"
+  for n, row in rows {
+    line = n + 2
+    match row {
+      :extra_cell => {
+        input.add("{n},2026-01-01,ann,0\n")
+        withheld.add("{line},ann,2026-01-01,wrong_cell_count\n")
+      }
+      :no_entity => {
+        input.add("{n},2026-01-01, \n")
+        withheld.add("{line},,2026-01-01,blank_entity\n")
+      }
+      :no_cutoff => {
+        input.add("{n},,cy\n")
+        withheld.add("{line},cy,,bad_cutoff\n")
+      }
+      :valid(entity, cutoff) => {
+        record = "{n},{cutoff.cell},{entity.cell}"
+        input.add("{record}\n")
+        edit set = if entity.in_test { tested } else { train }
+        match model_answer(entity, cutoff, all) {
+          :label(label) => set.add("{record},{label.cell}\n")
+          :reason(reason) => withheld.add("{line},{entity.id},{cutoff.cell},{reason}\n")
+        }
+      }
+    }
+  }
+
+  outcome_lines = all.map(one => "{one.entity.cell},{one.when.cell},{one.label.cell}\n")
+  with_tool(() => {
+    write_file("features", input)
+    write_file("outcomes", "entity,time,label\n" + outcome_lines.join(""))
+    expect run_command(command).exit_code == 0
+    expect read_file("out/train.csv") == train
+    expect read_file("out/test.csv") == tested
+    expect read_file("out/withheld.csv") == withheld
+  })
+}
+
+// Changes one byte of an input, or cuts the input off there.
+test "damaged input is split or refused, and never crashes" (
+  in_features: Bool,
+  position: u16,
+  new_byte: u8?,
+) with scenarios {
+  (name, text) = if in_features { ("features", features) } else { ("outcomes", outcomes) }
+  var input = copy text.bytes
+  index = Int(position) % input.size
+  if new_byte is some(byte) { input[index] = byte } else { input.truncate(index) }
+  with_tool(() => {
+    write_file(name, input)
+    exit_code = run_command(command).exit_code
+    expect exit_code == if read_file("out/train.csv") is none { 1 } else { 0 }
   })
 }
