@@ -10,14 +10,27 @@ import ./outputs
 // Labels feature rows with the outcomes that came after them, and splits them by entity into a
 // training set and a test set.
 data Options {
-  features: cli.File,  // CSV with an entity and a cutoff in each row
-  outcomes: cli.File,  // CSV with an entity, a time and a label in each row
-  seed: u64,           // the same seed gives the same split
-  out: cli.File,       // a new folder for train.csv, test.csv and withheld.csv
+  features: cli.File,              // CSV with an entity and a cutoff in each row
+  outcomes: cli.File,              // CSV with an entity, a time and a label in each row
+  seed: u64,                       // the same seed gives the same split
+  out: cli.File,                   // a new folder for train.csv, test.csv and withheld.csv
+  entity_column: Text = "entity",  // the column of ids, in both files
+  cutoff_column: Text = "cutoff",  // the column of cutoffs, in FEATURES
+  time_column: Text = "time",      // the column of times, in OUTCOMES
+  label_column: Text = "label",    // the column of labels, in OUTCOMES and the output
 }
 
 Options is cli.Cli {
   features as "FEATURES", outcomes as "OUTCOMES", seed as "--seed N", out as "--out FOLDER"
+}
+
+fn Options.layout(self) -> Layout {
+  Layout {
+    entity: @entity_column,
+    cutoff: @cutoff_column,
+    time: @time_column,
+    label: @label_column,
+  }
 }
 
 type Failure = bad_input(Text) | not_saved(Text)
@@ -53,7 +66,7 @@ fn save(folder: cli.File, header: [Text], dataset: Dataset) {
 }
 
 fn run(options: Options) {
-  layout = Layout {}
+  layout = options.layout()
   features = inputs.read_features(
     read_input(options.features),
     layout,

@@ -48,6 +48,16 @@ test "a run writes both sets and the report, and prints the counts" with scenari
   })
 }
 
+test "the columns can have other names" with scenarios {
+  with_tool(() => {
+    write_file("features", "label,as_of,id\nvip,2026-01-31,cy\n")
+    write_file("outcomes", "churned,id,seen,label\n1,cy,2026-02-15,other\n")
+    names = "--entity-column id --cutoff-column as_of --time-column seen --label-column churned"
+    expect run_command("{command} {names}").exit_code == 0
+    expect read_file("out/train.csv") == "label,as_of,id,churned\nvip,2026-01-31,cy,1\n"
+  })
+}
+
 test "with no rows, each file has just its header" with scenarios {
   with_tool(() => {
     write_file("features", "entity,cutoff\n")
