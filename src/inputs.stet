@@ -5,12 +5,13 @@ import unicode
 import ./escrow { Escrow, Outcome }
 import ./times
 
-// The names of the columns that the join uses.
+// The names of the columns that the join uses, and how their times are written.
 pub data Layout {
   entity: Text = "entity",
   cutoff: Text = "cutoff",
   time: Text = "time",
   label: Text = "label",
+  assume_utc: Bool = false,
 }
 
 // Why a whole file is refused. No case holds a cell, so a message can't give away a label.
@@ -61,8 +62,8 @@ pub fn read_outcomes(text: Str, layout: Layout) -> Escrow {
     if cells.size != header.size { fail Problem.wrong_cell_count(line) }
     entity = trimmed_cell(cells, entity_column)
     if entity.is_empty() { fail Problem.blank_entity(line) }
-    time =
-      times.read_outcome_time(trimmed_cell(cells, time_column)) else fail Problem.bad_time(line)
+    time = times.read_outcome_time(trimmed_cell(cells, time_column), layout.assume_utc)
+      else fail Problem.bad_time(line)
     outcomes.push(Outcome(entity, time, cells[label_column]))
   }
 
@@ -108,7 +109,7 @@ pub fn read_features(text: Str, layout: Layout) -> Features {
       fits_header: cells.size == header.size,
       entity: trimmed_cell(cells, entity_column),
       cutoff_text,
-      cutoff: times.read_cutoff(cutoff_text),
+      cutoff: times.read_cutoff(cutoff_text, layout.assume_utc),
       record: record_of(cells),
     })
   }

@@ -18,6 +18,7 @@ data Options {
   cutoff_column: Text = "cutoff",  // the column of cutoffs, in FEATURES
   time_column: Text = "time",      // the column of times, in OUTCOMES
   label_column: Text = "label",    // the column of labels, in OUTCOMES and the output
+  assume_utc: Bool,                // read times that have no offset as UTC
 }
 
 Options is cli.Cli {
@@ -30,6 +31,7 @@ fn Options.layout(self) -> Layout {
     cutoff: @cutoff_column,
     time: @time_column,
     label: @label_column,
+    assume_utc: @assume_utc,
   }
 }
 

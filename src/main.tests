@@ -58,6 +58,18 @@ test "the columns can have other names" with scenarios {
   })
 }
 
+test "times with no offset are only read with --assume-utc" with scenarios {
+  with_tool(() => {
+    write_file("features", "entity,cutoff\ncy,2026-01-31 09:00:00\n")
+    expect run_command("features outcomes --seed 1 --out strict").stdout.contains("bad_cutoff: 1")
+
+    write_file("outcomes", "entity,time,label\ncy,2026-01-31 09:00:01,1\n")
+    expect run_command(command).exit_code == 1
+    expect run_command("{command} --assume-utc").exit_code == 0
+    expect read_file("out/train.csv") == "entity,cutoff,label\ncy,2026-01-31 09:00:00,1\n"
+  })
+}
+
 test "with no rows, each file has just its header" with scenarios {
   with_tool(() => {
     write_file("features", "entity,cutoff\n")

@@ -1,6 +1,6 @@
 fn is_before(cutoff: Str, outcome_time: Str) -> Bool {
-  (read_cutoff(cutoff) else panic("a valid cutoff"))
-    < (read_outcome_time(outcome_time) else panic("a valid outcome time"))
+  (read_cutoff(cutoff, false) else panic("a valid cutoff"))
+    < (read_outcome_time(outcome_time, false) else panic("a valid outcome time"))
 }
 
 test "times are compared as instants, to the nanosecond" {
@@ -31,5 +31,13 @@ test "a time that would take a guess isn't read" {
     "2026-03-01T25:00:00Z",
     "2016-12-31T23:59:60.9Z",
   )
-  expect read_cutoff(text) is none and read_outcome_time(text) is none
+  expect read_cutoff(text, false) is none and read_outcome_time(text, false) is none
+}
+
+test "assuming UTC only changes a time that has no offset" {
+  ten = Timestamp.parse("2026-03-01T10:00:00Z")
+  text = each("2026-03-01 10:00:00", "2026-03-01T10:00:00.000", "2026-03-01T12:00:00+02:00")
+  expect read_cutoff(text, true) == ten and read_outcome_time(text, true) == ten
+  expect read_cutoff("2026-03-01", true) == read_cutoff("2026-03-01", false)
+  expect read_cutoff("2016-12-31 23:59:60", true) is none
 }
