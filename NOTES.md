@@ -16,3 +16,19 @@
 5. A row that can safely be labeled is never withheld.
 6. The three output files always come from one run. An old training file beside a new test file
    could share entities.
+
+## Other rules
+- Whitespace around an id, a time or a column's name is ignored. Otherwise ids are compared exactly,
+  so `Ann` and `ann`, or `7` and `007`, are different entities.
+- The seed is required, and is a whole number from 0 to 2^64 - 1. It and eight zero bytes make the
+  SipHash-2-4 key, little-endian. An entity goes to test if its id's hash is a multiple of 5.
+- Rows keep their order and their cells. Repeated rows are all kept, and rows can share an outcome.
+- Blank lines aren't rows. A row's line number is the line that it starts on, counting from 1.
+- Output lines end in LF, and cells are quoted only where they have to be.
+- An outcome's time and its other columns are never written, and the report has no labels.
+- Outcomes of one entity at the same time count as one if their labels are exactly the same.
+- One outcome with the wrong number of cells, a blank entity or a bad time refuses the whole run,
+  since skipping it could give rows a later outcome's label.
+- Broken quoting in either file refuses the run, and so does a needed column that's missing or
+  repeated, or a features file that already has a column with the label's name.
+- Times are compared to the nanosecond. A leap second (`23:59:60`) counts as a bad time.
