@@ -60,7 +60,7 @@ line, and 3 if it couldn't save. It works in memory: 10 million rows and 5 milli
 took 52 seconds and 2.8 GB.
 
 ## What's proved
-Reading the files yields as many rows and outcomes as they hold. For any rows, outcomes and seed
+A file that's accepted yields as many rows or outcomes as it holds. For any rows, outcomes and seed
 that have been read, the join guarantees that:
 - No entity is in both sets, and an entity's set depends only on its id and the seed.
 - Every label is that of the entity's first outcome strictly after the row's cutoff.
@@ -68,7 +68,7 @@ that have been read, the join guarantees that:
 - A withheld row has one reason, and that reason is true of it.
 
 ## What's only tested
-- Finding the columns, and turning their cells into ids, times and labels.
+- Which files are accepted, finding their columns, and turning cells into ids, times and labels.
 - Passing the options and the inputs to the join, and writing its result as CSV and as counts.
   Whole runs are compared with a simple model, and one of 500,000 rows is checked row by row.
 - That a row with several faults gets the first reason.
