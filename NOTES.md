@@ -31,4 +31,5 @@
   since skipping it could give rows a later outcome's label.
 - Broken quoting in either file refuses the run, and so does a needed column that's missing or
   repeated, or a features file that already has a column with the label's name.
-- Times are compared to the nanosecond. A leap second (`23:59:60`) counts as a bad time.
+- Times are compared to the nanosecond, and any further digits are dropped, never rounded.
+- A leap second (`23:59:60`) counts as a bad time.

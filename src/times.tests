@@ -20,6 +20,56 @@ test "a date is never ordered against a time within that day" {
   expect is_before("2026-02-28", time)
 }
 
+// This counts the days itself, so it doesn't rest on the library's calendar as the claims do.
+test "each date from 1896 to 2104 starts just as the one before it ends" {
+  var midnight = -2_335_219_200  // This is the start of 1896, in seconds.
+  for year in 1896..=2104 {
+    february = if year % 4 == 0 and year != 1900 and year != 2100 { 29 } else { 28 }
+    for month, length in [31, february, 31, 30, 31, 30, 31, 31, 30, 31, 30, 31] {
+      for day in 0..=32 {
+        text = "{year}-{(month + 1).zero_pad(2)}-{day.zero_pad(2)}"
+        (start, end) = (read_outcome_time(text, false), read_cutoff(text, false))
+        if 1 <= day <= length {
+          expect start?.to_parts() == (midnight, 0)
+          expect end?.to_parts() == (midnight + 86_399, 999_999_999)
+          midnight += 86_400
+        } else {
+          expect start is none and end is none
+        }
+      }
+    }
+  }
+}
+
+test "a date is a day in UTC, whatever day the other time's offset shows" {
+  expect not is_before("2026-03-01", "2026-03-02T01:59:59+02:00")
+  expect is_before("2026-03-01", "2026-03-02T02:00:00+02:00")
+  expect is_before("2026-03-01", "2026-03-01T19:00:00-05:00")
+  expect not is_before("2026-02-28T19:00:00-05:00", "2026-03-01")
+  expect is_before("2026-03-01T01:59:59+02:00", "2026-03-01")
+}
+
+type Digit = Int where 0 <= it <= 9
+
+// Rounding them could put an outcome after a cutoff that's really later.
+test "digits after the ninth are dropped, and never rounded" (more: List<Digit>) {
+  extra = more.map(digit => "{digit}").join("")
+  second = each("2026-12-31T23:59:59", "1969-12-31T23:59:59", "9999-12-31T23:59:59")
+  (zone, assume_utc) = each(("Z", false), ("+05:30", false), ("", true))
+  short = "{second}.{each("000000000", "123456789", "999999999")}"
+  expected = read_cutoff("{short}{zone}", assume_utc) else panic("a valid cutoff")
+  expect read_cutoff("{short}{extra}{zone}", assume_utc) == expected
+  expect read_outcome_time("{short}{extra}{zone}", assume_utc) == expected
+}
+
+test "times that differ only after the ninth digit count as the same" {
+  (early, late) = ("2026-03-01T10:00:00.0000000001Z", "2026-03-01T10:00:00.0000000009Z")
+  expect not is_before(early, late) and not is_before(late, early)
+  expect is_before(late, "2026-03-01T10:00:00.0000000010Z")
+  expect not is_before("2026-03-01", "2026-03-01T23:59:59.99999999999999999999Z")
+  expect is_before("2026-03-01T23:59:59.99999999999999999999Z", "2026-03-02")
+}
+
 test "a time that would take a guess isn't read" {
   text = each(
     "",
