@@ -39,6 +39,12 @@ pub fn Escrow.release(self, entity: Str, cutoff: Timestamp) -> Verdict {
     :refused(refusal) => @justifies(entity, cutoff, refusal)
   }
 
+  // It refuses just when a refusal is justified, and gives the first one that is.
+  claim match result {
+    :released(_) => @first_refusal(entity, cutoff) is none
+    :refused(refusal) => @first_refusal(entity, cutoff) == refusal
+  }
+
   // A label that was already known at the cutoff, or that's someone else's, never gets out.
   claim if result is :released(label) {
     any outcome in @outcomes {
@@ -86,6 +92,15 @@ pub spec fn Escrow.is_right_label(self, entity: Str, cutoff: Timestamp, label: S
     and every outcome in @outcomes {
       if @is_next(outcome, entity, cutoff) { outcome.has_label(label) }
     }
+}
+
+// The first refusal that's justified, in the order that README.md lists them.
+pub spec fn Escrow.first_refusal(self, entity: Str, cutoff: Timestamp) -> Refusal? {
+  if @justifies(entity, cutoff, :no_outcome) { return :no_outcome }
+  if @justifies(entity, cutoff, :outcome_not_after_cutoff) { return :outcome_not_after_cutoff }
+  if @justifies(entity, cutoff, :conflicting_labels) { return :conflicting_labels }
+  if @justifies(entity, cutoff, :blank_label) { return :blank_label }
+  none
 }
 
 // True if what the refusal says is so.

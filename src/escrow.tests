@@ -40,3 +40,8 @@ test "a blank label isn't passed over for a later one" {
   held = escrow_of([("ann", 10, each("", " ")), ("ann", 20, "yes")])
   expect held.release_at("ann", 0) == :refused(:blank_label)
 }
+
+test "a blank label beside a different one is a conflict" {
+  held = escrow_of([("ann", 10, each("", " ")), ("ann", 10, each("\t", "yes"))])
+  expect held.release_at("ann", 0) == :refused(:conflicting_labels)
+}

@@ -1,7 +1,7 @@
 // Decides where each feature row goes: to the training set, the test set or the report.
 import ./escrow { Escrow, Refusal }
 import ./inputs { Row }
-import ./split
+import ./split { Side }
 
 // A row with several of these faults gets the first.
 pub type Reason = wrong_cell_count | blank_entity | bad_cutoff | refused(Refusal)
@@ -25,6 +25,11 @@ fn fate_of(row: Row, held: Escrow) -> Fate {
   claim match result {
     :labeled(label) => is_right_label(row, held, label)
     :withheld(reason) => is_true_reason(row, held, reason)
+  }
+
+  claim match result {
+    :labeled(_) => first_reason(row, held) is none
+    :withheld(reason) => first_reason(row, held) == reason
   }
 
   if not row.fits_header { return :withheld(:wrong_cell_count) }
@@ -65,6 +70,15 @@ pub fn join(rows: [Row], held: Escrow, seed: u64) -> Dataset {
 
   claim every entry in result.withheld { is_true_reason(entry.row, held, entry.reason) }
 
+  // A row with several faults gets the first reason.
+  claim every entry in result.withheld { first_reason(entry.row, held) == entry.reason }
+
+  // Each part has just the rows that belong there, in the order that they were read.
+  claim result.train.map(example => example.row) == rows_for(:train, rows, held, seed)
+  claim result.test.map(example => example.row) == rows_for(:test, rows, held, seed)
+  claim result.withheld.map(entry => entry.row)
+    == rows.filter(row => first_reason(row, held) is not none)
+
   var dataset = Dataset { train: [], test: [], withheld: [] }
   for row in rows {
     match fate_of(row, held) {
@@ -99,4 +113,18 @@ spec fn is_true_reason(row: Row, held: Escrow, reason: Reason) -> Bool {
     :bad_cutoff => row.cutoff is none
     :refused(refusal) => row.cutoff is some(cutoff) and held.justifies(row.entity, cutoff, refusal)
   }
+}
+
+// The first reason that's true of the row, in the order that README.md lists them.
+spec fn first_reason(row: Row, held: Escrow) -> Reason? {
+  if is_true_reason(row, held, :wrong_cell_count) { return :wrong_cell_count }
+  if is_true_reason(row, held, :blank_entity) { return :blank_entity }
+  cutoff = row.cutoff else return :bad_cutoff
+  refusal = try held.first_refusal(row.entity, cutoff)
+  :refused(refusal)
+}
+
+// The rows that have no fault, and whose entity is on this side.
+spec fn rows_for(side: Side, rows: [Row], held: Escrow, seed: u64) -> [Row] {
+  rows.filter(row => first_reason(row, held) is none and split.side_of(row.entity, seed) == side)
 }
