@@ -44,9 +44,7 @@ pub Problem is Shown {
 // later outcome's label.
 pub fn read_outcomes(text: Str, layout: Layout) -> Escrow {
   // No outcome is lost in reading.
-  claim if succeeds {
-    result.outcomes.size == row_count(csv.without_bom(text, true)) - 1
-  }
+  claim if succeeds { result.outcomes.size == table_in(text).size - 1 }
 
   var reader = csv.reader(text, ',')
   header = read_header(edit reader)
@@ -72,23 +70,26 @@ pub fn read_outcomes(text: Str, layout: Layout) -> Escrow {
 
 pub data Features { header: List<Text>, rows: List<Row> }
 
-pub data Row {
-  line: Size,
-  fits_header: Bool,
-  entity: Text,
-  cutoff_text: Text,
-  cutoff: Timestamp?,  // This is none if `cutoff_text` isn't a time.
+pub type Row {
+  pub readonly line: Size,
+  pub readonly fits_header: Bool,
+  pub readonly entity: Text,
+  pub readonly cutoff_text: Text,
+  pub readonly cutoff: Timestamp?,  // This is none if `cutoff_text` isn't a time.
   // All the cells, as CSV with no line ending. A list of them would take many times the memory.
-  record: Text,
+  pub readonly record: Text,
+  pub readonly cells: ProofOnly<List<Text>>,
 }
+  claim @cells.size > 0 and @record == csv.format_row(@cells, @cells.size, ',')
 
 // A bad row is kept, so that it can be reported. Only broken CSV refuses the file, since then
 // there's no telling where its rows end.
 pub fn read_features(text: Str, layout: Layout) -> Features {
   // No row is lost in reading.
-  claim if succeeds {
-    result.rows.size == row_count(csv.without_bom(text, true)) - 1
-  }
+  claim if succeeds { result.rows.size == table_in(text).size - 1 }
+
+  // The header and the rows are the file's, and each row's entity and cutoff are its own cells.
+  claim if succeeds { result.is_read_from(table_in(text), layout) }
 
   var reader = csv.reader(text, ',')
   header = read_header(edit reader)
@@ -101,6 +102,9 @@ pub fn read_features(text: Str, layout: Layout) -> Features {
   var rows = List<Row>()
   while next_row(edit reader) {
     invariant has_read(reader, text, 1 + rows.size)
+    invariant every i, row in rows {
+      row.is_read_from(table_in(text)[0], table_in(text)[i + 1], layout)
+    }
 
     cells = reader.row[..]
     cutoff_text = trimmed_cell(cells, cutoff_column)
@@ -111,6 +115,7 @@ pub fn read_features(text: Str, layout: Layout) -> Features {
       cutoff_text,
       cutoff: times.read_cutoff(cutoff_text, layout.assume_utc),
       record: record_of(cells),
+      cells: proof_only(cells),
     })
   }
 
@@ -123,6 +128,8 @@ fn trimmed_cell(cells: [Text], column: Int) -> Str {
 }
 
 fn record_of(cells: [Text]) -> Text {
+  claim result == csv.format_row(cells, cells.size, ',')
+
   var line = ""
   csv.add_exact_row(edit line, cells, ',', line_ending: :lf)
   line.trim_suffix("\n")
@@ -138,18 +145,79 @@ fn read_header(edit reader: csv.Reader) -> List<Text> {
 }
 
 fn find_column(header: [Text], name: Str) -> Int {
+  claim if succeeds { 0 <= result < header.size }
+  claim if succeeds {
+    every i, heading in header { (trimmed(heading) == name) == (i == result) }
+  }
+
   if header.count(heading => is_called(heading, name)) > 1 { fail Problem.repeated_column(name) }
   header.find_where(heading => is_called(heading, name)) else fail Problem.missing_column(name)
 }
 
 fn is_called(heading: Str, name: Str) -> Bool { unicode.trim(heading) == name }
 
-// The number of rows in this CSV, not counting blank lines.
-spec fn row_count(text: [u8]) -> Int { csv.table_of(text, ',').size }
+// The rest defines the terms that the claims use. They see a row as the bytes of its cells.
+
+// The rows of a CSV file, starting with its header. Blank lines aren't rows.
+pub spec fn table_in(text: [u8]) -> List<List<List<u8>>> {
+  csv.table_of(csv.without_bom(text, true), ',')
+}
 
 // True if the reader has passed exactly `count` of the text's rows.
 spec fn has_read(reader: csv.Reader, text: Str, count: Int) -> Bool {
   reader.separator_byte() == ','
     and not reader.is_exact()
-    and count + row_count(reader.remaining()) == row_count(csv.without_bom(text, true))
+    and count <= table_in(text).size
+    and csv.table_of(reader.remaining(), ',') == table_in(text)[count..]
+}
+
+pub spec fn is_same_row(cells: [Text], found: [List<u8>]) -> Bool {
+  cells.size == found.size and every i, cell in cells { cell == found[i] }
+}
+
+// The cell without the whitespace around it. Every cell that a file can have passes the test here.
+pub spec fn trimmed(cell: [u8]) -> [u8] {
+  if cell.size <= Size.max_items() and is_utf8(cell) { unicode.trim(cell).bytes } else { cell }
+}
+
+// The position of the first column with this name, or the header's size if there's none.
+spec fn column_called(name: Str, header: [List<u8>]) -> Int {
+  claim 0 <= result <= header.size
+  claim every i in 0..result { trimmed(header[i]) != name }
+  claim result == header.size or trimmed(header[result]) == name
+
+  if header.size == 0 or trimmed(header[0]) == name {
+    0
+  } else {
+    1 + column_called(name, header[1..])
+  }
+}
+
+// True if exactly one column has this name.
+spec fn has_column(name: Str, header: [List<u8>]) -> Bool {
+  column = column_called(name, header)
+  column < header.size and every i in column + 1..header.size { trimmed(header[i]) != name }
+}
+
+// The row's cell in the column with this name, which is empty if the row is too short.
+pub spec fn cell_called(name: Str, header: [List<u8>], cells: [List<u8>]) -> [u8] {
+  column = column_called(name, header)
+  if column < cells.size { cells[column] } else { [] }
+}
+
+pub spec fn Row.is_read_from(self, header: [List<u8>], cells: [List<u8>], layout: Layout) -> Bool {
+  is_same_row(@cells, cells)
+    and @fits_header == (cells.size == header.size)
+    and @entity == trimmed(cell_called(layout.entity, header, cells))
+    and @cutoff_text == trimmed(cell_called(layout.cutoff, header, cells))
+    and times.is_cutoff_of(@cutoff, @cutoff_text, layout.assume_utc)
+}
+
+pub spec fn Features.is_read_from(self, table: [List<List<u8>>], layout: Layout) -> Bool {
+  table.size == 1 + @rows.size
+    and is_same_row(@header, table[0])
+    and has_column(layout.entity, table[0])
+    and has_column(layout.cutoff, table[0])
+    and column_called(layout.label, table[0]) == table[0].size
+    and every i, row in @rows { row.is_read_from(table[0], table[i + 1], layout) }
 }
