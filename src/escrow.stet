@@ -76,7 +76,7 @@ fn Escrow.belongs_to(self, position: Int, entity: Str) -> Bool {
 
 // The rest defines the terms that the claims use. None of it depends on the outcomes' order.
 
-pub spec fn Outcome.has_label(self, label: Str) -> Bool { @opened() == label }
+pub spec fn Outcome.has_label(self, label: [u8]) -> Bool { @opened() == label }
 
 // True if the outcome is the entity's, comes after the cutoff, and has no other between them.
 spec fn Escrow.is_next(self, outcome: Outcome, entity: Str, cutoff: Timestamp) -> Bool {

@@ -46,6 +46,9 @@ pub fn read_outcomes(text: Str, layout: Layout) -> Escrow {
   // No outcome is lost in reading.
   claim if succeeds { result.outcomes.size == table_in(text).size - 1 }
 
+  // Each outcome's entity, time and label are the cells of one row, and each row gives one.
+  claim if succeeds { are_outcomes_of(result.outcomes, table_in(text), layout) }
+
   var reader = csv.reader(text, ',')
   header = read_header(edit reader)
   entity_column = find_column(header, layout.entity)
@@ -55,6 +58,9 @@ pub fn read_outcomes(text: Str, layout: Layout) -> Escrow {
   var outcomes = List<Outcome>()
   while next_row(edit reader) {
     invariant has_read(reader, text, 1 + outcomes.size)
+    invariant every i, outcome in outcomes {
+      is_outcome_of(outcome, table_in(text)[0], table_in(text)[i + 1], layout)
+    }
 
     (cells, line) = (reader.row[..], reader.line)
     if cells.size != header.size { fail Problem.wrong_cell_count(line) }
@@ -220,4 +226,34 @@ pub spec fn Features.is_read_from(self, table: [List<List<u8>>], layout: Layout)
     and has_column(layout.cutoff, table[0])
     and column_called(layout.label, table[0]) == table[0].size
     and every i, row in @rows { row.is_read_from(table[0], table[i + 1], layout) }
+}
+
+pub spec fn is_outcome_of(
+  outcome: Outcome,
+  header: [List<u8>],
+  cells: [List<u8>],
+  layout: Layout,
+) -> Bool {
+  cells.size == header.size
+    and outcome.entity == trimmed(cell_called(layout.entity, header, cells))
+    and outcome.entity != ""
+    and times.is_outcome_time_of(
+      outcome.time,
+      trimmed(cell_called(layout.time, header, cells)),
+      layout.assume_utc,
+    )
+    and outcome.has_label(cell_called(layout.label, header, cells))
+}
+
+pub spec fn are_outcomes_of(outcomes: [Outcome], table: [List<List<u8>>], layout: Layout) -> Bool {
+  table.size == 1 + outcomes.size
+    and has_column(layout.entity, table[0])
+    and has_column(layout.time, table[0])
+    and has_column(layout.label, table[0])
+    and (every outcome in outcomes {
+      any i in 1..table.size { is_outcome_of(outcome, table[0], table[i], layout) }
+    })
+    and every i in 1..table.size {
+      any outcome in outcomes { is_outcome_of(outcome, table[0], table[i], layout) }
+    }
 }
