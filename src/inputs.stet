@@ -87,6 +87,8 @@ pub type Row {
   pub readonly cells: ProofOnly<List<Text>>,
 }
   claim @cells.size > 0 and @record == csv.format_row(@cells, @cells.size, ',')
+  // A row's only cell gets extra quotes if it's empty or `\.`, but a time is longer than those.
+  claim @cutoff is none or any cell in @cells { cell.size > 2 }
 
 // A bad row is kept, so that it can be reported. Only broken CSV refuses the file, since then
 // there's no telling where its rows end.

@@ -15,7 +15,9 @@ pub fn Reason.code(self) -> Str {
   }
 }
 
-pub data Example { row: read Row, label: Text }
+pub type Example { pub readonly row: read Row, pub readonly label: Text }
+  claim @row.cutoff is not none
+
 pub data Withheld { row: read Row, reason: Reason }
 pub data Dataset { train: List<Example>, test: List<Example>, withheld: List<Withheld> }
 
