@@ -1,11 +1,16 @@
 // label-escrow FEATURES OUTCOMES --seed N --out FOLDER
 import cli
-import file_trees
+import file_trees { TreeWriter }
 import io
 import system
 import ./inputs { Layout }
 import ./join { Dataset }
 import ./outputs
+
+// A run writes nothing but the one folder, so its files can't come from different joins.
+claim never uses files except [files.read, file_trees.save_tree_with, TreeWriter.add_file]
+claim before file_trees.save_tree_with(_) inside save { file_trees.save_tree_with never called }
+claim before save(_) inside run { save never called }
 
 // Labels feature rows with the outcomes that came after them, and splits them by entity into a
 // training set and a test set.
@@ -38,6 +43,10 @@ fn Options.layout(self) -> Layout {
 type Failure = bad_input(Text) | not_saved(Text)
 
 fn read_input(file: cli.File) -> Text {
+  claim if succeeds {
+    any io.read_text(path) returned text { identical(path, file.path()) and text == result }
+  }
+
   io.read_text(file.path()) catch e { fail Failure.bad_input(e.unquoted()) }
 }
 
@@ -48,6 +57,33 @@ fn invalid(file: cli.File, problem: inputs.Problem) -> Failure {
 // The folder appears whole or not at all, and never replaces anything. Saving the files one by one
 // could leave a training set beside another seed's test set.
 fn save(folder: cli.File, header: [Text], dataset: Dataset) {
+  claim before file_trees.save_tree_with(path) { identical(path, folder.path()) }
+  claim if succeeds { file_trees.save_tree_with returned _ }
+
+  // The folder gets these three files, and each is filled with its own part of the dataset.
+  claim before TreeWriter.add_file(_, name) {
+    files_added() < 3 and name == ["train.csv", "test.csv", "withheld.csv"][files_added()]
+  }
+
+  claim before outputs.write_examples(first_row, examples, _) {
+    first_row == header and match files_added() {
+      0 => examples == dataset.train
+      1 => examples == dataset.test
+      else => false
+    }
+  }
+
+  claim before outputs.write_withheld(entries, _) {
+    files_added() == 2 and entries == dataset.withheld
+  }
+
+  // Each part is written once, and whole.
+  claim before TreeWriter.add_file(_) { parts_written() == files_added() }
+  claim if succeeds { files_added() == 3 and parts_written() == 3 }
+  claim if succeeds {
+    outputs.write_examples never failed and outputs.write_withheld never failed
+  }
+
   tree_options = system.TreeOptions {
     max_total_bytes: Size.largest(),
     mode: 0o666,
@@ -67,7 +103,38 @@ fn save(folder: cli.File, header: [Text], dataset: Dataset) {
   }
 }
 
+// This doesn't count the file that's being filled.
+spec fn files_added() -> Int { TreeWriter.add_file.calls.size }
+
+spec fn parts_written() -> Int {
+  outputs.write_examples.calls.size + outputs.write_withheld.calls.size
+}
+
 fn run(options: Options) {
+  // What's saved is the join of the two files that were named, with the options that were given.
+  claim before inputs.read_features(text, given) {
+    options.is_layout(given) and is_text_of(options.features, text)
+  }
+
+  claim before inputs.read_outcomes(text, given) {
+    options.is_layout(given) and is_text_of(options.outcomes, text)
+  }
+
+  claim before join.join(rows, outcomes, seed) {
+    seed == options.seed
+      and (last inputs.read_features returned found and rows == found.rows)
+      and (any inputs.read_outcomes returned escrow { identical(outcomes, escrow) })
+  }
+
+  claim before save(folder, header, saved) {
+    identical(folder, options.out)
+      and (last inputs.read_features returned found
+        and header == found.header + [options.label_column])
+      and (last join.join returned joined and identical(saved, joined))
+  }
+
+  claim if succeeds { save returned _ }
+
   layout = options.layout()
   features = inputs.read_features(
     read_input(options.features),
@@ -85,11 +152,30 @@ fn run(options: Options) {
   Console.print(outputs.summary(features.rows.size, dataset))
 }
 
+spec fn Options.is_layout(self, layout: Layout) -> Bool {
+  layout.entity == @entity_column
+    and layout.cutoff == @cutoff_column
+    and layout.time == @time_column
+    and layout.label == @label_column
+    and layout.assume_utc == @assume_utc
+}
+
+spec fn is_text_of(file: cli.File, text: Str) -> Bool {
+  any read_input(named) returned contents { identical(named, file) and contents == text }
+}
+
 fn report_error(exit_code: u8, message: Str) -> u8 {
   io.report(exit_code, "label-escrow: {system.unquoted_line(message)}")
 }
 
 fn main() -> u8 {
+  claim before run(given) {
+    any cli.read<Options> returned parsed { identical(given, parsed) }
+  }
+
+  // Given a valid command line, it exits with 0 just when the folder was saved.
+  claim not cli.read<Options> returned _ or (result == 0) == (run returned _)
+
   options = cli.read<Options>("label-escrow") catch e { return cli.report(e) }
   run(options) catch failure {
     return match failure {
