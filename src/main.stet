@@ -6,6 +6,7 @@ import system
 import ./inputs { Layout }
 import ./join { Dataset }
 import ./outputs
+import ./rules
 
 // A run writes nothing but the one folder, so its files can't come from different joins.
 claim never uses files except [files.read, file_trees.save_tree_with, TreeWriter.add_file]
@@ -111,6 +112,15 @@ spec fn parts_written() -> Int {
 }
 
 fn run(options: Options) {
+  // What's saved keeps the spec's rules, judged by the cells of the files.
+  claim before save(_, header, saved) {
+    any inputs.read_features(features_file) returned _ {
+      any inputs.read_outcomes(outcomes_file) returned _ {
+        rules.are_kept(features_file, outcomes_file, options.layout(), options.seed, header, saved)
+      }
+    }
+  }
+
   // What's saved is the join of the two files that were named, with the options that were given.
   claim before inputs.read_features(text, given) {
     options.is_layout(given) and is_text_of(options.features, text)
@@ -148,6 +158,7 @@ fn run(options: Options) {
   }
 
   dataset = join.join(features.rows, held, options.seed)
+  proof rules.follow_from_the_join(features, held, layout, options.seed, dataset)
   save(options.out, features.header + [layout.label], dataset)
   Console.print(outputs.summary(features.rows.size, dataset))
 }

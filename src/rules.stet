@@ -1,0 +1,215 @@
+// States the spec's four rules on the cells of the input and output files, as a user would check
+// them, and proves that the steps of a run keep them. None of it is built into the program.
+import ./escrow { Escrow }
+import ./inputs { Features, Layout, cell_called, table_in, trimmed }
+import ./join { Dataset, Example }
+import ./outputs { example_table, file_of, report_table }
+import ./split { Side }
+import ./times
+
+// True if the rules hold of the files that are written for this header and dataset.
+pub spec fn are_kept(
+  features_file: [u8],
+  outcomes_file: [u8],
+  layout: Layout,
+  seed: u64,
+  header: [Text],
+  dataset: Dataset,
+) -> Bool {
+  (features, outcomes) = (table_of(features_file), table_of(outcomes_file))
+  train = written_set(header, dataset.train)
+  tested = written_set(header, dataset.test)
+  report = table_of(file_of(report_table(dataset.withheld)))
+
+  share_no_entity(train, tested, layout)
+    and leaks_no_label(train, features, outcomes, layout)
+    and leaks_no_label(tested, features, outcomes, layout)
+    and train.rows.size + tested.rows.size + report.rows.size == features.rows.size
+    and is_all_on(:train, train, layout, seed)
+    and is_all_on(:test, tested, layout, seed)
+}
+
+// The rows of a CSV file, as the bytes of their cells.
+spec data Table { header: List<List<u8>>, rows: List<List<List<u8>>> }
+
+spec fn table_of(file: [u8]) -> Table {
+  all = table_in(file)
+  if all.size == 0 {
+    Table { header: [], rows: [] }
+  } else {
+    Table { header: all[0], rows: all[1..] }
+  }
+}
+
+spec fn written_set(header: [Text], examples: [Example]) -> Table {
+  table_of(file_of(example_table(header, examples)))
+}
+
+// A row's id or time, in the column with this name.
+spec fn Table.value(self, row: [List<u8>], column: Str) -> [u8] {
+  trimmed(cell_called(column, @header, row))
+}
+
+spec fn share_no_entity(train: Table, tested: Table, layout: Layout) -> Bool {
+  every a in train.rows, b in tested.rows {
+    train.value(a, layout.entity) != tested.value(b, layout.entity)
+  }
+}
+
+spec fn leaks_no_label(set: Table, features: Table, outcomes: Table, layout: Layout) -> Bool {
+  set.header == features.header + [layout.label.bytes]
+    and every row in set.rows { is_safely_labeled(set, row, features, outcomes, layout) }
+}
+
+// True if the row is a feature row, followed by the label of an outcome of the same entity whose
+// time is after the row's cutoff.
+spec fn is_safely_labeled(
+  set: Table,
+  row: [List<u8>],
+  features: Table,
+  outcomes: Table,
+  layout: Layout,
+) -> Bool {
+  row.size == set.header.size and any feature in features.rows, outcome in outcomes.rows {
+    row == feature + [cell_called(layout.label, outcomes.header, outcome)]
+      and set.value(row, layout.entity) == outcomes.value(outcome, layout.entity)
+      and times.is_surely_before(
+        set.value(row, layout.cutoff),
+        outcomes.value(outcome, layout.time),
+        layout.assume_utc,
+      )
+  }
+}
+
+spec fn is_all_on(side: Side, set: Table, layout: Layout, seed: u64) -> Bool {
+  every row in set.rows {
+    any entity: Text {
+      entity == set.value(row, layout.entity) and split.side_of(entity, seed) == side
+    }
+  }
+}
+
+// The rest is the proof.
+
+pub proof fn follow_from_the_join(
+  input: Features,
+  held: Escrow,
+  layout: Layout,
+  seed: u64,
+  dataset: Dataset,
+) {
+  require every example in dataset.train { is_joined(example, :train, input, held, seed) }
+  require every example in dataset.test { is_joined(example, :test, input, held, seed) }
+  require dataset.train.size + dataset.test.size + dataset.withheld.size == input.rows.size
+  claim every features: Text, outcomes: Text {
+    if were_read(features, outcomes, input, held, layout) {
+      are_kept(features, outcomes, layout, seed, input.header + [layout.label], dataset)
+    }
+  } by {
+    set_keeps_rules(features, outcomes, input, held, layout, seed, :train, dataset.train)
+    set_keeps_rules(features, outcomes, input, held, layout, seed, :test, dataset.test)
+    outputs.file_reads_back(report_table(dataset.withheld))
+  }
+}
+
+spec fn were_read(
+  features: [u8],
+  outcomes: [u8],
+  input: Features,
+  held: Escrow,
+  layout: Layout,
+) -> Bool {
+  input.is_read_from(table_in(features), layout)
+    and inputs.are_outcomes_of(held.outcomes, table_in(outcomes), layout)
+}
+
+// What the proof needs from the join's claims.
+spec fn is_joined(example: Example, side: Side, input: Features, held: Escrow, seed: u64) -> Bool {
+  row = example.row
+  (any other in input.rows { other == row })
+    and row.fits_header
+    and split.side_of(row.entity, seed) == side
+    and row.cutoff is some(cutoff)
+    and any outcome in held.outcomes {
+      outcome.entity == row.entity and cutoff < outcome.time and outcome.has_label(example.label)
+    }
+}
+
+proof fn set_keeps_rules(
+  features: [u8],
+  outcomes: [u8],
+  input: Features,
+  held: Escrow,
+  layout: Layout,
+  seed: u64,
+  side: Side,
+  examples: [Example],
+) {
+  require were_read(features, outcomes, input, held, layout)
+  require every example in examples { is_joined(example, side, input, held, seed) }
+
+  spec set = written_set(input.header + [layout.label], examples)
+  claim set.rows.size == examples.size
+  claim is_all_on(side, set, layout, seed)
+  claim leaks_no_label(set, table_of(features), table_of(outcomes), layout)
+
+  set_reads_back(input.header + [layout.label], examples)
+  prove set.header == table_of(features).header + [layout.label.bytes]
+  prove every i, row in set.rows {
+    set.value(row, layout.entity) == examples[i].row.entity
+      and is_safely_labeled(set, row, table_of(features), table_of(outcomes), layout)
+  } by {
+    row_keeps_rules(features, outcomes, input, held, layout, seed, side, examples[i], set, row)
+  }
+}
+
+proof fn set_reads_back(header: [Text], examples: [Example]) {
+  require header.size > 0
+
+  spec set = written_set(header, examples)
+  claim inputs.is_same_row(header, set.header) and set.rows.size == examples.size
+  claim every i, example in examples {
+    inputs.is_same_row(example.row.cells + [example.label], set.rows[i])
+  }
+
+  outputs.file_reads_back(example_table(header, examples))
+}
+
+proof fn row_keeps_rules(
+  features: [u8],
+  outcomes: [u8],
+  input: Features,
+  held: Escrow,
+  layout: Layout,
+  seed: u64,
+  side: Side,
+  example: Example,
+  set: Table,
+  row: [List<u8>],
+) {
+  require were_read(features, outcomes, input, held, layout),
+    is_joined(example, side, input, held, seed)
+  require set.header == table_of(features).header + [layout.label.bytes]
+  require inputs.is_same_row(example.row.cells + [example.label], row)
+  claim set.value(row, layout.entity) == example.row.entity
+  claim is_safely_labeled(set, row, table_of(features), table_of(outcomes), layout)
+
+  spec given = table_of(features)
+  spec known = table_of(outcomes)
+  spec feature = row[..row.size - 1]
+  prove any other in given.rows { example.row.is_read_from(given.header, other, layout) }
+  prove any other in given.rows { other == feature }
+  prove example.row.is_read_from(given.header, feature, layout)
+  prove row == feature + [example.label.bytes]
+  prove set.value(row, layout.entity) == example.row.entity
+  prove set.value(row, layout.cutoff) == example.row.cutoff_text
+  prove any outcome in known.rows {
+    cell_called(layout.label, known.header, outcome) == example.label
+      and known.value(outcome, layout.entity) == example.row.entity
+      and times.is_surely_before(
+        example.row.cutoff_text,
+        known.value(outcome, layout.time),
+        layout.assume_utc,
+      )
+  }
+}
