@@ -43,6 +43,9 @@ pub Problem is Shown {
 // One bad outcome refuses the file. If it were skipped, the rows that it belongs to would get a
 // later outcome's label.
 pub fn read_outcomes(text: Str, layout: Layout) -> Escrow {
+  // A file is refused only for its quoting, its header or a bad outcome.
+  claim succeeds == (is_csv(text) and is_outcomes_table(table_in(text), layout))
+
   // No outcome is lost in reading.
   claim if succeeds { result.outcomes.size == table_in(text).size - 1 }
 
@@ -51,6 +54,7 @@ pub fn read_outcomes(text: Str, layout: Layout) -> Escrow {
 
   var reader = csv.reader(text, ',')
   header = read_header(edit reader)
+  prove has_read(reader, text, 1) and is_same_row(header, table_in(text)[0])
   entity_column = find_column(header, layout.entity)
   time_column = find_column(header, layout.time)
   label_column = find_column(header, layout.label)
@@ -93,6 +97,9 @@ pub type Row {
 // A bad row is kept, so that it can be reported. Only broken CSV refuses the file, since then
 // there's no telling where its rows end.
 pub fn read_features(text: Str, layout: Layout) -> Features {
+  // A file is refused only for its quoting or its header.
+  claim succeeds == (is_csv(text) and is_features_table(table_in(text), layout))
+
   // No row is lost in reading.
   claim if succeeds { result.rows.size == table_in(text).size - 1 }
 
@@ -101,6 +108,7 @@ pub fn read_features(text: Str, layout: Layout) -> Features {
 
   var reader = csv.reader(text, ',')
   header = read_header(edit reader)
+  prove has_read(reader, text, 1) and is_same_row(header, table_in(text)[0])
   entity_column = find_column(header, layout.entity)
   cutoff_column = find_column(header, layout.cutoff)
   if header.any(heading => is_called(heading, layout.label)) {
@@ -153,9 +161,10 @@ fn read_header(edit reader: csv.Reader) -> List<Text> {
 }
 
 fn find_column(header: [Text], name: Str) -> Int {
-  claim if succeeds { 0 <= result < header.size }
-  claim if succeeds {
-    every i, heading in header { (trimmed(heading) == name) == (i == result) }
+  claim every found: List<List<u8>> {
+    if is_same_row(header, found) {
+      succeeds == has_column(name, found) and (fails or result == column_called(name, found))
+    }
   }
 
   if header.count(heading => is_called(heading, name)) > 1 { fail Problem.repeated_column(name) }
@@ -171,10 +180,20 @@ pub spec fn table_in(text: [u8]) -> List<List<List<u8>>> {
   csv.table_of(csv.without_bom(text, true), ',')
 }
 
+// True if the file's quotes and line breaks are all in order.
+spec fn is_csv(text: [u8]) -> Bool { csv.is_table(csv.without_bom(text, true), ',', max_cells()) }
+
+// The library's limit on a row, which is more than any text can hold.
+spec fn max_cells() -> Int { csv.reader("", ',').max_cells }
+
 // True if the reader has passed exactly `count` of the text's rows.
 spec fn has_read(reader: csv.Reader, text: Str, count: Int) -> Bool {
   reader.separator_byte() == ','
     and not reader.is_exact()
+    and not reader.has_failed()
+    and reader.names.is_empty()
+    and reader.max_cells == max_cells()
+    and csv.is_table(reader.remaining(), ',', max_cells()) == is_csv(text)
     and count <= table_in(text).size
     and csv.table_of(reader.remaining(), ',') == table_in(text)[count..]
 }
@@ -213,6 +232,26 @@ pub spec fn cell_called(name: Str, header: [List<u8>], cells: [List<u8>]) -> [u8
   if column < cells.size { cells[column] } else { [] }
 }
 
+spec fn is_features_table(table: [List<List<u8>>], layout: Layout) -> Bool {
+  table.size > 0
+    and has_column(layout.entity, table[0])
+    and has_column(layout.cutoff, table[0])
+    and every heading in table[0] { trimmed(heading) != layout.label }
+}
+
+spec fn is_outcomes_table(table: [List<List<u8>>], layout: Layout) -> Bool {
+  table.size > 0
+    and has_column(layout.entity, table[0])
+    and has_column(layout.time, table[0])
+    and has_column(layout.label, table[0])
+    and every i in 1..table.size {
+      table[i].size == table[0].size
+        and trimmed(cell_called(layout.entity, table[0], table[i])) != ""
+        and times.span_of(trimmed(cell_called(layout.time, table[0], table[i])), layout.assume_utc)
+          is not none
+    }
+}
+
 pub spec fn Row.is_read_from(self, header: [List<u8>], cells: [List<u8>], layout: Layout) -> Bool {
   is_same_row(@cells, cells)
     and @fits_header == (cells.size == header.size)
@@ -222,11 +261,9 @@ pub spec fn Row.is_read_from(self, header: [List<u8>], cells: [List<u8>], layout
 }
 
 pub spec fn Features.is_read_from(self, table: [List<List<u8>>], layout: Layout) -> Bool {
-  table.size == 1 + @rows.size
+  is_features_table(table, layout)
+    and table.size == 1 + @rows.size
     and is_same_row(@header, table[0])
-    and has_column(layout.entity, table[0])
-    and has_column(layout.cutoff, table[0])
-    and column_called(layout.label, table[0]) == table[0].size
     and every i, row in @rows { row.is_read_from(table[0], table[i + 1], layout) }
 }
 
@@ -249,9 +286,6 @@ pub spec fn is_outcome_of(
 
 pub spec fn are_outcomes_of(outcomes: [Outcome], table: [List<List<u8>>], layout: Layout) -> Bool {
   table.size == 1 + outcomes.size
-    and has_column(layout.entity, table[0])
-    and has_column(layout.time, table[0])
-    and has_column(layout.label, table[0])
     and (every outcome in outcomes {
       any i in 1..table.size { is_outcome_of(outcome, table[0], table[i], layout) }
     })

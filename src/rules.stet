@@ -129,10 +129,15 @@ spec fn is_joined(example: Example, side: Side, input: Features, held: Escrow, s
   (any other in input.rows { other == row })
     and row.fits_header
     and split.side_of(row.entity, seed) == side
-    and row.cutoff is some(cutoff)
-    and any outcome in held.outcomes {
-      outcome.entity == row.entity and cutoff < outcome.time and outcome.has_label(example.label)
-    }
+    and has_later_outcome(example, held)
+}
+
+spec fn has_later_outcome(example: Example, held: Escrow) -> Bool {
+  example.row.cutoff is some(cutoff) and any outcome in held.outcomes {
+    outcome.entity == example.row.entity
+      and cutoff < outcome.time
+      and outcome.has_label(example.label)
+  }
 }
 
 proof fn set_keeps_rules(
@@ -195,7 +200,6 @@ proof fn row_keeps_rules(
   claim is_safely_labeled(set, row, table_of(features), table_of(outcomes), layout)
 
   spec given = table_of(features)
-  spec known = table_of(outcomes)
   spec feature = row[..row.size - 1]
   prove any other in given.rows { example.row.is_read_from(given.header, other, layout) }
   prove any other in given.rows { other == feature }
@@ -203,12 +207,23 @@ proof fn row_keeps_rules(
   prove row == feature + [example.label.bytes]
   prove set.value(row, layout.entity) == example.row.entity
   prove set.value(row, layout.cutoff) == example.row.cutoff_text
-  prove any outcome in known.rows {
-    cell_called(layout.label, known.header, outcome) == example.label
-      and known.value(outcome, layout.entity) == example.row.entity
+  outcome_is_in_file(example, held, table_in(outcomes), layout)
+}
+
+proof fn outcome_is_in_file(
+  example: Example,
+  held: Escrow,
+  table: [List<List<u8>>],
+  layout: Layout,
+) {
+  require inputs.are_outcomes_of(held.outcomes, table, layout), has_later_outcome(example, held)
+  require times.is_cutoff_of(example.row.cutoff, example.row.cutoff_text, layout.assume_utc)
+  claim any i in 1..table.size {
+    cell_called(layout.label, table[0], table[i]) == example.label
+      and trimmed(cell_called(layout.entity, table[0], table[i])) == example.row.entity
       and times.is_surely_before(
         example.row.cutoff_text,
-        known.value(outcome, layout.time),
+        trimmed(cell_called(layout.time, table[0], table[i])),
         layout.assume_utc,
       )
   }
