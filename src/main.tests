@@ -96,6 +96,29 @@ test "bad input is named, and nothing is written" with scenarios {
   })
 }
 
+test "each fault in a file has its own message" with scenarios {
+  (name, text, message) = each(
+    ("features", "", "there's no header row"),
+    ("features", "entity,cutoff,cutoff\n", "more than one column is called cutoff"),
+    (
+      "features",
+      "entity,cutoff,label\n",
+      "there's already a column called label, which the join adds",
+    ),
+    ("outcomes", "entity,time,label\n\n,2026-02-15,secret\n", "line 3: the entity is blank"),
+    (
+      "outcomes",
+      "entity,time,label\nann,secret\n",
+      "line 2: the row doesn't have one cell for each column",
+    ),
+  )
+  with_tool(() => {
+    write_file(name, text)
+    expect run_command(command) == failure(1, "{name}: {message}")
+    expect read_file("out/train.csv") is none
+  })
+}
+
 test "the seed is required, and has to be a whole number that fits" with scenarios {
   with_tool(() => {
     for seed in ["", "--seed x", "--seed -1", "--seed 18446744073709551616"] {

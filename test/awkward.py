@@ -1,0 +1,132 @@
+#!/usr/bin/env python3
+# Runs the built program on awkward cells and times, and works out all of its output from README.md
+# and NOTES.md. The proofs trust Stet's CSV, calendar and SipHash, so this uses other ones.
+import collections, csv, datetime, io, os, random, subprocess
+
+rng = random.Random(1)
+SECOND, DAY = 10**9, 86_400 * 10**9
+PIECES = ["a", "A", "7", "0", " ", ",", '"', "\n", "\r\n", "é", "e\u0301", "語", "\\.", "long" * 9]
+DATES = ["0001-01-03", "1969-12-31", "1970-01-01", "2024-02-29", "2024-03-01", "9999-12-29"]
+
+
+def siphash(seed, data):
+    mask = 2**64 - 1
+    v = [seed ^ 0x736F6D6570736575, 0x646F72616E646F6D, seed ^ 0x6C7967656E657261,
+         0x7465646279746573]
+
+    def rounds(count):
+        for a, b, shift in [(0, 1, 13), (2, 3, 16), (2, 1, 17), (0, 3, 21)] * count:
+            v[a] = (v[a] + v[b]) & mask
+            v[b] = (v[b] << shift | v[b] >> 64 - shift) & mask ^ v[a]
+            if b == 1:
+                v[a] = (v[a] << 32 | v[a] >> 32) & mask
+
+    data += bytes(7 - len(data) % 8) + bytes([len(data) % 256])
+    for at in range(0, len(data), 8):
+        word = int.from_bytes(data[at:at + 8], "little")
+        v[3] ^= word
+        rounds(2)
+        v[0] ^= word
+    v[2] ^= 0xFF
+    rounds(4)
+    return v[0] ^ v[1] ^ v[2] ^ v[3]
+
+
+def draw_text():
+    return "".join(rng.choices(PIECES, k=rng.randrange(4)))
+
+
+# Returns a time's text, and the first and the last nanosecond that it could mean.
+def draw_time():
+    midnight = datetime.datetime.fromisoformat(rng.choice(DATES))
+    start = midnight.toordinal() * DAY
+    if rng.random() < 0.4:
+        return midnight.date().isoformat(), start, start + DAY - 1
+    second = rng.choice([-1, 0, 43_200, 86_399, 86_400])
+    digits = rng.choice(["", "5", "000000001", "0000000009", "999999999", "9999999999999"])
+    zone, minutes = rng.choice([("Z", 0), ("", 0), ("+14:00", 840), ("-0930", -570)])
+    local = midnight + datetime.timedelta(seconds=second, minutes=minutes)
+    instant = start + second * SECOND + int(digits.ljust(9, "0")[:9])
+    return local.isoformat(rng.choice("T ")) + (digits and "." + digits) + zone, instant, instant
+
+
+# Adds a row in any of the ways that CSV allows, and returns the line that it starts on.
+def add_row(file, cells):
+    ending = rng.choice(["\n", "\r\n"])
+    file.write(ending * rng.choice([0, 0, 0, 1, 2]))
+    line = file.getvalue().count("\n") + 1
+    quoting = rng.choice([csv.QUOTE_MINIMAL, csv.QUOTE_ALL])
+    csv.writer(file, lineterminator=ending, quoting=quoting).writerow(cells)
+    return line
+
+
+def reason_or_label(cells, cutoff, own):
+    if len(cells) != 3:
+        return "wrong_cell_count", None
+    if not cells[1].strip():
+        return "blank_entity", None
+    if cutoff is None:
+        return "bad_cutoff", None
+    if not own:
+        return "no_outcome", None
+    later = [time for time, _ in own if cutoff < time]
+    if not later:
+        return "outcome_not_after_cutoff", None
+    labels = {label for time, label in own if time == min(later)}
+    if len(labels) > 1:
+        return "conflicting_labels", None
+    label = labels.pop()
+    return (None, label) if label.strip() else ("blank_label", None)
+
+
+def check(seed):
+    ids = [draw_text() for _ in range(300)]
+    features, outcomes = io.StringIO(newline=""), io.StringIO(newline="")
+    known = collections.defaultdict(list)
+    add_row(outcomes, ["label", "time", "note", "entity"])
+    for entity in rng.choices([entity for entity in ids if entity.strip()], k=600):
+        (text, first, _), label = draw_time(), draw_text()
+        add_row(outcomes, [label, text, draw_text(), entity])
+        known[entity.strip()].append((first, label))
+
+    header = ['a "note",\nhere', " entity", "cutoff"]
+    expected = {"train": [header + ["label"]], "test": [header + ["label"]],
+                "withheld": [["line", "entity", "cutoff", "reason"]]}
+    add_row(features, header)
+    for entity in rng.choices(ids, k=2000):
+        text, _, cutoff = draw_time() if rng.random() < 0.9 else (draw_text(), None, None)
+        cells = [draw_text(), entity, text] + ["extra"] * (rng.random() < 0.05)
+        line = add_row(features, cells)
+        reason, label = reason_or_label(cells, cutoff, known[entity.strip()])
+        if reason:
+            expected["withheld"].append([str(line), entity.strip(), text.strip(), reason])
+        else:
+            in_test = siphash(seed, entity.strip().encode()) % 5 == 0
+            expected["test" if in_test else "train"].append(cells + [label])
+
+    for name, contents in [("features", features), ("outcomes", outcomes)]:
+        with open(name, "w", newline="", encoding=rng.choice(["utf-8", "utf-8-sig"])) as file:
+            file.write(contents.getvalue())
+    command = [os.environ["PROGRAM"], "features", "outcomes", "--assume-utc",
+               "--seed", str(seed), "--out", f"out{seed}"]
+    printed = subprocess.run(command, check=True, timeout=60, capture_output=True, text=True).stdout
+
+    for name, rows in expected.items():
+        with open(f"out{seed}/{name}.csv", newline="", encoding="utf-8") as file:
+            found = list(csv.reader(file, strict=True))
+        assert len(rows) > 1, f"the input has no rows for {name}"
+        for found_row, row in zip(found, rows):
+            assert found_row == row, (seed, name, found_row, row)
+        assert len(found) == len(rows), (seed, name)
+
+    reasons = collections.Counter(row[3] for row in expected["withheld"][1:])
+    assert len(reasons) == 7, f"the input gives only {sorted(reasons)}"
+    assert printed.splitlines() == (
+        ["read: 2000"]
+        + [f"{name}: {len(rows) - 1}" for name, rows in expected.items()]
+        + [f"  {reason}: {count}" for reason, count in sorted(reasons.items())]
+    ), printed
+
+
+for seed in [0, 1, 0x0123_4567_89AB_CDEF, 2**64 - 1]:
+    check(seed)
