@@ -31,8 +31,6 @@ fn add_line<E>(line: [u8], add: fn([u8]) fails E) { add(line) }
 fn example_line(example: Example) -> Text {
   claim result == line_of(example.row.cells + [example.label])
 
-  proof label_changes_no_cell(example.row.cells, example.label, example.row.cells.size)
-
   // The empty cell gives the comma. Without it, the label would be quoted as a row's only cell is.
   "{example.row.record}{csv_line(["", example.label])}"
 }
@@ -118,9 +116,4 @@ proof fn has_no_bom(cells: [Text], count: Int, rest: [u8]) {
   if count > 1 {
     has_no_bom(cells, count - 1, "," + csv.format_cell(cells[count - 1], false, ',') + rest)
   }
-}
-
-proof fn label_changes_no_cell(cells: [Text], label: Text, count: Int) {
-  require 0 <= count <= cells.size, any cell in cells { cell.size > 2 }
-  claim csv.format_row(cells + [label], count, ',') == csv.format_row(cells, count, ',')
 }

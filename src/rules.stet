@@ -159,7 +159,6 @@ proof fn set_keeps_rules(
   claim leaks_no_label(set, table_of(features), table_of(outcomes), layout)
 
   set_reads_back(input.header + [layout.label], examples)
-  prove set.header == table_of(features).header + [layout.label.bytes]
   prove every i, row in set.rows {
     set.value(row, layout.entity) == examples[i].row.entity
       and is_safely_labeled(set, row, table_of(features), table_of(outcomes), layout)
