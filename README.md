@@ -60,20 +60,40 @@ line, and 3 if it couldn't save. It works in memory: 10 million rows and 5 milli
 took 52 seconds and 2.8 GB.
 
 ## What's proved
-A file that's accepted yields as many rows or outcomes as it holds. For any rows, outcomes and seed
-that have been read, the join guarantees that:
-- No entity is in both sets, and an entity's set depends only on its id and the seed.
-- Every label is that of the entity's first outcome strictly after the row's cutoff.
-- Every row is in exactly one of the training set, the test set and the report.
-- A withheld row has one reason, and that reason is true of it.
+For any two inputs and any options, the lines that a successful run writes, read back as CSV, keep
+these rules. src/rules.stet states them on the files' cells.
+- No entity is in both `train.csv` and `test.csv`, and its file depends only on its id and the seed.
+- Each row of those two has a feature row's cells, unchanged, and then a label. That label comes
+  from a row of the outcomes with the same entity, and a time strictly after the cutoff.
+- Where either time is only a date, that's so whatever moment of the day was meant.
+- The three files together have as many rows as the features.
+
+These are proved of each step, and so is that a run hands each step's result to the next:
+- **Reading.** An input's text is refused just when it has broken CSV, a header that won't do or a
+  bad outcome. Otherwise no row is lost, and each value comes from its own row and named column.
+- **Times.** A date is the last nanosecond of its UTC day as a cutoff, and the first as an outcome's
+  time. A timestamp is the instant that it names, to the nanosecond.
+- **Joining.** A label is that of the entity's first outcome after the cutoff. A row is withheld
+  just when one of the reasons above is true of it, and it gets the first. Each row goes to exactly
+  one file, and each file has its rows in the order that they were read.
+- **Writing.** Each file is given its own rows, all of them and no others, whatever commas, quotes
+  or line breaks they hold. A run saves one folder at most, and writes no file outside that save.
+
+The proofs start at the parsed options and the text that was read, and stop at the lines that are
+handed over to be saved. They take Stet's libraries as given, with their definitions of CSV, dates,
+timestamps and whitespace. They don't say that a run finishes: a few indexes and sums are checked
+at run time, and would stop it.
 
 ## What's only tested
-- Which files are accepted, finding their columns, and turning cells into ids, times and labels.
-- Passing the options and the inputs to the join, and writing its result as CSV and as counts.
-  Whole runs are compared with a simple model, and one of 500,000 rows is checked row by row.
-- That a row with several faults gets the first reason.
-- That a fifth of the entities go to test, and that a seed keeps its split in later releases.
-- That the three files appear together, despite a kill, a power cut, a failing disk or a second run.
+- Parsing the command line, and reading the inputs from the disk as UTF-8.
+- That the lines which are handed over reach their files, and that the three files appear together,
+  despite a kill, a power cut, a failing disk or a second run.
+- Line numbers, the spelling of the reasons, the printed counts, error messages, and which exit code
+  a failure gets.
+- That the hash is SipHash, that a fifth of the entities go to test, and that a seed keeps its split
+  in later releases.
+- That another CSV reader and calendar agree with Stet's. Runs on awkward cells and times are
+  compared with a model in Python, and one of 500,000 rows is checked row by row.
 
 Nothing can check that your features were really computed before their cutoffs, or that two
 different ids aren't the same customer.

@@ -183,7 +183,7 @@ pub spec fn table_in(text: [u8]) -> List<List<List<u8>>> {
 // True if the file's quotes and line breaks are all in order.
 spec fn is_csv(text: [u8]) -> Bool { csv.is_table(csv.without_bom(text, true), ',', max_cells()) }
 
-// The library's limit on a row, which is more than any text can hold.
+// The library's value for "no limit", which it doesn't export.
 spec fn max_cells() -> Int { csv.reader("", ',').max_cells }
 
 // True if the reader has passed exactly `count` of the text's rows.
