@@ -39,3 +39,19 @@ expect_text err 'no such file or folder'
 
 expect_exit 0 "$PROGRAM" --help
 expect_text out usage
+
+# The folder is what a run is for, so losing the printed counts doesn't make it a failure.
+expect_saved_without_counts() {
+  code=0
+  "$PROGRAM" features.csv outcomes.csv --seed 1 --out "$1" 2> err || code=$?
+  [ "$code" = 0 ] || { echo "$1: expected exit code 0, but got $code: $(cat err)" >&2; exit 1; }
+  diff -r first "$1" >&2
+  expect_text err "saved $1, but couldn't print the counts" >&2
+}
+
+expect_saved_without_counts full_disk > /dev/full
+expect_saved_without_counts no_output >&-
+
+mkfifo pipe
+: < pipe &
+{ wait; expect_saved_without_counts closed_pipe; } > pipe
