@@ -13,6 +13,9 @@ claim never uses files except [files.read, file_trees.save_tree_with, TreeWriter
 claim before file_trees.save_tree_with(_) inside save { file_trees.save_tree_with never called }
 claim before save(_) inside run { save never called }
 
+// Any other way to print lets the runtime replace the exit code when the output is lost.
+claim never uses Console except [cli.read, cli.report, io.write_stdout]
+
 // Labels feature rows with the outcomes that came after them, and splits them by entity into a
 // training set and a test set.
 data Options {
@@ -185,7 +188,7 @@ fn main() -> u8 {
   }
 
   // Given a valid command line, it exits with 0 just when the folder was saved.
-  claim not cli.read<Options> returned _ or (result == 0) == (run returned _)
+  claim not cli.read<Options> returned _ or (result == 0) == (save returned _)
 
   options = cli.read<Options>("label-escrow") catch e { return cli.report(e) }
   run(options) catch failure {
