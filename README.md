@@ -55,9 +55,10 @@ A time is a date, or an RFC 3339 timestamp with an offset. Add `--assume-utc` to
 offset, such as `2026-03-01 09:30:00`. A date is a day in UTC: as a cutoff it means the end of that
 day, and as an outcome's time, the start. So a row cut off on a date never gets that day's label.
 
-It exits with 0 even if rows were withheld, 1 for an input that it can't use, 2 for a wrong command
-line, and 3 if it couldn't save. It works in memory: 10 million rows and 5 million outcomes (800 MB)
-took 52 seconds and 2.8 GB.
+It exits with 0 once the folder is saved, even if rows were withheld or the counts couldn't be
+printed. It exits with 1 for an input that it can't use, 2 for a wrong command line, and 3 if it
+couldn't save. It works in memory: 10 million rows and 5 million outcomes (800 MB) took 52 seconds
+and 2.8 GB.
 
 ## What's proved
 For any two inputs and any options, the lines that a successful run writes, read back as CSV, keep

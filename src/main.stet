@@ -163,7 +163,14 @@ fn run(options: Options) {
   dataset = join.join(features.rows, held, options.seed)
   proof rules.follow_from_the_join(features, held, layout, options.seed, dataset)
   save(options.out, features.header + [layout.label], dataset)
-  Console.print(outputs.summary(features.rows.size, dataset))
+  print_counts(options.out, outputs.summary(features.rows.size, dataset))
+}
+
+// The folder is saved by now, so losing the counts is only worth a warning.
+fn print_counts(folder: cli.File, counts: Str) {
+  io.write_stdout("{counts}\n") catch e {
+    print_message("saved {folder.text()}, but couldn't print the counts: {e.unquoted()}")
+  }
 }
 
 spec fn Options.is_layout(self, layout: Layout) -> Bool {
@@ -178,8 +185,11 @@ spec fn is_text_of(file: cli.File, text: Str) -> Bool {
   any read_input(named) returned contents { identical(named, file) and contents == text }
 }
 
+fn print_message(message: Str) { Log.line("label-escrow: {system.unquoted_line(message)}") }
+
 fn report_error(exit_code: u8, message: Str) -> u8 {
-  io.report(exit_code, "label-escrow: {system.unquoted_line(message)}")
+  print_message(message)
+  exit_code
 }
 
 fn main() -> u8 {
