@@ -58,6 +58,18 @@ test "the columns can have other names" with scenarios {
   })
 }
 
+// Joining exported files end to end leaves their byte-order marks at the start of rows.
+test "a byte-order mark before an id doesn't make it another entity" with scenarios {
+  with_tool(() => {
+    write_file("features", "entity,cutoff\nann,2026-01-01\n\u{feff}ann,2026-01-02\n")
+    write_file("outcomes", "entity,time,label\n\u{feff}ann,2026-02-01,next\nann,2026-03-01,later\n")
+    expect run_command(command).exit_code == 0
+    expect read_file("out/train.csv") == "entity,cutoff,label\n"
+    expect read_file("out/test.csv")
+      == "entity,cutoff,label\nann,2026-01-01,next\n\"\u{feff}ann\",2026-01-02,next\n"
+  })
+}
+
 test "times with no offset are only read with --assume-utc" with scenarios {
   with_tool(() => {
     write_file("features", "entity,cutoff\ncy,2026-01-31 09:00:00\n")
