@@ -1,9 +1,9 @@
 // Reads the CSV input files.
 import csv
 import time { Timestamp }
-import unicode
 import ./escrow { Escrow, Outcome }
 import ./times
+import ./whitespace
 
 // The names of the columns that the join uses, and how their times are written.
 pub data Layout {
@@ -140,7 +140,9 @@ pub fn read_features(text: Str, layout: Layout) -> Features {
 
 // A short row may not reach the column.
 fn trimmed_cell(cells: [Text], column: Int) -> Str {
-  if cells.get(column) is some(cell) { unicode.trim(cell) } else { "" }
+  claim if cells.get(column) is some(cell) { result == trimmed(cell) } else { result == "" }
+
+  if cells.get(column) is some(cell) { whitespace.trim(cell) } else { "" }
 }
 
 fn record_of(cells: [Text]) -> Text {
@@ -171,7 +173,7 @@ fn find_column(header: [Text], name: Str) -> Int {
   header.find_where(heading => is_called(heading, name)) else fail Problem.missing_column(name)
 }
 
-fn is_called(heading: Str, name: Str) -> Bool { unicode.trim(heading) == name }
+fn is_called(heading: Str, name: Str) -> Bool { whitespace.trim(heading) == name }
 
 // The rest defines the terms that the claims use. They see a row as the bytes of its cells.
 
@@ -204,7 +206,7 @@ pub spec fn is_same_row(cells: [Text], found: [List<u8>]) -> Bool {
 
 // The cell without the whitespace around it. Every cell that a file can have passes the test here.
 pub spec fn trimmed(cell: [u8]) -> [u8] {
-  if cell.size <= Size.max_items() and is_utf8(cell) { unicode.trim(cell).bytes } else { cell }
+  if cell.size <= Size.max_items() and is_utf8(cell) { whitespace.trim(cell).bytes } else { cell }
 }
 
 // The position of the first column with this name, or the header's size if there's none.

@@ -5,7 +5,8 @@ import collections, csv, datetime, io, os, random, subprocess
 
 rng = random.Random(1)
 SECOND, DAY = 10**9, 86_400 * 10**9
-PIECES = ["a", "A", "7", "0", " ", ",", '"', "\n", "\r\n", "é", "e\u0301", "語", "\\.", "long" * 9]
+PIECES = ["a", "A", "7", "0", " ", ",", '"', "\n", "\r\n", "é", "e\u0301", "語", "\\.", "long" * 9,
+          "\u00a0", "\u200b", "\ufeff"]
 DATES = ["0001-01-03", "1969-12-31", "1970-01-01", "2024-02-29", "2024-03-01", "9999-12-29"]
 
 
@@ -30,6 +31,10 @@ def siphash(seed, data):
     v[2] ^= 0xFF
     rounds(4)
     return v[0] ^ v[1] ^ v[2] ^ v[3]
+
+
+def trim(text):
+    return text.strip(" \r\n\u00a0\u200b\ufeff")
 
 
 def draw_text():
@@ -63,7 +68,7 @@ def add_row(file, cells):
 def reason_or_label(cells, cutoff, own):
     if len(cells) != 3:
         return "wrong_cell_count", None
-    if not cells[1].strip():
+    if not trim(cells[1]):
         return "blank_entity", None
     if cutoff is None:
         return "bad_cutoff", None
@@ -76,7 +81,7 @@ def reason_or_label(cells, cutoff, own):
     if len(labels) > 1:
         return "conflicting_labels", None
     label = labels.pop()
-    return (None, label) if label.strip() else ("blank_label", None)
+    return (None, label) if trim(label) else ("blank_label", None)
 
 
 def check(seed):
@@ -84,10 +89,10 @@ def check(seed):
     features, outcomes = io.StringIO(newline=""), io.StringIO(newline="")
     known = collections.defaultdict(list)
     add_row(outcomes, ["label", "time", "note", "entity"])
-    for entity in rng.choices([entity for entity in ids if entity.strip()], k=600):
+    for entity in rng.choices([entity for entity in ids if trim(entity)], k=600):
         (text, first, _), label = draw_time(), draw_text()
         add_row(outcomes, [label, text, draw_text(), entity])
-        known[entity.strip()].append((first, label))
+        known[trim(entity)].append((first, label))
 
     header = ['a "note",\nhere', " entity", "cutoff"]
     expected = {"train": [header + ["label"]], "test": [header + ["label"]],
@@ -97,11 +102,11 @@ def check(seed):
         text, _, cutoff = draw_time() if rng.random() < 0.9 else (draw_text(), None, None)
         cells = [draw_text(), entity, text] + ["extra"] * (rng.random() < 0.05)
         line = add_row(features, cells)
-        reason, label = reason_or_label(cells, cutoff, known[entity.strip()])
+        reason, label = reason_or_label(cells, cutoff, known[trim(entity)])
         if reason:
-            expected["withheld"].append([str(line), entity.strip(), text.strip(), reason])
+            expected["withheld"].append([str(line), trim(entity), trim(text), reason])
         else:
-            in_test = siphash(seed, entity.strip().encode()) % 5 == 0
+            in_test = siphash(seed, trim(entity).encode()) % 5 == 0
             expected["test" if in_test else "train"].append(cells + [label])
 
     for name, contents in [("features", features), ("outcomes", outcomes)]:
