@@ -20,6 +20,8 @@
 ## Other rules
 - Whitespace around an id, a time or a column's name is ignored. Otherwise ids are compared exactly,
   so `Ann` and `ann`, or `7` and `007`, are different entities.
+- Whitespace is Unicode's, along with U+200B to U+200D, U+2060 and the byte-order mark U+FEFF. An id
+  or a label that has nothing else is blank.
 - The seed is required, and is a whole number from 0 to 2^64 - 1. It and eight zero bytes make the
   SipHash-2-4 key, little-endian. An entity goes to test if its id's hash is a multiple of 5.
 - Rows keep their order and their cells. Repeated rows are all kept, and rows can share an outcome.
