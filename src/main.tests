@@ -58,6 +58,14 @@ test "the columns can have other names" with scenarios {
   })
 }
 
+test "a column can be named just as its header spells it" with scenarios {
+  with_tool(() => {
+    write_file("features", "entity, as_of\ncy, 2026-01-31\n")
+    expect run_command("{command} --cutoff-column ' as_of'")
+      == CommandResult { stdout: "read: 1\ntrain: 1\ntest: 0\nwithheld: 0\n" }
+  })
+}
+
 // Joining exported files end to end leaves their byte-order marks at the start of rows.
 test "a byte-order mark before an id doesn't make it another entity" with scenarios {
   with_tool(() => {
