@@ -66,6 +66,38 @@ test "a column can be named just as its header spells it" with scenarios {
   })
 }
 
+table Padding | text: Str {
+  nothing     | ""
+  spaces      | "  "
+  tab         | "\t"
+  no_break    | "\u{a0}"
+  zero_width  | "\u{200b}"
+}
+
+fn padded(name: Str, padding: (Padding, Padding)) -> Text {
+  "{padding.0.text}{name}{padding.1.text}"
+}
+
+test "whitespace around a name never matters, in a header or in an option" (
+  in_header: (Padding, Padding),
+  in_option: (Padding, Padding),
+) with scenarios {
+  [id, as_of, seen, left] =
+    ["id", "as_of", "seen", "left"].map(name => padded(name, in_header)) else panic("four names")
+  names = [("entity", "id"), ("cutoff", "as_of"), ("time", "seen"), ("label", "left")]
+  options = names.map(((option, name)) => "--{option}-column '{padded(name, in_option)}'").join(" ")
+  with_tool(() => {
+    write_file("outcomes", "{id},{seen},{left}\ncy,2026-02-15,1\n")
+    write_file("features", "{id},{as_of},{left}\ncy,2026-01-31,0\n")
+    expect run_command("{command} {options}")
+      == failure(1, "features: there's already a column called left, which the join adds")
+
+    write_file("features", "{id},{as_of}\ncy,2026-01-31\n")
+    expect run_command("{command} {options}").exit_code == 0
+    expect read_file("out/train.csv") == "{id},{as_of},left\ncy,2026-01-31,1\n"
+  })
+}
+
 // Joining exported files end to end leaves their byte-order marks at the start of rows.
 test "a byte-order mark before an id doesn't make it another entity" with scenarios {
   with_tool(() => {
