@@ -7,6 +7,7 @@ import ./inputs { Layout }
 import ./join { Dataset }
 import ./outputs
 import ./rules
+import ./whitespace
 
 // A run writes nothing but the one folder, so its files can't come from different joins.
 claim never uses files except [files.read, file_trees.save_tree_with, TreeWriter.add_file]
@@ -36,10 +37,10 @@ Options is cli.Cli {
 
 fn Options.layout(self) -> Layout {
   Layout {
-    entity: @entity_column,
-    cutoff: @cutoff_column,
-    time: @time_column,
-    label: @label_column,
+    entity: whitespace.trim(@entity_column),
+    cutoff: whitespace.trim(@cutoff_column),
+    time: whitespace.trim(@time_column),
+    label: whitespace.trim(@label_column),
     assume_utc: @assume_utc,
   }
 }
@@ -142,7 +143,7 @@ fn run(options: Options) {
   claim before save(folder, header, saved) {
     identical(folder, options.out)
       and (last inputs.read_features returned found
-        and header == found.header + [options.label_column])
+        and header == found.header + [options.layout().label])
       and (last join.join returned joined and identical(saved, joined))
   }
 
@@ -174,10 +175,10 @@ fn print_counts(folder: cli.File, counts: Str) {
 }
 
 spec fn Options.is_layout(self, layout: Layout) -> Bool {
-  layout.entity == @entity_column
-    and layout.cutoff == @cutoff_column
-    and layout.time == @time_column
-    and layout.label == @label_column
+  layout.entity == whitespace.trim(@entity_column)
+    and layout.cutoff == whitespace.trim(@cutoff_column)
+    and layout.time == whitespace.trim(@time_column)
+    and layout.label == whitespace.trim(@label_column)
     and layout.assume_utc == @assume_utc
 }
 
