@@ -52,6 +52,9 @@ fn read_input(file: cli.File) -> Text {
     any io.read_text(path) returned text { identical(path, file.path()) and text == result }
   }
 
+  claim if fails { io.read_text failed }
+  claim before io.read_text(_, max_bytes) { max_bytes == system.no_limit }
+
   io.read_text(file.path()) catch e { fail Failure.bad_input(e.unquoted()) }
 }
 
@@ -64,6 +67,7 @@ fn invalid(file: cli.File, problem: inputs.Problem) -> Failure {
 fn save(folder: cli.File, header: [Text], dataset: Dataset) {
   claim before file_trees.save_tree_with(path) { identical(path, folder.path()) }
   claim if succeeds { file_trees.save_tree_with returned _ }
+  claim if fails { file_trees.save_tree_with failed }
 
   // The folder gets these three files, and each is filled with its own part of the dataset.
   claim before TreeWriter.add_file(_, name) {
@@ -149,6 +153,11 @@ fn run(options: Options) {
 
   claim if succeeds { save returned _ }
 
+  // It only gives up if a file can't be read, is refused by its reader, or can't be saved.
+  claim if fails {
+    read_input failed or inputs.read_features failed or inputs.read_outcomes failed or save failed
+  }
+
   layout = options.layout()
   features = inputs.read_features(
     read_input(options.features),
@@ -198,8 +207,8 @@ fn main() -> u8 {
     any cli.read<Options> returned parsed { identical(given, parsed) }
   }
 
-  // Given a valid command line, it exits with 0 just when the folder was saved.
-  claim not cli.read<Options> returned _ or (result == 0) == (save returned _)
+  // A valid command line is always run, and exits with 0 just when the folder was saved.
+  claim not cli.read<Options> returned _ or (run called and (result == 0) == (save returned _))
 
   options = cli.read<Options>("label-escrow") catch e { return cli.report(e) }
   run(options) catch failure {
