@@ -1,4 +1,6 @@
 // label-escrow FEATURES OUTCOMES --seed N --out FOLDER
+must not panic
+
 import cli
 import file_trees { TreeWriter }
 import io
