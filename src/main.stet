@@ -70,6 +70,7 @@ fn save(folder: cli.File, header: [Text], dataset: Dataset) {
   claim before file_trees.save_tree_with(path) { identical(path, folder.path()) }
   claim if succeeds { file_trees.save_tree_with returned _ }
   claim if fails { file_trees.save_tree_with failed }
+  claim before file_trees.save_tree_with(_, options) { not options.replace_target }
 
   // The folder gets these three files, and each is filled with its own part of the dataset.
   claim before TreeWriter.add_file(_, name) {
