@@ -1,11 +1,27 @@
 # Notes
 
 ## Open questions about the spec
+- **Is a date a day in UTC?** It's taken as one, even without `--assume-utc`. If your dates are
+  local and the other file has timestamps, **that can leak a label.** A row cut off on `2026-03-01`
+  in New York gets the label of an outcome at `2026-03-01T19:00:00-05:00`, the same evening. A row
+  cut off at `2026-03-02T08:00:00+09:00` gets that of one dated `2026-03-02`. The alternative is to
+  refuse a run that mixes dates and timestamps, unless it's told the dates' time zone.
+- **Should a row be withheld if a date hides which outcome came next?** It isn't. With `churned`
+  dated `2026-03-01` and `renewed` in September, a row cut off on that date, or at 10:00 that day,
+  gets `renewed`. And a dated outcome counts as earlier than a timed one later in the same day.
+  Nothing leaks, but the label may not be the next one. The alternative is to withhold such rows,
+  with a new reason.
 - **What share goes to test?** The spec gives none, and says that a split depends *only* on the id
   and the seed. So the share is fixed, at one entity in five, and there's no option to change it.
 - **Which label does a row get if its entity has several outcomes?** The first one after the cutoff,
   however far ahead. An earlier outcome doesn't disqualify the row. That suits events that repeat,
   such as purchases. For one that can only happen once, give each entity one outcome.
+- **Are ids that look alike one entity?** Only if they differ in nothing but the whitespace around
+  them. So `Ann` and `ann`, `7` and `7.0`, or `zoë` with its accent encoded in two ways can be in
+  different sets. Folding them together could join real customers, and would change old splits.
+- **Should a leap second be a time?** It's valid RFC 3339, but here one in the outcomes refuses the
+  run. The alternative is to read it as the next second in a cutoff, and the one before in an
+  outcome.
 
 ## Rules that must always hold
 1. No entity appears in both the training and the test output.
@@ -25,13 +41,18 @@
 - The seed is required, and is a whole number from 0 to 2^64 - 1. It and eight zero bytes make the
   SipHash-2-4 key, little-endian. An entity goes to test if its id's hash is a multiple of 5.
 - Rows keep their order and their cells. Repeated rows are all kept, and rows can share an outcome.
-- Blank lines aren't rows. A row's line number is the line that it starts on, counting from 1.
+- Empty lines aren't rows, but a line of spaces is a row with one cell. A row's line number is the
+  line that it starts on, counting from 1.
 - Output lines end in LF, and cells are quoted only where they have to be.
-- An outcome's time and its other columns are never written, and the report has no labels.
+- Of an outcome, only the column that's named as the label is written. The report has no labels.
 - Outcomes of one entity at the same time count as one if their labels are exactly the same.
 - One outcome with the wrong number of cells, a blank entity or a bad time refuses the whole run,
   since skipping it could give rows a later outcome's label.
 - Broken quoting in either file refuses the run, and so does a needed column that's missing or
   repeated, or a features file that already has a column with the label's name.
 - Times are compared to the nanosecond, and any further digits are dropped, never rounded.
-- A leap second (`23:59:60`) counts as a bad time.
+- A leap second (`23:59:60`) counts as a bad time, as does one outside the years 0 to 9999 in UTC.
+- `--out` can't be a link, or end in `.`. An empty folder there is replaced by a new one, which has
+  its permissions less the umask, but not its group or its access list.
+- A run that's killed while it saves leaves `.partial-tree-of-NAME` beside `--out`, with part of the
+  data. The next run with the same `--out` removes it.

@@ -53,7 +53,9 @@ Both inputs are UTF-8 CSV with a header. If your columns have other names, give 
 
 A time is a date, or an RFC 3339 timestamp with an offset. Add `--assume-utc` to accept ones with no
 offset, such as `2026-03-01 09:30:00`. A date is a day in UTC: as a cutoff it means the end of that
-day, and as an outcome's time, the start. So a row cut off on a date never gets that day's label.
+day, and as an outcome's time, the start. **If your dates are local days and you also have
+timestamps, write the dates as timestamps with an offset.** Otherwise a row can get the label of an
+outcome from before its cutoff, on the same local day.
 
 It exits with 0 once the folder is saved, even if rows were withheld or the counts couldn't be
 printed. It exits with 1 for an input that it can't use, 2 for a wrong command line, and 3 if it
@@ -61,34 +63,37 @@ couldn't save. It works in memory: 10 million rows and 5 million outcomes (800 M
 and 2.8 GB.
 
 ## What's proved
-For any two inputs and any options, the lines that a successful run writes, read back as CSV, keep
-these rules. src/rules.stet states them on the files' cells.
+For any two inputs and any options, the lines that a successful run makes for its files, read back
+as CSV, keep these rules. src/rules.stet states them on the files' cells.
 - No entity is in both `train.csv` and `test.csv`, and its file depends only on its id and the seed.
 - Each row of those two has a feature row's cells, unchanged, and then a label. That label comes
   from a row of the outcomes with the same entity, and a time strictly after the cutoff.
-- Where either time is only a date, that's so whatever moment of the day was meant.
+- Where either time is only a date, that's so whatever moment of that UTC day was meant.
 - The three files together have as many rows as the features.
 
 These are proved of each step, and so is that a run hands each step's result to the next:
 - **Reading.** An input's text is refused just when it has broken CSV, a header that won't do or a
   bad outcome. Otherwise no row is lost, and each value comes from its own row and named column.
+  An id, a time or a column's name loses the whitespace around it, and nothing else.
 - **Times.** A date is the last nanosecond of its UTC day as a cutoff, and the first as an outcome's
   time. A timestamp is the instant that it names, to the nanosecond.
-- **Joining.** A label is that of the entity's first outcome after the cutoff. A row is withheld
-  just when one of the reasons above is true of it, and it gets the first. Each row goes to exactly
-  one file, and each file has its rows in the order that they were read.
-- **Writing.** Each file is given its own rows, all of them and no others, whatever commas, quotes
-  or line breaks they hold. A run saves one folder at most, and writes no file outside that save.
+- **Joining.** With times read that way, a label is that of the entity's first outcome after the
+  cutoff. A row is withheld just when one of the reasons above is true of it, and it gets the first.
+  Each row goes to exactly one file, and each file has its rows in the order that they were read.
+- **Writing.** The lines that are made for each file are its own rows, all of them and no others,
+  whatever commas, quotes or line breaks they hold. A run saves one folder at most, never asks to
+  replace one that has files in it, and writes no file outside that save.
+- **Ending.** A run with valid options fails only if an input can't be read or is refused, or the
+  save fails. It exits with 0 just when the save succeeds, and no input makes it panic.
 
 The proofs start at the parsed options and the text that was read, and stop at the lines that are
-handed over to be saved. They take Stet's libraries as given, with their definitions of CSV, dates,
-timestamps and whitespace. They don't say that a run finishes: a few indexes and sums are checked
-at run time, and would stop it.
+made for each file. They take Stet's libraries as given, with their definitions of CSV, dates,
+timestamps and whitespace. They don't say that a run finishes, or that it has enough memory.
 
 ## What's only tested
 - Parsing the command line, and reading the inputs from the disk as UTF-8.
-- That the lines which are handed over reach their files, and that the three files appear together,
-  despite a kill, a power cut, a failing disk or a second run.
+- That those lines, and nothing else, reach their files.
+- That the three files appear together, despite a kill, a power cut, a failing disk or a second run.
 - Line numbers, the spelling of the reasons, the printed counts, error messages, and which exit code
   a failure gets.
 - That the hash is SipHash, that a fifth of the entities go to test, and that a seed keeps its split
