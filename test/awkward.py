@@ -5,8 +5,8 @@ import collections, csv, datetime, io, os, random, subprocess
 
 rng = random.Random(1)
 SECOND, DAY = 10**9, 86_400 * 10**9
-PIECES = ["a", "A", "7", "0", " ", ",", '"', "\n", "\r\n", "é", "e\u0301", "語", "\\.", "long" * 9,
-          "\u00a0", "\u200b", "\ufeff"]
+PIECES = ["a", "A", "7", "0", " ", ",", '"', "\n", "\r\n", "é", "e\u0301", "語", "\\.",
+          "long" * 9, "\u00a0", "\u200b", "\ufeff"]
 DATES = ["0001-01-03", "1969-12-31", "1970-01-01", "2024-02-29", "2024-03-01", "9999-12-29"]
 
 
