@@ -122,6 +122,21 @@ test "times with no offset are only read with --assume-utc" with scenarios {
   })
 }
 
+test "a row dated in local days doesn't get the label of that same evening" with scenarios {
+  with_tool(() => {
+    write_file("features", "entity,cutoff\ncy,2026-03-01\n")
+    write_file("outcomes", "entity,time,label\ncy,2026-03-01T19:00:00-05:00,churned\n")
+    unzoned = run_command(command)
+    expect read_file("out/train.csv") is none
+    expect unzoned.exit_code == 1
+      and unzoned.stdout == ""
+      and unzoned.stderr.contains("--date-zone")
+
+    expect run_command("{command} --date-zone America/New_York").stdout
+      == "read: 1\ntrain: 0\ntest: 0\nwithheld: 1\n  outcome_not_after_cutoff: 1\n"
+  })
+}
+
 test "with no rows, each file has just its header" with scenarios {
   with_tool(() => {
     write_file("features", "entity,cutoff\n")
