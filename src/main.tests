@@ -2,6 +2,7 @@
 import server/scenarios {
   CommandResult, check_all_or_nothing, check_concurrent, read_file, run_command, write_file,
 }
+import time
 
 const features = """
   entity,cutoff,spend
@@ -134,6 +135,42 @@ test "a row dated in local days doesn't get the label of that same evening" with
 
     expect run_command("{command} --date-zone America/New_York").stdout
       == "read: 1\ntrain: 0\ntest: 0\nwithheld: 1\n  outcome_not_after_cutoff: 1\n"
+  })
+}
+
+// What each place's clocks are set to in early July 2026.
+table Place  | zone: Str            | offset: Str {
+  greenwich  | "UTC"                | "Z"
+  new_york   | "America/New_York"   | "-04:00"
+  st_johns   | "America/St_Johns"   | "-02:30"
+  pago_pago  | "Pacific/Pago_Pago"  | "-11:00"
+  kathmandu  | "Asia/Kathmandu"     | "+05:45"
+  tokyo      | "Asia/Tokyo"         | "+09:00"
+  kiritimati | "Pacific/Kiritimati" | "+14:00"
+}
+
+type JulyDay = Int where 1 <= it <= 3
+
+test "wherever the user is, a date and a timestamp give a label only across a local midnight" (
+  place: Place,
+  cutoff_day: JulyDay,
+  outcome_day: JulyDay,
+  clock: time.TimeOfDay,
+  cutoff_is_date: Bool,
+) with scenarios {
+  within_day = "T{clock}{place.offset}"
+  cutoff = "2026-07-0{cutoff_day}{if cutoff_is_date { "" } else { within_day }}"
+  outcome = "2026-07-0{outcome_day}{if cutoff_is_date { within_day } else { "" }}"
+  with_tool(() => {
+    write_file("features", "entity,cutoff\ncy,{cutoff}\n")
+    write_file("outcomes", "entity,time,label\ncy,{outcome},1\n")
+
+    // Until it's told the zone, no answer is right for every place.
+    expect run_command(command).exit_code == 1 and read_file("out/train.csv") is none
+
+    expect run_command("{command} --date-zone {place.zone}").exit_code == 0
+    labeled = if cutoff_day < outcome_day { "cy,{cutoff},1\n" } else { "" }
+    expect read_file("out/train.csv") == "entity,cutoff,label\n{labeled}"
   })
 }
 
