@@ -1,12 +1,12 @@
 // Holds the outcomes apart from the feature rows. Each label is sealed, and `Escrow.release` is the
 // only way for one to leave this module.
-import time { Timestamp }
+import ./times { Instant, Span }
 
 sealed Sealed
 
-pub type Outcome { pub readonly entity: Text, pub readonly time: Timestamp, label: Sealed<Text> }
+pub type Outcome { pub readonly entity: Text, pub readonly time: Span, label: Sealed<Text> }
 
-pub fn Outcome.new(take entity: Text, time: Timestamp, take label: Text) -> Outcome {
+pub fn Outcome.new(take entity: Text, time: Span, take label: Text) -> Outcome {
   claim result.entity == old entity and result.time == time and result.has_label(old label)
 
   Outcome { entity, time, label: Sealed(label) }
@@ -15,7 +15,7 @@ pub fn Outcome.new(take entity: Text, time: Timestamp, take label: Text) -> Outc
 fn Outcome.opened(self) -> Str { (reveal @label)[..] }
 
 // The label is in the key so that outcomes at the same time agree if the first and the last do.
-fn Outcome.sort_key(self) -> (Str, Timestamp, Str) { (@entity[..], @time, @opened()) }
+fn Outcome.sort_key(self) -> (Str, Instant, Str) { (@entity[..], @time.first, @opened()) }
 
 pub type Escrow { pub readonly outcomes: List<Outcome> }
   claim every i in 0..@outcomes.size, j in i..@outcomes.size {
@@ -33,7 +33,7 @@ pub type Refusal = no_outcome | outcome_not_after_cutoff | conflicting_labels | 
 pub type Verdict = released(Text) | refused(Refusal)
 
 // Opens the label of the entity's first outcome after the cutoff.
-pub fn Escrow.release(self, entity: Str, cutoff: Timestamp) -> Verdict {
+pub fn Escrow.release(self, entity: Str, cutoff: Instant) -> Verdict {
   claim match result {
     :released(label) => @is_right_label(entity, cutoff, label)
     :refused(refusal) => @justifies(entity, cutoff, refusal)
@@ -48,7 +48,7 @@ pub fn Escrow.release(self, entity: Str, cutoff: Timestamp) -> Verdict {
   // A label that was already known at the cutoff, or that's someone else's, never gets out.
   claim if result is :released(label) {
     any outcome in @outcomes {
-      outcome.entity == entity and cutoff < outcome.time and outcome.has_label(label)
+      outcome.entity == entity and cutoff < outcome.time.first and outcome.has_label(label)
     }
   }
 
@@ -59,15 +59,15 @@ pub fn Escrow.release(self, entity: Str, cutoff: Timestamp) -> Verdict {
   }
 
   first = @outcomes[next]
-  last = @outcomes[@position_after(entity, first.time) - 1]
+  last = @outcomes[@position_after(entity, first.time.first) - 1]
   if first.opened() != last.opened() { return :refused(:conflicting_labels) }
   if first.opened().is_blank() { return :refused(:blank_label) }
   :released(first.opened())
 }
 
 // Returns the position just past the entity's outcomes that are at or before this time.
-fn Escrow.position_after(self, entity: Str, time: Timestamp) -> Int {
-  @outcomes.partition_point(outcome => (outcome.entity[..], outcome.time) <= (entity, time))
+fn Escrow.position_after(self, entity: Str, time: Instant) -> Int {
+  @outcomes.partition_point(outcome => (outcome.entity[..], outcome.time.first) <= (entity, time))
 }
 
 fn Escrow.belongs_to(self, position: Int, entity: Str) -> Bool {
@@ -79,14 +79,14 @@ fn Escrow.belongs_to(self, position: Int, entity: Str) -> Bool {
 pub spec fn Outcome.has_label(self, label: [u8]) -> Bool { @opened() == label }
 
 // True if the outcome is the entity's, comes after the cutoff, and has no other between them.
-spec fn Escrow.is_next(self, outcome: Outcome, entity: Str, cutoff: Timestamp) -> Bool {
-  outcome.entity == entity and cutoff < outcome.time and every other in @outcomes {
-    not (other.entity == entity and cutoff < other.time < outcome.time)
+spec fn Escrow.is_next(self, outcome: Outcome, entity: Str, cutoff: Instant) -> Bool {
+  outcome.entity == entity and cutoff < outcome.time.first and every other in @outcomes {
+    not (other.entity == entity and cutoff < other.time.first < outcome.time.first)
   }
 }
 
 // True if the label isn't blank, and the entity's next outcomes exist and all have it.
-pub spec fn Escrow.is_right_label(self, entity: Str, cutoff: Timestamp, label: Str) -> Bool {
+pub spec fn Escrow.is_right_label(self, entity: Str, cutoff: Instant, label: Str) -> Bool {
   not label.is_blank()
     and (any outcome in @outcomes { @is_next(outcome, entity, cutoff) })
     and every outcome in @outcomes {
@@ -95,7 +95,7 @@ pub spec fn Escrow.is_right_label(self, entity: Str, cutoff: Timestamp, label: S
 }
 
 // The first refusal that's justified, in the order that README.md lists them.
-pub spec fn Escrow.first_refusal(self, entity: Str, cutoff: Timestamp) -> Refusal? {
+pub spec fn Escrow.first_refusal(self, entity: Str, cutoff: Instant) -> Refusal? {
   if @justifies(entity, cutoff, :no_outcome) { return :no_outcome }
   if @justifies(entity, cutoff, :outcome_not_after_cutoff) { return :outcome_not_after_cutoff }
   if @justifies(entity, cutoff, :conflicting_labels) { return :conflicting_labels }
@@ -104,12 +104,12 @@ pub spec fn Escrow.first_refusal(self, entity: Str, cutoff: Timestamp) -> Refusa
 }
 
 // True if what the refusal says is so.
-pub spec fn Escrow.justifies(self, entity: Str, cutoff: Timestamp, refusal: Refusal) -> Bool {
+pub spec fn Escrow.justifies(self, entity: Str, cutoff: Instant, refusal: Refusal) -> Bool {
   match refusal {
     :no_outcome => every outcome in @outcomes { outcome.entity != entity }
     :outcome_not_after_cutoff => (any outcome in @outcomes { outcome.entity == entity })
       and every outcome in @outcomes {
-        if outcome.entity == entity { outcome.time <= cutoff }
+        if outcome.entity == entity { outcome.time.first <= cutoff }
       }
     :conflicting_labels => any a in @outcomes, b in @outcomes {
       @is_next(a, entity, cutoff) and @is_next(b, entity, cutoff) and a.opened() != b.opened()

@@ -1,8 +1,7 @@
 // Reads the CSV input files.
 import csv
-import time { Timestamp }
 import ./escrow { Escrow, Outcome }
-import ./times
+import ./times { Instant, Notation }
 import ./whitespace
 
 // The names of the columns that the join uses, and how their times are written.
@@ -11,7 +10,7 @@ pub data Layout {
   cutoff: Text = "cutoff",
   time: Text = "time",
   label: Text = "label",
-  assume_utc: Bool = false,
+  notation: Notation = Notation {},
 }
 
 // Why a whole file is refused. No case holds a cell, so a message can't give away a label.
@@ -70,7 +69,7 @@ pub fn read_outcomes(text: Str, layout: Layout) -> Escrow {
     if cells.size != header.size { fail Problem.wrong_cell_count(line) }
     entity = trimmed_cell(cells, entity_column)
     if entity.is_empty() { fail Problem.blank_entity(line) }
-    time = times.read_outcome_time(trimmed_cell(cells, time_column), layout.assume_utc)
+    time = times.read_time(trimmed_cell(cells, time_column), layout.notation)
       else fail Problem.bad_time(line)
     outcomes.push(Outcome(entity, time, cells[label_column]))
   }
@@ -85,7 +84,7 @@ pub type Row {
   pub readonly fits_header: Bool,
   pub readonly entity: Text,
   pub readonly cutoff_text: Text,
-  pub readonly cutoff: Timestamp?,  // This is none if `cutoff_text` isn't a time.
+  pub readonly cutoff: Instant?,  // This is none if `cutoff_text` isn't a time.
   // All the cells, as CSV with no line ending. A list of them would take many times the memory.
   pub readonly record: Text,
   pub readonly cells: ProofOnly<List<Text>>,
@@ -129,7 +128,7 @@ pub fn read_features(text: Str, layout: Layout) -> Features {
       fits_header: cells.size == header.size,
       entity: trimmed_cell(cells, entity_column),
       cutoff_text,
-      cutoff: times.read_cutoff(cutoff_text, layout.assume_utc),
+      cutoff: times.read_cutoff(cutoff_text, layout.notation),
       record: record_of(cells),
       cells: proof_only(cells),
     })
@@ -249,7 +248,7 @@ spec fn is_outcomes_table(table: [List<List<u8>>], layout: Layout) -> Bool {
     and every i in 1..table.size {
       table[i].size == table[0].size
         and trimmed(cell_called(layout.entity, table[0], table[i])) != ""
-        and times.span_of(trimmed(cell_called(layout.time, table[0], table[i])), layout.assume_utc)
+        and times.span_of(trimmed(cell_called(layout.time, table[0], table[i])), layout.notation)
           is not none
     }
 }
@@ -259,7 +258,7 @@ pub spec fn Row.is_read_from(self, header: [List<u8>], cells: [List<u8>], layout
     and @fits_header == (cells.size == header.size)
     and @entity == trimmed(cell_called(layout.entity, header, cells))
     and @cutoff_text == trimmed(cell_called(layout.cutoff, header, cells))
-    and times.is_cutoff_of(@cutoff, @cutoff_text, layout.assume_utc)
+    and @cutoff == times.span_of(@cutoff_text, layout.notation)?.last
 }
 
 pub spec fn Features.is_read_from(self, table: [List<List<u8>>], layout: Layout) -> Bool {
@@ -278,11 +277,8 @@ pub spec fn is_outcome_of(
   cells.size == header.size
     and outcome.entity == trimmed(cell_called(layout.entity, header, cells))
     and outcome.entity != ""
-    and times.is_outcome_time_of(
-      outcome.time,
-      trimmed(cell_called(layout.time, header, cells)),
-      layout.assume_utc,
-    )
+    and times.span_of(trimmed(cell_called(layout.time, header, cells)), layout.notation)
+      == outcome.time
     and outcome.has_label(cell_called(layout.label, header, cells))
 }
 

@@ -1,9 +1,12 @@
+fn instant(timestamp: Str) -> Instant {
+  times.read_cutoff(timestamp, Notation {}) else panic("a valid timestamp")
+}
+
 test "outcomes are found by their columns' names, with spaces around ids and times ignored" {
   text = "\u{feff}label,note, time ,entity\r\n\r\n\" a,b\",x, 2026-03-01 , ann\u{a0}\r\n"
   held = read_outcomes(text, Layout {})
-  expect held.release("ann", Timestamp.parse("2026-02-28T23:59:59Z")) == :released(" a,b")
-  expect held.release("ann", Timestamp.parse("2026-03-01T00:00:00Z"))
-    == :refused(:outcome_not_after_cutoff)
+  expect held.release("ann", instant("2026-02-28T23:59:59Z")) == :released(" a,b")
+  expect held.release("ann", instant("2026-03-01T00:00:00Z")) == :refused(:outcome_not_after_cutoff)
 }
 
 test "an outcomes file needs each of its columns once" {
@@ -30,7 +33,7 @@ test "a feature row keeps its cells, and the line that it starts on" {
   [first, second] = read_features(text, Layout {}).rows else panic("two rows")
   expect first.line == 2 and first.fits_header and first.entity == "ann"
   expect first.cutoff_text == "2026-03-01"
-  expect first.cutoff == Timestamp.parse("2026-03-01T23:59:59.999999999Z")
+  expect first.cutoff == instant("2026-03-01T23:59:59.999999999Z")
   expect first.record == "\"two\nlines\", ann ,2026-03-01"
   expect second.line == 5 and second.cutoff is none and second.record == `"a""b",bob,soon`
 }

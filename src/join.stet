@@ -52,7 +52,7 @@ pub fn join(rows: [Row], held: Escrow, seed: u64) -> Dataset {
   claim every example in result.train + result.test {
     example.row.cutoff is some(cutoff) and any outcome in held.outcomes {
       outcome.entity == example.row.entity
-        and cutoff < outcome.time
+        and cutoff < outcome.time.first
         and outcome.has_label(example.label)
     }
   }

@@ -9,6 +9,7 @@ import ./inputs { Layout }
 import ./join { Dataset }
 import ./outputs
 import ./rules
+import ./times { Notation }
 import ./whitespace
 
 // A run writes nothing but the one folder, so its files can't come from different joins.
@@ -43,7 +44,7 @@ fn Options.layout(self) -> Layout {
     cutoff: whitespace.trim(@cutoff_column),
     time: whitespace.trim(@time_column),
     label: whitespace.trim(@label_column),
-    assume_utc: @assume_utc,
+    notation: Notation { assume_utc: @assume_utc },
   }
 }
 
@@ -191,7 +192,7 @@ spec fn Options.is_layout(self, layout: Layout) -> Bool {
     and layout.cutoff == whitespace.trim(@cutoff_column)
     and layout.time == whitespace.trim(@time_column)
     and layout.label == whitespace.trim(@label_column)
-    and layout.assume_utc == @assume_utc
+    and layout.notation.assume_utc == @assume_utc
 }
 
 spec fn is_text_of(file: cli.File, text: Str) -> Bool {

@@ -1,12 +1,13 @@
-import time { Timestamp }
 import ./escrow { Escrow, Outcome }
 import ./inputs { Layout }
 import ./join
+import ./times
 
 // Returns the file that's written when the first row's entity has one outcome, with this label.
 fn written(features: Str, label: Str, layout: Layout = Layout {}) -> List<u8> {
   input = inputs.read_features(features, layout)
-  held = Escrow([Outcome(input.rows[0].entity, Timestamp.parse("2027-01-01T00:00:00Z"), label)])
+  time = times.read_time("2027-01-01T00:00:00Z", layout.notation) else panic("a valid time")
+  held = Escrow([Outcome(input.rows[0].entity, time, label)])
   dataset = join.join(input.rows, held, 1)
   var file = List<u8>()
   write_examples(input.header + ["label"], dataset.train + dataset.test, line => file.extend(line))

@@ -76,7 +76,7 @@ spec fn is_safely_labeled(
       and times.is_surely_before(
         set.value(row, layout.cutoff),
         outcomes.value(outcome, layout.time),
-        layout.assume_utc,
+        layout.notation,
       )
   }
 }
@@ -135,7 +135,7 @@ spec fn is_joined(example: Example, side: Side, input: Features, held: Escrow, s
 spec fn has_later_outcome(example: Example, held: Escrow) -> Bool {
   example.row.cutoff is some(cutoff) and any outcome in held.outcomes {
     outcome.entity == example.row.entity
-      and cutoff < outcome.time
+      and cutoff < outcome.time.first
       and outcome.has_label(example.label)
   }
 }
@@ -216,14 +216,14 @@ proof fn outcome_is_in_file(
   layout: Layout,
 ) {
   require inputs.are_outcomes_of(held.outcomes, table, layout), has_later_outcome(example, held)
-  require times.is_cutoff_of(example.row.cutoff, example.row.cutoff_text, layout.assume_utc)
+  require example.row.cutoff == times.span_of(example.row.cutoff_text, layout.notation)?.last
   claim any i in 1..table.size {
     cell_called(layout.label, table[0], table[i]) == example.label
       and trimmed(cell_called(layout.entity, table[0], table[i])) == example.row.entity
       and times.is_surely_before(
         example.row.cutoff_text,
         trimmed(cell_called(layout.time, table[0], table[i])),
-        layout.assume_utc,
+        layout.notation,
       )
   }
 }

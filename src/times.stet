@@ -1,29 +1,46 @@
 // Reads the times in both input files.
 //
-// A date doesn't say when in the day something happened, so it's read in whichever way makes a
-// label harder to release.
+// A date doesn't say when in the day something happened, so a time is read as all that it could
+// mean.
 import time { Date, Timestamp }
 
-// A date means the end of that day in UTC, since the features may cover all of it.
-pub fn read_cutoff(text: Str, assume_utc: Bool) -> Timestamp? {
-  claim is_cutoff_of(result, text, assume_utc)
+// Nanoseconds since 1970 in UTC. A local day can reach outside the years that a Timestamp holds.
+pub type Instant = i128
 
-  proof end_of_day_parses(text)
-  read_time(text, "23:59:59.999999999", assume_utc)
-}
+const nanos_per_second = 1_000_000_000
+const nanos_per_day = 86_400 * nanos_per_second
 
-// A date means the start of that day in UTC, since the outcome may have been known that early.
-pub fn read_outcome_time(text: Str, assume_utc: Bool) -> Timestamp? {
-  claim is_outcome_time_of(result, text, assume_utc)
+// The first and the last instant that a time could mean.
+pub data Span { first: Instant, last: Instant } where first <= last
 
-  read_time(text, "00:00:00", assume_utc)
+// How a run's times are written.
+pub data Notation { assume_utc: Bool = false }
+
+// A date means the end of that day, since the features may cover all of it.
+pub fn read_cutoff(text: Str, notation: Notation) -> Instant? {
+  claim result == span_of(text, notation)?.last
+
+  read_time(text, notation)?.last
 }
 
 // A time with no offset could be hours from UTC either way, so only the user can say that it's UTC.
-fn read_time(text: Str, default_time_of_day: Str, assume_utc: Bool) -> Timestamp? {
-  if Date.parse(text) is not none { return read_timestamp("{text}T{default_time_of_day}Z") }
-  if read_timestamp(text) is some(time) { return time }
-  if assume_utc { read_timestamp("{text}Z") } else { none }
+pub fn read_time(text: Str, notation: Notation) -> Span? {
+  claim result == span_of(text, notation)
+
+  if Date.parse(text) is some(date) { return day_of(date) }
+  time = try (read_timestamp(text)
+    else if notation.assume_utc { read_timestamp("{text}Z") } else { none })
+  Span { first: instant_of(time), last: instant_of(time) }
+}
+
+fn day_of(date: Date) -> Span {
+  start = i128(date.start_of_day().micros()) * 1000
+  Span { first: start, last: start + nanos_per_day - 1 }
+}
+
+fn instant_of(time: Timestamp) -> Instant {
+  (seconds, nanos) = time.to_parts()
+  i128(seconds) * nanos_per_second + nanos
 }
 
 fn read_timestamp(text: Str) -> Timestamp? {
@@ -34,22 +51,16 @@ fn read_timestamp(text: Str) -> Timestamp? {
   Timestamp.parse(text) catch _ { return none }
 }
 
-// The rest defines the terms that the claims use. They count in nanoseconds since 1970 in UTC.
-
-const nanos_per_second = 1_000_000_000
-const nanos_per_day = 86_400 * nanos_per_second
-
-// The first and the last nanosecond that a time could mean.
-pub spec data Span { first: Int, last: Int }
+// The rest defines the terms that the claims use.
 
 // What a time could mean, or none if the text isn't a time.
-pub spec fn span_of(text: [u8], assume_utc: Bool) -> Span? {
+pub spec fn span_of(text: [u8], notation: Notation) -> Span? {
   if time.parsed_date(text) is some(date) {
     midnight = time.epoch_day(date) * nanos_per_day
     return Span { first: midnight, last: midnight + nanos_per_day - 1 }
   }
 
-  timestamp_span(text) else if assume_utc { timestamp_span(text + "Z") } else { none }
+  timestamp_span(text) else if notation.assume_utc { timestamp_span(text + "Z") } else { none }
 }
 
 spec fn timestamp_span(text: [u8]) -> Span? {
@@ -59,52 +70,24 @@ spec fn timestamp_span(text: [u8]) -> Span? {
   Span { first: instant, last: instant }
 }
 
-pub spec fn nanos_of(time: Timestamp) -> Int {
-  (seconds, nanos) = time.to_parts()
-  seconds * nanos_per_second + nanos
-}
-
-// True if `cutoff` is the latest that the text could mean, or none if it isn't a time.
-pub spec fn is_cutoff_of(cutoff: Timestamp?, text: [u8], assume_utc: Bool) -> Bool {
-  span = span_of(text, assume_utc) else return cutoff is none
-  cutoff is some(time) and nanos_of(time) == span.last
-}
-
-// True if `time` is the earliest that the text could mean, or none if it isn't a time.
-pub spec fn is_outcome_time_of(time: Timestamp?, text: [u8], assume_utc: Bool) -> Bool {
-  span = span_of(text, assume_utc) else return time is none
-  time is some(found) and nanos_of(found) == span.first
-}
-
 // True if both are times, and all that the first could mean is before all that the second could.
-pub spec fn is_surely_before(earlier: [u8], later: [u8], assume_utc: Bool) -> Bool {
-  span_of(earlier, assume_utc) is some(a)
-    and span_of(later, assume_utc) is some(b)
-    and a.last < b.first
+pub spec fn is_surely_before(earlier: [u8], later: [u8], notation: Notation) -> Bool {
+  span_of(earlier, notation) is some(a) and span_of(later, notation) is some(b) and a.last < b.first
 }
 
 // A cutoff is read as before an outcome's time just when that's so whatever the two could mean.
-pub proof fn order_is_never_guessed(cutoff_text: Str, time_text: Str, assume_utc: Bool) {
-  claim is_surely_before(cutoff_text, time_text, assume_utc)
-    == (read_cutoff(cutoff_text, assume_utc) is some(cutoff)
-      and read_outcome_time(time_text, assume_utc) is some(time)
-      and cutoff < time)
+pub proof fn order_is_never_guessed(cutoff_text: Str, time_text: Str, notation: Notation) {
+  claim is_surely_before(cutoff_text, time_text, notation)
+    == (read_cutoff(cutoff_text, notation) is some(cutoff)
+      and read_time(time_text, notation) is some(time)
+      and cutoff < time.first)
 }
 
 // If either time is only a date, the cutoff comes first just when it's on an earlier day in UTC.
-pub proof fn dates_need_a_later_day(cutoff_text: Str, time_text: Str, assume_utc: Bool) {
-  claim if read_cutoff(cutoff_text, assume_utc) is some(cutoff)
-      and read_outcome_time(time_text, assume_utc) is some(time)
+pub proof fn dates_need_a_later_day(cutoff_text: Str, time_text: Str, notation: Notation) {
+  claim if read_cutoff(cutoff_text, notation) is some(cutoff)
+      and read_time(time_text, notation) is some(time)
       and (Date.parse(cutoff_text) is not none or Date.parse(time_text) is not none) {
-    (cutoff < time) == (cutoff.to_parts().0.floor_div(86_400) < time.to_parts().0.floor_div(86_400))
+    (cutoff < time.first) == (cutoff.floor_div(nanos_per_day) < time.first.floor_div(nanos_per_day))
   }
-}
-
-proof fn end_of_day_parses(text: [u8]) {
-  claim if time.parsed_date(text) is some(date) {
-    time.parsed_timestamp(text + "T23:59:59.999999999Z")
-      == some((time.epoch_day(date) * 86_400 + 86_399, 999_999_999, 0))
-  }
-
-  prove time.fraction_nanos("999999999") == 999_999_999
 }

@@ -1,7 +1,12 @@
+const strict = Notation {}
+const lenient = Notation { assume_utc: true }
+
 fn is_before(cutoff: Str, outcome_time: Str) -> Bool {
-  (read_cutoff(cutoff, false) else panic("a valid cutoff"))
-    < (read_outcome_time(outcome_time, false) else panic("a valid outcome time"))
+  (read_cutoff(cutoff, strict) else panic("a valid cutoff"))
+    < (read_time(outcome_time, strict) else panic("a valid outcome time")).first
 }
+
+fn exactly(instant: Instant) -> Span { Span { first: instant, last: instant } }
 
 test "times are compared as instants, to the nanosecond" {
   expect is_before("2026-03-01T12:00:00+02:00", "2026-03-01T11:00:00Z")
@@ -28,10 +33,10 @@ test "each date from 1896 to 2104 starts just as the one before it ends" {
     for month, length in [31, february, 31, 30, 31, 30, 31, 31, 30, 31, 30, 31] {
       for day in 0..=32 {
         text = "{year}-{(month + 1).zero_pad(2)}-{day.zero_pad(2)}"
-        (start, end) = (read_outcome_time(text, false), read_cutoff(text, false))
+        (start, end) = (read_time(text, strict)?.first, read_cutoff(text, strict))
         if 1 <= day <= length {
-          expect start?.to_parts() == (midnight, 0)
-          expect end?.to_parts() == (midnight + 86_399, 999_999_999)
+          expect start == i128(midnight) * 1_000_000_000
+          expect end == i128(midnight + 86_399) * 1_000_000_000 + 999_999_999
           midnight += 86_400
         } else {
           expect start is none and end is none
@@ -55,11 +60,11 @@ type Digit = Int where 0 <= it <= 9
 test "digits after the ninth are dropped, and never rounded" (more: List<Digit>) {
   extra = more.map(digit => "{digit}").join("")
   second = each("2026-12-31T23:59:59", "1969-12-31T23:59:59", "9999-12-31T23:59:59")
-  (zone, assume_utc) = each(("Z", false), ("+05:30", false), ("", true))
+  (zone, notation) = each(("Z", strict), ("+05:30", strict), ("", lenient))
   short = "{second}.{each("000000000", "123456789", "999999999")}"
-  expected = read_cutoff("{short}{zone}", assume_utc) else panic("a valid cutoff")
-  expect read_cutoff("{short}{extra}{zone}", assume_utc) == expected
-  expect read_outcome_time("{short}{extra}{zone}", assume_utc) == expected
+  expected = read_cutoff("{short}{zone}", notation) else panic("a valid cutoff")
+  expect read_cutoff("{short}{extra}{zone}", notation) == expected
+  expect read_time("{short}{extra}{zone}", notation) == exactly(expected)
 }
 
 test "times that differ only after the ninth digit count as the same" {
@@ -81,13 +86,13 @@ test "a time that would take a guess isn't read" {
     "2026-03-01T25:00:00Z",
     "2016-12-31T23:59:60.9Z",
   )
-  expect read_cutoff(text, false) is none and read_outcome_time(text, false) is none
+  expect read_cutoff(text, strict) is none and read_time(text, strict) is none
 }
 
 test "assuming UTC only changes a time that has no offset" {
-  ten = Timestamp.parse("2026-03-01T10:00:00Z")
+  ten: Instant = 1_772_359_200_000_000_000
   text = each("2026-03-01 10:00:00", "2026-03-01T10:00:00.000", "2026-03-01T12:00:00+02:00")
-  expect read_cutoff(text, true) == ten and read_outcome_time(text, true) == ten
-  expect read_cutoff("2026-03-01", true) == read_cutoff("2026-03-01", false)
-  expect read_cutoff("2016-12-31 23:59:60", true) is none
+  expect read_cutoff(text, lenient) == ten and read_time(text, lenient) == exactly(ten)
+  expect read_cutoff("2026-03-01", lenient) == read_cutoff("2026-03-01", strict)
+  expect read_cutoff("2016-12-31 23:59:60", lenient) is none
 }
