@@ -5,6 +5,8 @@ import cli
 import file_trees { TreeWriter }
 import io
 import system
+import tzdata
+import zone { Zone }
 import ./inputs { Layout }
 import ./join { Dataset }
 import ./outputs
@@ -31,11 +33,13 @@ data Options {
   cutoff_column: Text = "cutoff",  // the column of cutoffs, in FEATURES
   time_column: Text = "time",      // the column of times, in OUTCOMES
   label_column: Text = "label",    // the column of labels, in OUTCOMES and the output
+  date_zone: Text?,                // the time zone of all dates, such as America/New_York
   assume_utc: Bool,                // read times that have no offset as UTC
 }
 
 Options is cli.Cli {
   features as "FEATURES", outcomes as "OUTCOMES", seed as "--seed N", out as "--out FOLDER"
+  date_zone as "--date-zone NAME"
 }
 
 fn Options.layout(self) -> Layout {
@@ -44,11 +48,19 @@ fn Options.layout(self) -> Layout {
     cutoff: whitespace.trim(@cutoff_column),
     time: whitespace.trim(@time_column),
     label: whitespace.trim(@label_column),
-    notation: Notation { assume_utc: @assume_utc },
+    notation: Notation { assume_utc: @assume_utc, date_zone: @zone() },
   }
 }
 
-type Failure = bad_input(Text) | not_saved(Text)
+fn Options.zone(self) -> Zone? {
+  name = try @date_zone
+  found = tzdata.load(name) else fail Failure.bad_option(
+    "--date-zone has to be an IANA name such as America/New_York, not \"{name}\""
+  )
+  found
+}
+
+type Failure = bad_option(Text) | bad_input(Text) | not_saved(Text)
 
 fn read_input(file: cli.File) -> Text {
   claim if succeeds {
@@ -157,9 +169,14 @@ fn run(options: Options) {
 
   claim if succeeds { save returned _ }
 
-  // It only gives up if a file can't be read, is refused by its reader, or can't be saved.
+  // It only gives up if the zone is unknown, or if a file can't be read, is refused by its reader,
+  // or can't be saved.
   claim if fails {
-    read_input failed or inputs.read_features failed or inputs.read_outcomes failed or save failed
+    (options.date_zone is some(name) and tzdata.load(name) is none)
+      or read_input failed
+      or inputs.read_features failed
+      or inputs.read_outcomes failed
+      or save failed
   }
 
   layout = options.layout()
@@ -193,6 +210,8 @@ spec fn Options.is_layout(self, layout: Layout) -> Bool {
     and layout.time == whitespace.trim(@time_column)
     and layout.label == whitespace.trim(@label_column)
     and layout.notation.assume_utc == @assume_utc
+    and (layout.notation.date_zone is none) == (@date_zone is none)
+    and if @date_zone is some(name) { identical(layout.notation.date_zone, tzdata.load(name)) }
 }
 
 spec fn is_text_of(file: cli.File, text: Str) -> Bool {
@@ -218,6 +237,7 @@ fn main() -> u8 {
   run(options) catch failure {
     return match failure {
       :bad_input(message) => report_error(1, message)
+      :bad_option(message) => report_error(2, message)
       :not_saved(message) => report_error(3, message)
     }
   }

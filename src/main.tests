@@ -138,6 +138,68 @@ test "a row dated in local days doesn't get the label of that same evening" with
   })
 }
 
+test "a dated cutoff ends at its zone's midnight, with daylight saving" with scenarios {
+  with_tool(() => {
+    write_file("features", "entity,cutoff\ncy,2026-03-01\nann,2026-03-08\nann,2026-11-01\n")
+    write_file(
+      "outcomes",
+      """
+        entity,time,label
+        cy,2026-03-01T19:00:00-05:00,churned
+        ann,2026-03-09T03:59:59Z,churned
+        ann,2026-03-09T04:00:00Z,renewed
+        ann,2026-11-02T04:30:00Z,churned
+        """,
+    )
+    expect run_command("{command} --date-zone America/New_York").stdout
+      == "read: 3\ntrain: 0\ntest: 1\nwithheld: 2\n  outcome_not_after_cutoff: 2\n"
+    expect read_file("out/test.csv") == "entity,cutoff,label\nann,2026-03-08,renewed\n"
+  })
+}
+
+test "a dated outcome starts at its zone's midnight" with scenarios {
+  with_tool(() => {
+    write_file(
+      "features",
+      """
+        entity,cutoff
+        cy,2026-03-02T08:00:00+09:00
+        ann,2026-03-01T23:59:59+09:00
+        ann,2026-03-01 12:00:00
+        """,
+    )
+    write_file("outcomes", "entity,time,label\ncy,2026-03-02,churned\nann,2026-03-02,renewed\n")
+    expect run_command("{command} --date-zone Asia/Tokyo").stdout
+      == "read: 3\ntrain: 0\ntest: 1\nwithheld: 2\n  bad_cutoff: 1\n  outcome_not_after_cutoff: 1\n"
+    expect read_file("out/test.csv")
+      == "entity,cutoff,label\nann,2026-03-01T23:59:59+09:00,renewed\n"
+  })
+}
+
+test "a skipped date withholds a feature row, and refuses the outcomes" with scenarios {
+  with_tool(() => {
+    write_file("features", "entity,cutoff\ncy,2011-12-30\n")
+    expect run_command("features outcomes --seed 1 --out kept --date-zone Pacific/Apia").exit_code
+      == 0
+    expect read_file("kept/withheld.csv")
+      == "line,entity,cutoff,reason\n2,cy,2011-12-30,bad_cutoff\n"
+
+    write_file("outcomes", "entity,time,label\ncy,2011-12-30,1\n")
+    expect run_command("{command} --date-zone Pacific/Apia")
+      == failure(1, "outcomes: line 2: the time isn't like 2026-03-01 or 2026-03-01T09:30:00Z")
+  })
+}
+
+test "an unknown zone is a wrong command line, whatever the inputs are" with scenarios {
+  name = each("America/Gotham", "america/new_york", "", "+02:00", "JST-9", "../UTC", "America")
+  with_tool(() => {
+    expect run_command(
+      "{each("features", "missing")} outcomes --seed 1 --out out --date-zone '{name}'"
+    ) == failure(2, "--date-zone has to be an IANA name such as America/New_York, not \"{name}\"")
+    expect read_file("out/train.csv") is none
+  })
+}
+
 // What each place's clocks are set to in early July 2026.
 table Place  | zone: Str            | offset: Str {
   greenwich  | "UTC"                | "Z"

@@ -3,6 +3,7 @@
 // A date doesn't say when in the day something happened, so a time is read as all that it could
 // mean.
 import time { Date, Timestamp }
+import zone { Zone }
 
 // Nanoseconds since 1970 in UTC. A local day can reach outside the years that a Timestamp holds.
 pub type Instant = i128
@@ -13,8 +14,8 @@ const nanos_per_day = 86_400 * nanos_per_second
 // The first and the last instant that a time could mean.
 pub data Span { first: Instant, last: Instant } where first <= last
 
-// How a run's times are written.
-pub data Notation { assume_utc: Bool = false }
+// How a run's times are written. With no zone, a date is a day in UTC.
+pub data Notation { assume_utc: Bool = false, date_zone: Zone? = none }
 
 // A date means the end of that day, since the features may cover all of it.
 pub fn read_cutoff(text: Str, notation: Notation) -> Instant? {
@@ -27,15 +28,29 @@ pub fn read_cutoff(text: Str, notation: Notation) -> Instant? {
 pub fn read_time(text: Str, notation: Notation) -> Span? {
   claim result == span_of(text, notation)
 
-  if Date.parse(text) is some(date) { return day_of(date) }
+  if Date.parse(text) is some(date) { return day_of(date, notation.date_zone) }
   time = try (read_timestamp(text)
     else if notation.assume_utc { read_timestamp("{text}Z") } else { none })
   Span { first: instant_of(time), last: instant_of(time) }
 }
 
-fn day_of(date: Date) -> Span {
-  start = i128(date.start_of_day().micros()) * 1000
-  Span { first: start, last: start + nanos_per_day - 1 }
+// Returns none if the zone skipped that date.
+fn day_of(date: Date, date_zone: Zone?) -> Span? {
+  start = start_of(date, date_zone)
+
+  // The calendar has no date after 9999-12-31, on which no zone changes its clocks.
+  end = if date.plus_days(1) is some(next) {
+    start_of(next, date_zone)
+  } else {
+    start + nanos_per_day
+  }
+
+  if start < end { Span { first: start, last: end - 1 } } else { none }
+}
+
+fn start_of(date: Date, date_zone: Zone?) -> Instant {
+  start = if date_zone is some(local) { local.start_of_day(date) } else { date.start_of_day() }
+  i128(start.micros()) * 1000
 }
 
 fn instant_of(time: Timestamp) -> Instant {
@@ -56,11 +71,20 @@ fn read_timestamp(text: Str) -> Timestamp? {
 // What a time could mean, or none if the text isn't a time.
 pub spec fn span_of(text: [u8], notation: Notation) -> Span? {
   if time.parsed_date(text) is some(date) {
+    if notation.date_zone is some(local) { return local_day(date, local) }
     midnight = time.epoch_day(date) * nanos_per_day
     return Span { first: midnight, last: midnight + nanos_per_day - 1 }
   }
 
   timestamp_span(text) else if notation.assume_utc { timestamp_span(text + "Z") } else { none }
+}
+
+// From the date's first moment in the zone until the next date's, or none if they're the same.
+spec fn local_day(date: Date, local: Zone) -> Span? {
+  first = local.start_of_day(date).micros() * 1000
+  next = date.plus_days(1) else return Span { first, last: first + nanos_per_day - 1 }
+  last = local.start_of_day(next).micros() * 1000 - 1
+  if first <= last { Span { first, last } } else { none }
 }
 
 spec fn timestamp_span(text: [u8]) -> Span? {
@@ -83,11 +107,20 @@ pub proof fn order_is_never_guessed(cutoff_text: Str, time_text: Str, notation: 
       and cutoff < time.first)
 }
 
-// If either time is only a date, the cutoff comes first just when it's on an earlier day in UTC.
+// With no zone, if either time is a date, the cutoff comes first just when it's on an earlier UTC
+// day.
 pub proof fn dates_need_a_later_day(cutoff_text: Str, time_text: Str, notation: Notation) {
-  claim if read_cutoff(cutoff_text, notation) is some(cutoff)
+  claim if notation.date_zone is none
+      and read_cutoff(cutoff_text, notation) is some(cutoff)
       and read_time(time_text, notation) is some(time)
       and (Date.parse(cutoff_text) is not none or Date.parse(time_text) is not none) {
     (cutoff < time.first) == (cutoff.floor_div(nanos_per_day) < time.first.floor_div(nanos_per_day))
+  }
+}
+
+// The zone never changes how a timestamp is read, or whether it's accepted.
+pub proof fn zone_is_only_for_dates(text: Str, notation: Notation) {
+  claim if Date.parse(text) is none {
+    read_time(text, notation) == read_time(text, Notation { assume_utc: notation.assume_utc })
   }
 }

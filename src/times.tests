@@ -1,3 +1,5 @@
+import tzdata
+
 const strict = Notation {}
 const lenient = Notation { assume_utc: true }
 
@@ -46,12 +48,65 @@ test "each date from 1896 to 2104 starts just as the one before it ends" {
   }
 }
 
-test "a date is a day in UTC, whatever day the other time's offset shows" {
+test "with no zone, a date is a day in UTC, whatever day the other time's offset shows" {
   expect not is_before("2026-03-01", "2026-03-02T01:59:59+02:00")
   expect is_before("2026-03-01", "2026-03-02T02:00:00+02:00")
   expect is_before("2026-03-01", "2026-03-01T19:00:00-05:00")
   expect not is_before("2026-02-28T19:00:00-05:00", "2026-03-01")
   expect is_before("2026-03-01T01:59:59+02:00", "2026-03-01")
+}
+
+fn in_zone(name: Str) -> Notation {
+  Notation { date_zone: tzdata.load(name) else panic("a known zone") }
+}
+
+test "a date lasts from its first moment in the zone until the next date's" {
+  (name, date, start, hours) = each(
+    ("UTC", "2026-03-01", "2026-03-01T00:00:00Z", 24),
+    ("America/New_York", "2026-03-08", "2026-03-08T00:00:00-05:00", 23),
+    ("America/New_York", "2026-11-01", "2026-11-01T00:00:00-04:00", 25),
+    ("America/New_York", "9999-12-31", "9999-12-31T00:00:00-05:00", 24),
+    // The clocks skip midnight, show it twice, and go back to the day before.
+    ("America/Havana", "2024-03-10", "2024-03-10T01:00:00-04:00", 23),
+    ("America/Havana", "2024-11-03", "2024-11-03T00:00:00-04:00", 25),
+    ("America/St_Johns", "2006-10-28", "2006-10-28T00:00:00-02:30", 24),
+    ("America/St_Johns", "2006-10-29", "2006-10-29T00:00:00-02:30", 25),
+    // These are on either side of a skipped date.
+    ("Pacific/Apia", "2011-12-29", "2011-12-29T00:00:00-10:00", 24),
+    ("Pacific/Apia", "2011-12-31", "2011-12-31T00:00:00+14:00", 24),
+  )
+  first = instant_of(Timestamp.parse(start))
+  last = first + hours * 3600 * nanos_per_second - 1
+  expect read_time(date, in_zone(name)) == Span { first, last }
+  expect read_cutoff(date, in_zone(name)) == last
+}
+
+test "a date that the zone skipped isn't a time" {
+  expect read_time("2011-12-30", in_zone("Pacific/Apia")) is none
+  expect read_cutoff("1994-12-31", in_zone("Pacific/Kiritimati")) is none
+}
+
+// The library's claims leave out the years 0 and 9999.
+test "in every zone, the calendar's first and last dates are whole days" {
+  for name in tzdata.names() {
+    notation = in_zone(name)
+    local = notation.date_zone else panic("a zone")
+    expect local.next_change(time.parse("9999-12-29T00:00:00Z") else panic("a time")) is none
+    for (earlier, later) in [("0000-01-01", "0000-01-02"), ("9999-12-30", "9999-12-31")] {
+      a = read_time(earlier, notation) else panic("a date")
+      b = read_time(later, notation) else panic("a date")
+      expect b == Span { first: a.last + 1, last: a.last + nanos_per_day }
+      expect b.first == a.first + nanos_per_day
+    }
+  }
+}
+
+test "a zone changes no timestamp, and doesn't stand in for an offset" {
+  tokyo = in_zone("Asia/Tokyo")
+  expect read_time("2026-03-01T10:00:00Z", tokyo) == read_time("2026-03-01T10:00:00Z", strict)
+  expect read_time("2026-03-01 10:00:00", tokyo) is none
+  expect read_time("2026-03-01 10:00:00", Notation { ..tokyo, assume_utc: true })
+    == read_time("2026-03-01T10:00:00Z", strict)
 }
 
 type Digit = Int where 0 <= it <= 9
