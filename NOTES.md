@@ -1,11 +1,6 @@
 # Notes
 
 ## Open questions about the spec
-- **Is a date a day in UTC?** It's taken as one, even without `--assume-utc`. If your dates are
-  local and the other file has timestamps, **that can leak a label.** A row cut off on `2026-03-01`
-  in New York gets the label of an outcome at `2026-03-01T19:00:00-05:00`, the same evening. A row
-  cut off at `2026-03-02T08:00:00+09:00` gets that of one dated `2026-03-02`. The alternative is to
-  refuse a run that mixes dates and timestamps, unless it's told the dates' time zone.
 - **Should a row be withheld if a date hides which outcome came next?** It isn't. With `churned`
   dated `2026-03-01` and `renewed` in September, a row cut off on that date, or at 10:00 that day,
   gets `renewed`. And a dated outcome counts as earlier than a timed one later in the same day.
@@ -51,7 +46,16 @@
 - Broken quoting in either file refuses the run, and so does a needed column that's missing or
   repeated, or a features file that already has a column with the label's name.
 - Times are compared to the nanosecond, and any further digits are dropped, never rounded.
-- A leap second (`23:59:60`) counts as a bad time, as does one outside the years 0 to 9999 in UTC.
+- A leap second (`23:59:60`) is a bad time, as is a timestamp outside the years 0 to 9999 in UTC.
+- A date lasts from its first moment in the run's zone until the next date's first, with daylight
+  saving. So if the clocks go back across midnight, the time that they repeat is part of the later
+  date. A date that the zone skipped is a bad time.
+- A zone's name is case-sensitive, and an unknown one exits with 2. The zones' rules are built into
+  the program, so it needs a new build when a country changes its clocks.
+- With both options, dates are in the `--date-zone`, and timestamps with no offset are still UTC.
+- A run that's refused for mixing dates and timestamps exits with 1, and names the first line of
+  each, looking in the features first. Every outcome counts toward a mix, and so does every row but
+  those withheld as `wrong_cell_count`, `blank_entity` or `bad_cutoff`.
 - `--out` can't be a link, or end in `.`. An empty folder there is replaced by a new one, which has
   its permissions less the umask, but not its group or its access list.
 - A run that's killed while it saves leaves `.partial-tree-of-NAME` beside `--out`, with part of the

@@ -22,7 +22,7 @@ cy,2026-02-20,renewed
 cy,2026-04-20T09:30:00+02:00,churned
 dee,2026-02-01,churned
 END
-out/label-escrow features.csv outcomes.csv --seed 1 --out dataset
+out/label-escrow features.csv outcomes.csv --seed 1 --out dataset --date-zone Europe/Berlin
 ```
 ```text
 read: 4
@@ -52,10 +52,13 @@ Both inputs are UTF-8 CSV with a header. If your columns have other names, give 
 `--entity-column`, `--cutoff-column`, `--time-column` and `--label-column`.
 
 A time is a date, or an RFC 3339 timestamp with an offset. Add `--assume-utc` to accept ones with no
-offset, such as `2026-03-01 09:30:00`. A date is a day in UTC: as a cutoff it means the end of that
-day, and as an outcome's time, the start. **If your dates are local days and you also have
-timestamps, write the dates as timestamps with an offset.** Otherwise a row can get the label of an
-outcome from before its cutoff, on the same local day.
+offset, such as `2026-03-01 09:30:00`, as UTC.
+
+A date is that day in the zone that `--date-zone` gives, which is an IANA name such as
+`America/New_York` or `UTC`. **A run has one zone for all its dates,** in both files, so write any
+from another zone as timestamps. The option never changes how a timestamp is read. Without it, dates
+are days in UTC, and a run that has both dates and timestamps is refused unless it has
+`--assume-utc`. As a cutoff, a date means the end of its day, and as an outcome's time, the start.
 
 It exits with 0 once the folder is saved, even if rows were withheld or the counts couldn't be
 printed. It exits with 1 for an input that it can't use, 2 for a wrong command line, and 3 if it

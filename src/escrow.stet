@@ -4,12 +4,17 @@ import ./times { Instant, Span }
 
 sealed Sealed
 
-pub type Outcome { pub readonly entity: Text, pub readonly time: Span, label: Sealed<Text> }
+pub type Outcome {
+  pub readonly line: Size,
+  pub readonly entity: Text,
+  pub readonly time: Span,
+  label: Sealed<Text>,
+}
 
-pub fn Outcome.new(take entity: Text, time: Span, take label: Text) -> Outcome {
+pub fn Outcome.new(line: Size, take entity: Text, time: Span, take label: Text) -> Outcome {
   claim result.entity == old entity and result.time == time and result.has_label(old label)
 
-  Outcome { entity, time, label: Sealed(label) }
+  Outcome { line, entity, time, label: Sealed(label) }
 }
 
 fn Outcome.opened(self) -> Str { (reveal @label)[..] }

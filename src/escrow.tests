@@ -2,7 +2,7 @@
 fn escrow_of(outcomes: [(Str, Int, Str)]) -> Escrow {
   Escrow(
     outcomes.map(
-      ((entity, time, label)) => Outcome(entity, Span { first: time, last: time }, label)
+      ((entity, time, label)) => Outcome(0, entity, Span { first: time, last: time }, label)
     )
   )
 }

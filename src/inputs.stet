@@ -71,7 +71,7 @@ pub fn read_outcomes(text: Str, layout: Layout) -> Escrow {
     if entity.is_empty() { fail Problem.blank_entity(line) }
     time = times.read_time(trimmed_cell(cells, time_column), layout.notation)
       else fail Problem.bad_time(line)
-    outcomes.push(Outcome(entity, time, cells[label_column]))
+    outcomes.push(Outcome(line, entity, time, cells[label_column]))
   }
 
   Escrow(outcomes)

@@ -7,8 +7,10 @@ import io
 import system
 import tzdata
 import zone { Zone }
-import ./inputs { Layout }
+import ./escrow { Escrow }
+import ./inputs { Layout, Row }
 import ./join { Dataset }
+import ./mixing { Mix, Place }
 import ./outputs
 import ./rules
 import ./times { Notation }
@@ -34,7 +36,7 @@ data Options {
   time_column: Text = "time",      // the column of times, in OUTCOMES
   label_column: Text = "label",    // the column of labels, in OUTCOMES and the output
   date_zone: Text?,                // the time zone of all dates, such as America/New_York
-  assume_utc: Bool,                // read times that have no offset as UTC
+  assume_utc: Bool,                // use UTC wherever no offset or zone is given
 }
 
 Options is cli.Cli {
@@ -75,6 +77,24 @@ fn read_input(file: cli.File) -> Text {
 
 fn invalid(file: cli.File, problem: inputs.Problem) -> Failure {
   :bad_input("{file.text()}: {problem}")
+}
+
+// Without either option, UTC would only be a guess at the dates' zone.
+fn Options.states_zone(self) -> Bool { @date_zone is not none or @assume_utc }
+
+fn needs_zone(options: Options, mix: Mix) -> Failure {
+  (date, timestamp) = (options.describe(mix.date), options.describe(mix.timestamp))
+  :bad_input(
+    "{date} has a date and {timestamp} has a timestamp, "
+      + "so give the dates' time zone with --date-zone"
+  )
+}
+
+fn Options.describe(self, place: Place) -> Text {
+  match place {
+    :features(line) => "{@features.text()}: line {line}"
+    :outcomes(line) => "{@outcomes.text()}: line {line}"
+  }
 }
 
 // The folder appears whole or not at all, and never replaces anything. Saving the files one by one
@@ -167,16 +187,21 @@ fn run(options: Options) {
       and (last join.join returned joined and identical(saved, joined))
   }
 
+  // A date is never compared with a timestamp in a zone that the user didn't give.
+  claim before join.join(rows, escrow, _) { not options.lacks_zone_for(rows, escrow) }
+
   claim if succeeds { save returned _ }
 
-  // It only gives up if the zone is unknown, or if a file can't be read, is refused by its reader,
-  // or can't be saved.
+  // It only gives up if the zone is unknown or lacking, or if a file can't be read, is refused by
+  // its reader, or can't be saved.
   claim if fails {
     (options.date_zone is some(name) and tzdata.load(name) is none)
       or read_input failed
       or inputs.read_features failed
       or inputs.read_outcomes failed
       or save failed
+      or (last inputs.read_features returned found
+        and any inputs.read_outcomes returned escrow { options.lacks_zone_for(found.rows, escrow) })
   }
 
   layout = options.layout()
@@ -189,6 +214,10 @@ fn run(options: Options) {
 
   held = inputs.read_outcomes(read_input(options.outcomes), layout) catch inputs.Problem(problem) {
     fail invalid(options.outcomes, problem)
+  }
+
+  if not options.states_zone() and mixing.find(features.rows, held.outcomes) is some(mix) {
+    fail needs_zone(options, mix)
   }
 
   dataset = join.join(features.rows, held, options.seed)
@@ -212,6 +241,10 @@ spec fn Options.is_layout(self, layout: Layout) -> Bool {
     and layout.notation.assume_utc == @assume_utc
     and (layout.notation.date_zone is none) == (@date_zone is none)
     and if @date_zone is some(name) { identical(layout.notation.date_zone, tzdata.load(name)) }
+}
+
+spec fn Options.lacks_zone_for(self, rows: [Row], held: Escrow) -> Bool {
+  @date_zone is none and not @assume_utc and mixing.is_mixed(rows, held.outcomes)
 }
 
 spec fn is_text_of(file: cli.File, text: Str) -> Bool {

@@ -200,8 +200,53 @@ test "an unknown zone is a wrong command line, whatever the inputs are" with sce
   })
 }
 
-// What each place's clocks are set to in early July 2026.
-table Place  | zone: Str            | offset: Str {
+fn mix_failure(date: Str, timestamp: Str) -> CommandResult {
+  failure(
+    1,
+    "{date} has a date and {timestamp} has a timestamp, so give the dates' time zone with --date-zone",
+  )
+}
+
+test "a mix is refused in either file or across them, unless an option gives the zone"
+    with scenarios {
+  (day, noon) = ("2026-03-01", "2026-03-01T12:00:00Z")
+  (rows, known, date, timestamp) = each(
+    ("cy,{day}\n", "cy,{noon},1\n", "features: line 2", "outcomes: line 2"),
+    ("\ncy,{noon}\n", "cy,{day},1\n", "outcomes: line 2", "features: line 3"),
+    ("cy,{noon}\nann, {day}\n", "", "features: line 3", "features: line 2"),
+    ("", "dee,{day},\"1\n2\"\ncy,{noon},1\nann,{day},1\n", "outcomes: line 2", "outcomes: line 4"),
+  )
+  with_tool(() => {
+    write_file("features", "entity,cutoff\n{rows}")
+    write_file("outcomes", "entity,time,label\n{known}")
+    expect run_command(command) == mix_failure(date, timestamp)
+    expect read_file("out/train.csv") is none
+    expect run_command("{command} {each("--assume-utc", "--date-zone UTC")}").exit_code == 0
+  })
+}
+
+test "a row that's withheld for its own fault doesn't make a mix" with scenarios {
+  with_tool(() => {
+    write_file(
+      "features",
+      """
+        entity,cutoff
+        cy,2026-03-01
+        ,2026-03-01T10:00:00Z
+        ann,2026-03-01T10:00:00Z,extra
+        ann,2026-03-01 10:00:00
+        """,
+    )
+    write_file("outcomes", "entity,time,label\ncy,2026-03-01,churned\ncy,2026-03-02,renewed\n")
+    expect run_command(command).stdout
+      == "read: 4\ntrain: 1\ntest: 0\nwithheld: 3\n"
+        + "  bad_cutoff: 1\n  blank_entity: 1\n  wrong_cell_count: 1\n"
+    expect read_file("out/train.csv") == "entity,cutoff,label\ncy,2026-03-01,renewed\n"
+  })
+}
+
+// What each city's clocks are set to in early July 2026.
+table City   | zone: Str            | offset: Str {
   greenwich  | "UTC"                | "Z"
   new_york   | "America/New_York"   | "-04:00"
   st_johns   | "America/St_Johns"   | "-02:30"
@@ -214,13 +259,13 @@ table Place  | zone: Str            | offset: Str {
 type JulyDay = Int where 1 <= it <= 3
 
 test "wherever the user is, a date and a timestamp give a label only across a local midnight" (
-  place: Place,
+  city: City,
   cutoff_day: JulyDay,
   outcome_day: JulyDay,
   clock: time.TimeOfDay,
   cutoff_is_date: Bool,
 ) with scenarios {
-  within_day = "T{clock}{place.offset}"
+  within_day = "T{clock}{city.offset}"
   cutoff = "2026-07-0{cutoff_day}{if cutoff_is_date { "" } else { within_day }}"
   outcome = "2026-07-0{outcome_day}{if cutoff_is_date { within_day } else { "" }}"
   with_tool(() => {
@@ -230,7 +275,7 @@ test "wherever the user is, a date and a timestamp give a label only across a lo
     // Until it's told the zone, no answer is right for every place.
     expect run_command(command).exit_code == 1 and read_file("out/train.csv") is none
 
-    expect run_command("{command} --date-zone {place.zone}").exit_code == 0
+    expect run_command("{command} --date-zone {city.zone}").exit_code == 0
     labeled = if cutoff_day < outcome_day { "cy,{cutoff},1\n" } else { "" }
     expect read_file("out/train.csv") == "entity,cutoff,label\n{labeled}"
   })
@@ -393,7 +438,7 @@ test "all three files match a simple model" (rows: List<FeatureLine>, all: List<
   with_tool(() => {
     write_file("features", input)
     write_file("outcomes", "entity,time,label\n" + outcome_lines.join(""))
-    expect run_command(command).exit_code == 0
+    expect run_command("{command} --date-zone UTC").exit_code == 0
     expect read_file("out/train.csv") == train
     expect read_file("out/test.csv") == tested
     expect read_file("out/withheld.csv") == withheld

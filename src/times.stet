@@ -14,6 +14,17 @@ const nanos_per_day = 86_400 * nanos_per_second
 // The first and the last instant that a time could mean.
 pub data Span { first: Instant, last: Instant } where first <= last
 
+pub type Form = date | timestamp
+
+pub fn Span.form(self) -> Form {
+  if @first < @last { :date } else { :timestamp }
+}
+
+// How a valid time is written.
+pub fn form_of(text: Str) -> Form {
+  if Date.parse(text) is not none { :date } else { :timestamp }
+}
+
 // How a run's times are written. With no zone, a date is a day in UTC.
 pub data Notation { assume_utc: Bool = false, date_zone: Zone? = none }
 
@@ -27,6 +38,7 @@ pub fn read_cutoff(text: Str, notation: Notation) -> Instant? {
 // A time with no offset could be hours from UTC either way, so only the user can say that it's UTC.
 pub fn read_time(text: Str, notation: Notation) -> Span? {
   claim result == span_of(text, notation)
+  claim if result is some(span) { span.form() == form_of(text) }
 
   if Date.parse(text) is some(date) { return day_of(date, notation.date_zone) }
   time = try (read_timestamp(text)

@@ -1,0 +1,62 @@
+// Finds a date beside a timestamp. Which of them came first depends on the date's zone.
+import ./escrow { Outcome }
+import ./inputs { Row }
+import ./times { Form }
+
+pub type Place = features(line: Size) | outcomes(line: Size)
+pub data Mix { date: Place, timestamp: Place }
+
+pub fn find(rows: [Row], outcomes: [Outcome]) -> Mix? {
+  claim (result is not none) == is_mixed(rows, outcomes)
+  claim if result is some(mix) {
+    is_at(mix.date, :date, rows, outcomes) and is_at(mix.timestamp, :timestamp, rows, outcomes)
+  }
+
+  date = try first_place(:date, rows, outcomes)
+  timestamp = try first_place(:timestamp, rows, outcomes)
+  Mix { date, timestamp }
+}
+
+fn first_place(form: Form, rows: [Row], outcomes: [Outcome]) -> Place? {
+  claim (result is not none) == has(form, rows, outcomes)
+  claim if result is some(place) { is_at(place, form, rows, outcomes) }
+
+  for row in rows {
+    is_usable = row.fits_header and not row.entity.is_empty() and row.cutoff is not none
+    if is_usable and times.form_of(row.cutoff_text) == form { return :features(row.line) }
+  }
+
+  // The outcomes aren't in the file's order.
+  line = try outcomes
+    .filter_map(outcome => if outcome.time.form() == form { outcome.line } else { none })
+    .min()
+  :outcomes(line)
+}
+
+// The rest defines the terms that the claims use.
+
+pub spec fn is_mixed(rows: [Row], outcomes: [Outcome]) -> Bool {
+  has(:date, rows, outcomes) and has(:timestamp, rows, outcomes)
+}
+
+spec fn has(form: Form, rows: [Row], outcomes: [Outcome]) -> Bool {
+  (any row in rows { counts_as(form, row) })
+    or any outcome in outcomes { outcome.time.form() == form }
+}
+
+spec fn is_at(place: Place, form: Form, rows: [Row], outcomes: [Outcome]) -> Bool {
+  match place {
+    :features(line) => any row in rows { row.line == line and counts_as(form, row) }
+    :outcomes(line) => any outcome in outcomes {
+      outcome.line == line and outcome.time.form() == form
+    }
+  }
+}
+
+// A row that's withheld for a fault of its own is never compared with an outcome.
+spec fn counts_as(form: Form, row: Row) -> Bool {
+  row.fits_header
+    and row.entity != ""
+    and row.cutoff is not none
+    and times.form_of(row.cutoff_text) == form
+}
