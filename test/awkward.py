@@ -1,13 +1,15 @@
 #!/usr/bin/env python3
 # Runs the built program on awkward cells and times, and works out all of its output from README.md
-# and NOTES.md. The proofs trust Stet's CSV, calendar and SipHash, so this uses other ones.
-import collections, csv, datetime, io, os, random, subprocess
+# and NOTES.md. The proofs trust Stet's CSV, calendar, zones and SipHash, so this uses others.
+import collections, csv, datetime, io, os, random, subprocess, zoneinfo
 
 rng = random.Random(1)
-SECOND, DAY = 10**9, 86_400 * 10**9
+SECOND = 10**9
+EPOCH = datetime.datetime(1970, 1, 1)
 PIECES = ["a", "A", "7", "0", " ", ",", '"', "\n", "\r\n", "é", "e\u0301", "語", "\\.",
           "long" * 9, "\u00a0", "\u200b", "\ufeff"]
-DATES = ["0001-01-03", "1969-12-31", "1970-01-01", "2024-02-29", "2024-03-01", "9999-12-29"]
+DATES = ["0001-01-03", "1969-12-31", "1970-01-01", "2024-02-29", "2024-03-01", "9999-12-29",
+         "2024-03-10", "2024-11-03"]  # The clocks change on these two in New York and Havana.
 
 
 def siphash(seed, data):
@@ -41,17 +43,24 @@ def draw_text():
     return "".join(rng.choices(PIECES, k=rng.randrange(4)))
 
 
+# In seconds since 1970.
+def start_of(date, date_zone):
+    midnight = datetime.datetime.combine(date, datetime.time())
+    offset = zoneinfo.ZoneInfo(date_zone).utcoffset(midnight) if date_zone else datetime.timedelta()
+    return (midnight - offset - EPOCH) // datetime.timedelta(seconds=1)
+
+
 # Returns a time's text, and the first and the last nanosecond that it could mean.
-def draw_time():
-    midnight = datetime.datetime.fromisoformat(rng.choice(DATES))
-    start = midnight.toordinal() * DAY
+def draw_time(date_zone):
+    date = datetime.date.fromisoformat(rng.choice(DATES))
+    start, end = start_of(date, date_zone), start_of(date + datetime.timedelta(days=1), date_zone)
     if rng.random() < 0.4:
-        return midnight.date().isoformat(), start, start + DAY - 1
-    second = rng.choice([-1, 0, 43_200, 86_399, 86_400])
+        return date.isoformat(), start * SECOND, end * SECOND - 1
+    second = rng.choice([start - 1, start, start + 43_200, end - 1, end])
     digits = rng.choice(["", "5", "000000001", "0000000009", "999999999", "9999999999999"])
     zone, minutes = rng.choice([("Z", 0), ("", 0), ("+14:00", 840), ("-0930", -570)])
-    local = midnight + datetime.timedelta(seconds=second, minutes=minutes)
-    instant = start + second * SECOND + int(digits.ljust(9, "0")[:9])
+    local = EPOCH + datetime.timedelta(seconds=second, minutes=minutes)
+    instant = second * SECOND + int(digits.ljust(9, "0")[:9])
     return local.isoformat(rng.choice("T ")) + (digits and "." + digits) + zone, instant, instant
 
 
@@ -84,13 +93,13 @@ def reason_or_label(cells, cutoff, own):
     return (None, label) if trim(label) else ("blank_label", None)
 
 
-def check(seed):
+def check(seed, date_zone):
     ids = [draw_text() for _ in range(300)]
     features, outcomes = io.StringIO(newline=""), io.StringIO(newline="")
     known = collections.defaultdict(list)
     add_row(outcomes, ["label", "time", "note", "entity"])
     for entity in rng.choices([entity for entity in ids if trim(entity)], k=600):
-        (text, first, _), label = draw_time(), draw_text()
+        (text, first, _), label = draw_time(date_zone), draw_text()
         add_row(outcomes, [label, text, draw_text(), entity])
         known[trim(entity)].append((first, label))
 
@@ -99,7 +108,7 @@ def check(seed):
                 "withheld": [["line", "entity", "cutoff", "reason"]]}
     add_row(features, header)
     for entity in rng.choices(ids, k=2000):
-        text, _, cutoff = draw_time() if rng.random() < 0.9 else (draw_text(), None, None)
+        text, _, cutoff = draw_time(date_zone) if rng.random() < 0.9 else (draw_text(), None, None)
         cells = [draw_text(), entity, text] + ["extra"] * (rng.random() < 0.05)
         line = add_row(features, cells)
         reason, label = reason_or_label(cells, cutoff, known[trim(entity)])
@@ -114,6 +123,7 @@ def check(seed):
             file.write(contents.getvalue())
     command = [os.environ["PROGRAM"], "features", "outcomes", "--assume-utc",
                "--seed", str(seed), "--out", f"out{seed}"]
+    command += ["--date-zone", date_zone] if date_zone else []
     printed = subprocess.run(command, check=True, timeout=60, capture_output=True, text=True).stdout
 
     for name, rows in expected.items():
@@ -134,4 +144,6 @@ def check(seed):
 
 
 for seed in [0, 1, 0x0123_4567_89AB_CDEF, 2**64 - 1]:
-    check(seed)
+    check(seed, None)
+for seed, date_zone in enumerate(["America/New_York", "America/Havana", "Asia/Tokyo"], start=2):
+    check(seed, date_zone)
