@@ -281,6 +281,54 @@ test "wherever the user is, a date and a timestamp give a label only across a lo
   })
 }
 
+test "an outcome dated on the cutoff's own day may still be the next one" with scenarios {
+  with_tool(() => {
+    write_file(
+      "features",
+      """
+        entity,cutoff
+        cy,2026-03-01 10:00:00
+        cy,2026-03-01
+        ann,2026-03-01 10:00:00
+        """,
+    )
+    write_file(
+      "outcomes",
+      """
+        entity,time,label
+        cy,2026-03-01,churned
+        cy,2026-09-01,renewed
+        ann,2026-03-01,renewed
+        ann,2026-09-01,renewed
+        """,
+    )
+    expect run_command("{command} --assume-utc").stdout
+      == "read: 3\ntrain: 1\ntest: 1\nwithheld: 1\n  conflicting_labels: 1\n"
+    expect read_file("out/train.csv") == "entity,cutoff,label\ncy,2026-03-01,renewed\n"
+    expect read_file("out/test.csv") == "entity,cutoff,label\nann,2026-03-01 10:00:00,renewed\n"
+  })
+}
+
+test "a dated outcome may come before or after a timed one on the same day" with scenarios {
+  with_tool(() => {
+    write_file("features", "entity,cutoff\ncy,2026-02-01\nann,2026-02-01\n")
+    write_file(
+      "outcomes",
+      """
+        entity,time,label
+        cy,2026-03-01,churned
+        cy,2026-03-01T09:00:00Z,renewed
+        ann,2026-03-01,renewed
+        ann,2026-03-01T09:00:00Z,renewed
+        ann,2026-03-01T14:00:00Z,churned
+        """,
+    )
+    expect run_command("{command} --date-zone UTC").stdout
+      == "read: 2\ntrain: 0\ntest: 1\nwithheld: 1\n  conflicting_labels: 1\n"
+    expect read_file("out/test.csv") == "entity,cutoff,label\nann,2026-02-01,renewed\n"
+  })
+}
+
 test "with no rows, each file has just its header" with scenarios {
   with_tool(() => {
     write_file("features", "entity,cutoff\n")
