@@ -57,6 +57,13 @@ pub fn Escrow.release(self, entity: Str, cutoff: Instant) -> Verdict {
     }
   }
 
+  // Whatever moments the outcomes really came at, the label is that of the first after the cutoff.
+  claim if result is :released(label) {
+    every moments: List<Instant>, i: Int {
+      if @is_next_at(moments, i, entity, cutoff) { @outcomes[i].has_label(label) }
+    }
+  }
+
   next = @position_after(entity, cutoff)
   if not @belongs_to(next, entity) {
     has_earlier_outcome = @belongs_to(next - 1, entity)
@@ -83,19 +90,44 @@ fn Escrow.belongs_to(self, position: Int, entity: Str) -> Bool {
 
 pub spec fn Outcome.has_label(self, label: [u8]) -> Bool { @opened() == label }
 
-// True if the outcome is the entity's, comes after the cutoff, and has no other between them.
-spec fn Escrow.is_next(self, outcome: Outcome, entity: Str, cutoff: Instant) -> Bool {
-  outcome.entity == entity and cutoff < outcome.time.first and every other in @outcomes {
-    not (other.entity == entity and cutoff < other.time.first < outcome.time.first)
+// True if each outcome could have come at its moment, and the one at `position` is then the
+// entity's first after the cutoff, or ties for that.
+spec fn Escrow.is_next_at(
+  self,
+  moments: [Instant],
+  position: Int,
+  entity: Str,
+  cutoff: Instant,
+) -> Bool {
+  moments.size == @outcomes.size
+    and (every i, outcome in @outcomes { outcome.time.first <= moments[i] <= outcome.time.last })
+    and 0 <= position < moments.size
+    and @outcomes[position].entity == entity
+    and cutoff < moments[position]
+    and every i, other in @outcomes {
+      not (other.entity == entity and cutoff < moments[i] < moments[position])
+    }
+}
+
+// True if the outcome is the entity's, may be after the cutoff, and has no other surely between
+// them.
+spec fn Escrow.could_be_next(self, outcome: Outcome, entity: Str, cutoff: Instant) -> Bool {
+  outcome.entity == entity and cutoff < outcome.time.last and every other in @outcomes {
+    not (other.entity == entity
+      and cutoff < other.time.first
+      and other.time.last < outcome.time.first)
   }
 }
 
-// True if the label isn't blank, and the entity's next outcomes exist and all have it.
+// True if the label isn't blank, the entity has an outcome that's surely after the cutoff, and all
+// that could be next have the label.
 pub spec fn Escrow.is_right_label(self, entity: Str, cutoff: Instant, label: Str) -> Bool {
   not label.is_blank()
-    and (any outcome in @outcomes { @is_next(outcome, entity, cutoff) })
+    and (any outcome in @outcomes {
+      @could_be_next(outcome, entity, cutoff) and cutoff < outcome.time.first
+    })
     and every outcome in @outcomes {
-      if @is_next(outcome, entity, cutoff) { outcome.has_label(label) }
+      if @could_be_next(outcome, entity, cutoff) { outcome.has_label(label) }
     }
 }
 
@@ -117,10 +149,12 @@ pub spec fn Escrow.justifies(self, entity: Str, cutoff: Instant, refusal: Refusa
         if outcome.entity == entity { outcome.time.first <= cutoff }
       }
     :conflicting_labels => any a in @outcomes, b in @outcomes {
-      @is_next(a, entity, cutoff) and @is_next(b, entity, cutoff) and a.opened() != b.opened()
+      @could_be_next(a, entity, cutoff)
+        and @could_be_next(b, entity, cutoff)
+        and a.opened() != b.opened()
     }
     :blank_label => any outcome in @outcomes {
-      @is_next(outcome, entity, cutoff) and outcome.opened().is_blank()
+      @could_be_next(outcome, entity, cutoff) and outcome.opened().is_blank()
     }
   }
 }

@@ -43,3 +43,62 @@ test "a blank label beside a different one is a conflict" {
   held = escrow_of([("ann", 10, each("", " ")), ("ann", 10, each("\t", "yes"))])
   expect held.release("ann", 0) == :refused(:conflicting_labels)
 }
+
+// A world of three days, each three ticks long.
+type Tick = Int where 0 <= it < 9
+data Drawn { is_own: Bool, tick: Tick, is_dated: Bool, label: Answer }
+type FewDrawn = List<Drawn> where it.size <= 6
+
+table Answer | text: Str {
+  yes        | "yes"
+  no         | "no"
+  blank      | ""
+}
+
+fn Drawn.ticks(self) -> (Int, Int) {
+  if @is_dated { (@tick / 3 * 3, @tick / 3 * 3 + 2) } else { (@tick, @tick) }
+}
+
+// Lists every way to give each outcome one of the ticks that it could have come at.
+fn histories(outcomes: [Drawn]) -> List<List<(Int, Answer)>> {
+  var all: List<List<(Int, Answer)>> = [[]]
+  for outcome in outcomes {
+    (first, last) = outcome.ticks()
+    var longer = List<List<(Int, Answer)>>()
+    for history in all {
+      for tick in first..=last { longer.push(history + [(tick, outcome.label)]) }
+    }
+
+    all = longer
+  }
+
+  all
+}
+
+fn verdict_of_every_history(own: [Drawn], cutoff: Int) -> Verdict {
+  if own.is_empty() { return :refused(:no_outcome) }
+  var labels = List<Answer>()
+  for history in histories(own) {
+    next = history.map(((tick, _)) => tick).filter(tick => cutoff < tick).min()
+      else return :refused(:outcome_not_after_cutoff)
+    for (tick, label) in history {
+      if tick == next { labels.push_unique(label) }
+    }
+  }
+
+  [label] = labels else return :refused(:conflicting_labels)
+  if label is :blank { :refused(:blank_label) } else { :released(label.text) }
+}
+
+test "a label is released just when every possible history gives it" (drawn: FewDrawn) {
+  neighbor = each("al", "bob")
+  held = Escrow(drawn.map(one => {
+    (first, last) = one.ticks()
+    Outcome(0, if one.is_own { "ann" } else { neighbor }, Span { first, last }, one.label.text)
+  }))
+
+  for cutoff in -1..9 {
+    expect held.release("ann", cutoff)
+      == verdict_of_every_history(drawn.filter(one => one.is_own), cutoff)
+  }
+}

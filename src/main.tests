@@ -443,10 +443,9 @@ fn model_answer(entity: Entity, cutoff: When, all: [OutcomeLine]) -> Answer {
   own = all.filter(outcome => outcome.entity.id == entity.id)
   if own.is_empty() { return :reason("no_outcome") }
   later = own.filter(outcome => cutoff.last < outcome.when.first)
-  next = later.min_by(outcome => outcome.when.first) else return :reason("outcome_not_after_cutoff")
-  if later.any(other => other.when.first == next.when.first and other.label != next.label) {
-    return :reason("conflicting_labels")
-  }
+  next = later.min_by(outcome => outcome.when.last) else return :reason("outcome_not_after_cutoff")
+  rivals = own.filter(other => cutoff.last < other.when.last and other.when.first <= next.when.last)
+  if rivals.any(other => other.label != next.label) { return :reason("conflicting_labels") }
 
   if next.label is :blank { :reason("blank_label") } else { :label(next.label) }
 }

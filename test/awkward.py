@@ -74,6 +74,12 @@ def add_row(file, cells):
     return line
 
 
+# An outcome's best chance is its earliest moment after the cutoff, with the others out of the way.
+def could_be_next(first, last, cutoff, own):
+    moment = max(first, cutoff + 1)
+    return moment <= last and all(start <= cutoff or moment <= end for start, end, _ in own)
+
+
 def reason_or_label(cells, cutoff, own):
     if len(cells) != 3:
         return "wrong_cell_count", None
@@ -83,10 +89,9 @@ def reason_or_label(cells, cutoff, own):
         return "bad_cutoff", None
     if not own:
         return "no_outcome", None
-    later = [time for time, _ in own if cutoff < time]
-    if not later:
+    if not any(cutoff < first for first, _, _ in own):
         return "outcome_not_after_cutoff", None
-    labels = {label for time, label in own if time == min(later)}
+    labels = {label for first, last, label in own if could_be_next(first, last, cutoff, own)}
     if len(labels) > 1:
         return "conflicting_labels", None
     label = labels.pop()
@@ -99,9 +104,9 @@ def check(seed, date_zone):
     known = collections.defaultdict(list)
     add_row(outcomes, ["label", "time", "note", "entity"])
     for entity in rng.choices([entity for entity in ids if trim(entity)], k=600):
-        (text, first, _), label = draw_time(date_zone), draw_text()
+        (text, first, last), label = draw_time(date_zone), draw_text()
         add_row(outcomes, [label, text, draw_text(), entity])
-        known[trim(entity)].append((first, label))
+        known[trim(entity)].append((first, last, label))
 
     header = ['a "note",\nhere', " entity", "cutoff"]
     expected = {"train": [header + ["label"]], "test": [header + ["label"]],
