@@ -1,11 +1,6 @@
 # Notes
 
 ## Open questions about the spec
-- **Should a row be withheld if a date hides which outcome came next?** It isn't. With `churned`
-  dated `2026-03-01` and `renewed` in September, a row cut off on that date, or at 10:00 that day,
-  gets `renewed`. And a dated outcome counts as earlier than a timed one later in the same day.
-  Nothing leaks, but the label may not be the next one. The alternative is to withhold such rows,
-  with a new reason.
 - **What share goes to test?** The spec gives none, and says that a split depends *only* on the id
   and the seed. So the share is fixed, at one entity in five, and there's no option to change it.
 - **Which label does a row get if its entity has several outcomes?** The first one after the cutoff,
@@ -27,6 +22,8 @@
 5. A row that can safely be labeled is never withheld.
 6. The three output files always come from one run. An old training file beside a new test file
    could share entities.
+7. A label is only written if it's that of the entity's first outcome strictly after the cutoff,
+   whatever moments of their days, in the run's zone, the dated outcomes came at.
 
 ## Other rules
 - Whitespace around an id, a time or a column's name is ignored. Otherwise ids are compared exactly,
@@ -40,7 +37,9 @@
   line that it starts on, counting from 1.
 - Output lines end in LF, and cells are quoted only where they have to be.
 - Of an outcome, only the column that's named as the label is written. The report has no labels.
-- Outcomes of one entity at the same time count as one if their labels are exactly the same.
+- Outcomes that could be a row's next, or tie for next, agree if their labels are exactly the same.
+  One that's dated on the day of a timed cutoff can conflict, but can't give a label by itself. On
+  the day of a dated cutoff, it's past.
 - One outcome with the wrong number of cells, a blank entity or a bad time refuses the whole run,
   since skipping it could give rows a later outcome's label.
 - Broken quoting in either file refuses the run, and so does a needed column that's missing or

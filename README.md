@@ -44,8 +44,8 @@ these files, or none:
 | `blank_entity` | The row has no entity. |
 | `bad_cutoff` | The cutoff isn't a time, as described below. |
 | `no_outcome` | The entity has no outcome at all. |
-| `outcome_not_after_cutoff` | All its outcomes are at or before the cutoff. |
-| `conflicting_labels` | Its next outcomes are at the same time, and disagree. |
+| `outcome_not_after_cutoff` | None of its outcomes is surely after the cutoff. |
+| `conflicting_labels` | The outcomes that could be next, or tie for next, disagree. |
 | `blank_label` | Its next outcome has a blank label. |
 
 Both inputs are UTF-8 CSV with a header. If your columns have other names, give them with
@@ -58,7 +58,10 @@ A date is that day in the zone that `--date-zone` gives, which is an IANA name s
 `America/New_York` or `UTC`. **A run has one zone for all its dates,** in both files, so write any
 from another zone as timestamps. The option never changes how a timestamp is read. Without it, dates
 are days in UTC, and a run that has both dates and timestamps is refused unless it has
-`--assume-utc`. As a cutoff, a date means the end of its day, and as an outcome's time, the start.
+`--assume-utc`.
+
+As a cutoff, a date means the end of its day. A dated outcome could have come at any moment of its
+day, so a row only gets a label that's right whichever moment that was.
 
 It exits with 0 once the folder is saved, even if rows were withheld or the counts couldn't be
 printed. It exits with 1 for an input that it can't use, 2 for a wrong command line, and 3 if it

@@ -19,25 +19,73 @@ pub fn Outcome.new(line: Size, take entity: Text, time: Span, take label: Text) 
 
 fn Outcome.opened(self) -> Str { (reveal @label)[..] }
 
-// The label is in the key so that outcomes at the same time agree if the first and the last do.
-fn Outcome.sort_key(self) -> (Str, Instant, Str) { (@entity[..], @time.first, @opened()) }
+fn Outcome.sort_key(self) -> (Str, Instant) { (@entity[..], @time.first) }
 
-pub type Escrow { pub readonly outcomes: List<Outcome> }
-  claim every i in 0..@outcomes.size, j in i..@outcomes.size {
-    @outcomes[i].sort_key() <= @outcomes[j].sort_key()
-  }
+// The two lists have an item for each outcome. With them, a row needs no scan of its entity's.
+pub type Escrow {
+  pub readonly outcomes: List<Outcome>,
+  deadlines: List<Instant>,
+  disputed_until: List<Instant?>,
+}
+  claim is_sorted(@outcomes)
+  claim @deadlines.size == @outcomes.size and @disputed_until.size == @outcomes.size
+  claim every i, deadline in @deadlines { is_deadline(deadline, @outcomes, i) }
+  claim every i, until in @disputed_until { is_dispute_end(until, @outcomes, i) }
 
 pub fn Escrow.new(take outcomes: List<Outcome>) -> Escrow {
   claim is_permutation(result.outcomes, old outcomes)
 
   outcomes.sort_by(outcome => outcome.sort_key())
-  Escrow { outcomes }
+  (deadlines, disputed_until) = (deadlines_of(outcomes), dispute_ends_of(outcomes))
+  Escrow { outcomes, deadlines, disputed_until }
+}
+
+// For each outcome, the time by which it or a later one of its entity has surely come.
+fn deadlines_of(outcomes: [Outcome]) -> List<Instant> {
+  proved require is_sorted(outcomes)
+  claim result.size == outcomes.size
+  claim every i, deadline in result { is_deadline(deadline, outcomes, i) }
+
+  var deadlines = outcomes.map(outcome => outcome.time.last)
+  for i in reverse 0..outcomes.size {
+    if outcomes.get(i + 1) is some(later) and later.entity == outcomes[i].entity {
+      deadlines[i] = min(deadlines[i], deadlines[i + 1])
+    }
+  }
+
+  deadlines
+}
+
+// For each outcome, the last time at which two with different labels could both still come, among
+// it and the earlier ones of its entity. That's none if they all agree.
+fn dispute_ends_of(outcomes: [Outcome]) -> List<Instant?> {
+  proved require is_sorted(outcomes)
+  claim result.size == outcomes.size
+  claim every i, until in result { is_dispute_end(until, outcomes, i) }
+
+  var ends = List<Instant?>(), until: Instant? = none
+  var latest = 0  // Of the entity's outcomes so far, this is the one that could come last.
+  for i, outcome in outcomes {
+    rival = outcomes[latest]
+    if outcome.entity != rival.entity {
+      until = none
+    } else if outcome.opened() != rival.opened() {
+      overlap_end = min(outcome.time.last, rival.time.last)
+      until = max(until else overlap_end, overlap_end)
+    }
+
+    if outcome.entity != rival.entity or rival.time.last < outcome.time.last { latest = i }
+    ends.push(until)
+  }
+
+  ends
 }
 
 pub type Refusal = no_outcome | outcome_not_after_cutoff | conflicting_labels | blank_label
 pub type Verdict = released(Text) | refused(Refusal)
 
-// Opens the label of the entity's first outcome after the cutoff.
+// Opens the label of the entity's first outcome after the cutoff, unless a date leaves that in
+// doubt.
 pub fn Escrow.release(self, entity: Str, cutoff: Instant) -> Verdict {
   claim match result {
     :released(label) => @is_right_label(entity, cutoff, label)
@@ -70,14 +118,19 @@ pub fn Escrow.release(self, entity: Str, cutoff: Instant) -> Verdict {
     return :refused(if has_earlier_outcome { :outcome_not_after_cutoff } else { :no_outcome })
   }
 
-  first = @outcomes[next]
-  last = @outcomes[@position_after(entity, first.time.first) - 1]
-  if first.opened() != last.opened() { return :refused(:conflicting_labels) }
-  if first.opened().is_blank() { return :refused(:blank_label) }
-  :released(first.opened())
+  // Of the outcomes up to `last`, those that may be after the cutoff are the ones that could be
+  // next.
+  last = @position_after(entity, @deadlines[next]) - 1
+  if @disputed_until[last] is some(until) and cutoff < until {
+    return :refused(:conflicting_labels)
+  }
+
+  label = @outcomes[next].opened()
+  if label.is_blank() { return :refused(:blank_label) }
+  :released(label)
 }
 
-// Returns the position just past the entity's outcomes that are at or before this time.
+// Returns the position just past the entity's outcomes that could have come by this time.
 fn Escrow.position_after(self, entity: Str, time: Instant) -> Int {
   @outcomes.partition_point(outcome => (outcome.entity[..], outcome.time.first) <= (entity, time))
 }
@@ -86,7 +139,44 @@ fn Escrow.belongs_to(self, position: Int, entity: Str) -> Bool {
   @outcomes.get(position) is some(outcome) and outcome.entity == entity
 }
 
-// The rest defines the terms that the claims use. None of it depends on the outcomes' order.
+// The rest defines the terms that the claims use.
+
+spec fn is_sorted(outcomes: [Outcome]) -> Bool {
+  every i in 0..outcomes.size, j in i..outcomes.size {
+    outcomes[i].sort_key() <= outcomes[j].sort_key()
+  }
+}
+
+spec fn is_deadline(deadline: Instant, outcomes: [Outcome], from: Int) -> Bool {
+  0 <= from < outcomes.size
+    and (any i in from..outcomes.size {
+      outcomes[i].entity == outcomes[from].entity and outcomes[i].time.last == deadline
+    })
+    and every i in from..outcomes.size {
+      if outcomes[i].entity == outcomes[from].entity { deadline <= outcomes[i].time.last }
+    }
+}
+
+spec fn is_dispute_end(until: Instant?, outcomes: [Outcome], to: Int) -> Bool {
+  0 <= to < outcomes.size
+    and (if until is some(end) {
+      any i in 0..=to, j in 0..=to {
+        disagree(outcomes[i], outcomes[j], outcomes[to].entity)
+          and end == min(outcomes[i].time.last, outcomes[j].time.last)
+      }
+    })
+    and every i in 0..=to, j in 0..=to {
+      if disagree(outcomes[i], outcomes[j], outcomes[to].entity) {
+        until is some(end) and min(outcomes[i].time.last, outcomes[j].time.last) <= end
+      }
+    }
+}
+
+spec fn disagree(a: Outcome, b: Outcome, entity: Str) -> Bool {
+  a.entity == entity and b.entity == entity and a.opened() != b.opened()
+}
+
+// None of the terms below depends on the outcomes' order.
 
 pub spec fn Outcome.has_label(self, label: [u8]) -> Bool { @opened() == label }
 
