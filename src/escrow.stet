@@ -1,5 +1,6 @@
 // Holds the outcomes apart from the feature rows. Each label is sealed, and `Escrow.release` is the
 // only way for one to leave this module.
+import cost
 import ./times { Instant, Span }
 
 sealed Sealed
@@ -110,6 +111,11 @@ pub fn Escrow.release(self, entity: Str, cutoff: Instant) -> Verdict {
     every moments: List<Instant>, i: Int {
       if @is_next_at(moments, i, entity, cutoff) { @outcomes[i].has_label(label) }
     }
+  }
+
+  // Many rows can share an outcome, so a refusal's work mustn't grow with the labels' lengths.
+  claim if result is :refused(_) {
+    cost.steps() <= 100 * (1 + @outcomes.size) * (1 + entity.size)
   }
 
   next = @position_after(entity, cutoff)
