@@ -10,12 +10,14 @@ pub type Outcome {
   pub readonly entity: Text,
   pub readonly time: Span,
   label: Sealed<Text>,
+  is_blank: Bool,
 }
+  claim @is_blank == @opened().is_blank()
 
 pub fn Outcome.new(line: Size, take entity: Text, time: Span, take label: Text) -> Outcome {
   claim result.entity == old entity and result.time == time and result.has_label(old label)
 
-  Outcome { line, entity, time, label: Sealed(label) }
+  Outcome { line, entity, time, is_blank: label.is_blank(), label: Sealed(label) }
 }
 
 fn Outcome.opened(self) -> Str { (reveal @label)[..] }
@@ -131,9 +133,8 @@ pub fn Escrow.release(self, entity: Str, cutoff: Instant) -> Verdict {
     return :refused(:conflicting_labels)
   }
 
-  label = @outcomes[next].opened()
-  if label.is_blank() { return :refused(:blank_label) }
-  :released(label)
+  if @outcomes[next].is_blank { return :refused(:blank_label) }
+  :released(@outcomes[next].opened())
 }
 
 // Returns the position just past the entity's outcomes that could have come by this time.
