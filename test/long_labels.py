@@ -1,6 +1,6 @@
 #!/usr/bin/env python3
 # Runs the built program on many rows that share a long label.
-import os, resource, subprocess, tempfile
+import os, resource, shutil, subprocess
 
 
 # Returns what the run printed, and the processor time that it took, which a busy machine barely alters.
@@ -10,12 +10,12 @@ def run(cutoff, count, outcomes):
     with open("outcomes.csv", "w") as file:
         file.write("entity,time,label\n")
         file.writelines(f"cy,{time},{label}\n" for time, label in outcomes)
-    with tempfile.TemporaryDirectory(dir=".") as out:
-        command = [os.environ["PROGRAM"], "features.csv", "outcomes.csv", "--assume-utc",
-                   "--seed", "1", "--out", out]
-        before = resource.getrusage(resource.RUSAGE_CHILDREN).ru_utime
-        printed = subprocess.check_output(command, timeout=60, text=True)
-        return printed, resource.getrusage(resource.RUSAGE_CHILDREN).ru_utime - before
+    shutil.rmtree("out", ignore_errors=True)
+    command = [os.environ["PROGRAM"], "features.csv", "outcomes.csv", "--assume-utc",
+               "--seed", "1", "--out", "out"]
+    before = resource.getrusage(resource.RUSAGE_CHILDREN).ru_utime
+    printed = subprocess.check_output(command, timeout=60, text=True)
+    return printed, resource.getrusage(resource.RUSAGE_CHILDREN).ru_utime - before
 
 
 def check_padding_is_free(reason, cutoff, outcomes, padding):
@@ -36,3 +36,10 @@ for cutoff, first, second in [("2026-01-01", DAY, DAY), ("2026-01-01", NOON, NOO
                               ("2026-01-01", DAY, NOON), (NOON, DAY, LATER)]:
     for reason, a, b in [("blank_label", "", ""), ("conflicting_labels", "a", "b")]:
         check_padding_is_free(reason, cutoff, [(first, a), (second, b)], " \u00a0" * 300_000)
+
+# No size is too large to save. This is 120 MB, all in one file.
+printed, _ = run("2026-01-01", 2000, [("2026-03-01", "x" * 60_000)])
+assert printed == "read: 2000\ntrain: 2000\ntest: 0\nwithheld: 0\n", printed
+with open("out/train.csv") as file:
+    assert next(file) == "entity,cutoff,label\n"
+    assert [line == f"cy,2026-01-01,{'x' * 60_000}\n" for line in file] == [True] * 2000
