@@ -105,6 +105,11 @@ fn save(folder: cli.File, header: [Text], dataset: Dataset) {
   claim if fails { file_trees.save_tree_with failed }
   claim before file_trees.save_tree_with(_, options) { not options.replace_target }
 
+  // Only the disk limits how much is saved.
+  claim before file_trees.save_tree_with(_, options) {
+    options.max_total_bytes == system.no_limit and options.max_file_bytes == system.no_limit
+  }
+
   // The folder gets these three files, and each is filled with its own part of the dataset.
   claim before TreeWriter.add_file(_, name) {
     files_added() < 3 and name == ["train.csv", "test.csv", "withheld.csv"][files_added()]

@@ -1,10 +1,12 @@
 // Writes a dataset as CSV, and sums it up for the terminal.
+//
+// The writers declare that they fail only as `add` does, so none can refuse a file for its size.
 import csv
 import ./inputs
 import ./join { Dataset, Example, Withheld }
 
 // The outcome's time is left out, since a model could learn the future from it.
-pub fn write_examples<E>(header: [Text], examples: [Example], add: fn([u8]) fails E) {
+pub fn write_examples<E>(header: [Text], examples: [Example], add: fn([u8]) fails E) fails E {
   // It writes the header, and then each row's cells followed by its label.
   claim before add_line(line, _) { is_next_line(line, example_table(header, examples)) }
   claim if succeeds { add_line.calls.size == 1 + examples.size }
@@ -13,7 +15,7 @@ pub fn write_examples<E>(header: [Text], examples: [Example], add: fn([u8]) fail
   for example in examples { add_line(example_line(example), add) }
 }
 
-pub fn write_withheld<E>(entries: [Withheld], add: fn([u8]) fails E) {
+pub fn write_withheld<E>(entries: [Withheld], add: fn([u8]) fails E) fails E {
   // It writes one line for each entry, with its row's own values and its one reason.
   claim before add_line(line, _) { is_next_line(line, report_table(entries)) }
   claim if succeeds { add_line.calls.size == 1 + entries.size }
@@ -26,7 +28,7 @@ pub fn write_withheld<E>(entries: [Withheld], add: fn([u8]) fails E) {
 }
 
 // A claim can't name the calls of a closure, so every line has to go through here.
-fn add_line<E>(line: [u8], add: fn([u8]) fails E) { add(line) }
+fn add_line<E>(line: [u8], add: fn([u8]) fails E) fails E { add(line) }
 
 fn example_line(example: Example) -> Text {
   claim result == line_of(example.row.cells + [example.label])
