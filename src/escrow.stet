@@ -51,6 +51,10 @@ fn deadlines_of(outcomes: [Outcome]) -> List<Instant> {
 
   var deadlines = outcomes.map(outcome => outcome.time.last)
   for i in reverse 0..outcomes.size {
+    invariant deadlines.size == outcomes.size
+    invariant every j in 0..i { deadlines[j] == outcomes[j].time.last }
+    invariant every j in i..outcomes.size { is_deadline(deadlines[j], outcomes, j) }
+
     if outcomes.get(i + 1) is some(later) and later.entity == outcomes[i].entity {
       deadlines[i] = min(deadlines[i], deadlines[i + 1])
     }
@@ -69,6 +73,13 @@ fn dispute_ends_of(outcomes: [Outcome]) -> List<Instant?> {
   var ends = List<Instant?>(), until: Instant? = none
   var latest = 0  // Of the entity's outcomes so far, this is the one that could come last.
   for i, outcome in outcomes {
+    invariant ends.size == i and every j, end in ends { is_dispute_end(end, outcomes, j) }
+    invariant if i == 0 {
+      latest == 0 and until is none
+    } else {
+      until == ends[i - 1] and is_latest(latest, outcomes, i - 1)
+    }
+
     rival = outcomes[latest]
     if outcome.entity != rival.entity {
       until = none
@@ -175,6 +186,16 @@ spec fn is_dispute_end(until: Instant?, outcomes: [Outcome], to: Int) -> Bool {
     and every i in 0..=to, j in 0..=to {
       if disagree(outcomes[i], outcomes[j], outcomes[to].entity) {
         until is some(end) and min(outcomes[i].time.last, outcomes[j].time.last) <= end
+      }
+    }
+}
+
+spec fn is_latest(latest: Int, outcomes: [Outcome], to: Int) -> Bool {
+  0 <= latest <= to < outcomes.size
+    and outcomes[latest].entity == outcomes[to].entity
+    and every i in 0..=to {
+      if outcomes[i].entity == outcomes[to].entity {
+        outcomes[i].time.last <= outcomes[latest].time.last
       }
     }
 }
