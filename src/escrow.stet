@@ -229,7 +229,7 @@ spec fn Escrow.is_next_at(
 
 // True if the outcome is the entity's, may be after the cutoff, and has no other surely between
 // them.
-spec fn Escrow.could_be_next(self, outcome: Outcome, entity: Str, cutoff: Instant) -> Bool {
+pub spec fn Escrow.could_be_next(self, outcome: Outcome, entity: Str, cutoff: Instant) -> Bool {
   outcome.entity == entity and cutoff < outcome.time.last and every other in @outcomes {
     not (other.entity == entity
       and cutoff < other.time.first
@@ -274,5 +274,27 @@ pub spec fn Escrow.justifies(self, entity: Str, cutoff: Instant, refusal: Refusa
     :blank_label => any outcome in @outcomes {
       @could_be_next(outcome, entity, cutoff) and outcome.opened().is_blank()
     }
+  }
+}
+
+// No conflict is imagined: an outcome that could be next really is, at moments that the times
+// allow.
+pub proof fn rivals_are_real(held: Escrow, position: Int, entity: Str, cutoff: Instant) {
+  require held.outcomes.get(position) is some(rival) and held.could_be_next(rival, entity, cutoff)
+
+  spec moments = held.outcomes.map(
+    outcome => moment_favoring(held.outcomes[position].time, outcome.time, cutoff)
+  )
+  claim held.is_next_at(moments, position, entity, cutoff)
+}
+
+// The rival comes as soon after the cutoff as it can, and any other by the cutoff or else last.
+spec fn moment_favoring(rival: Span, time: Span, cutoff: Instant) -> Instant {
+  if time == rival {
+    max(time.first, cutoff + 1)
+  } else if time.first <= cutoff {
+    time.first
+  } else {
+    time.last
   }
 }

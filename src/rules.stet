@@ -1,6 +1,7 @@
-// States the spec's four rules on the cells of the input and output files, as a user would check
-// them, and proves that the steps of a run keep them. None of it is built into the program.
-import ./escrow { Escrow }
+// States the spec's four rules, and that no label is a guess, on the cells of the input and output
+// files, as a user would check them. Then it proves that the steps of a run keep them. None of it
+// is built into the program.
+import ./escrow { Escrow, Outcome }
 import ./inputs { Features, Layout, cell_called, table_in, trimmed }
 import ./join { Dataset, Example }
 import ./outputs { example_table, file_of, report_table }
@@ -24,6 +25,8 @@ pub spec fn are_kept(
   share_no_entity(train, tested, layout)
     and leaks_no_label(train, features, outcomes, layout)
     and leaks_no_label(tested, features, outcomes, layout)
+    and guesses_no_label(train, outcomes, layout)
+    and guesses_no_label(tested, outcomes, layout)
     and train.rows.size + tested.rows.size + report.rows.size == features.rows.size
     and is_all_on(:train, train, layout, seed)
     and is_all_on(:test, tested, layout, seed)
@@ -81,6 +84,45 @@ spec fn is_safely_labeled(
   }
 }
 
+spec fn guesses_no_label(set: Table, outcomes: Table, layout: Layout) -> Bool {
+  every row in set.rows { is_unguessed(set, row, outcomes, layout) }
+}
+
+spec fn is_unguessed(set: Table, row: [List<u8>], outcomes: Table, layout: Layout) -> Bool {
+  (entity, cutoff) = (set.value(row, layout.entity), set.value(row, layout.cutoff))
+  row.last() is some(label) and is_only_possible_label(label, entity, cutoff, outcomes, layout)
+}
+
+// True if each of the entity's outcomes has this label, or can't be the first after the cutoff.
+spec fn is_only_possible_label(
+  label: [u8],
+  entity: [u8],
+  cutoff: [u8],
+  outcomes: Table,
+  layout: Layout,
+) -> Bool {
+  every outcome in outcomes.rows {
+    outcomes.value(outcome, layout.entity) != entity
+      or cell_called(layout.label, outcomes.header, outcome) == label
+      or is_never_next(outcomes.value(outcome, layout.time), entity, cutoff, outcomes, layout)
+  }
+}
+
+// True if the time is surely past at the cutoff, or one of the entity's outcomes is surely between.
+spec fn is_never_next(
+  time: [u8],
+  entity: [u8],
+  cutoff: [u8],
+  outcomes: Table,
+  layout: Layout,
+) -> Bool {
+  times.is_surely_past(time, cutoff, layout.notation) or any other in outcomes.rows {
+    outcomes.value(other, layout.entity) == entity
+      and times.is_surely_before(cutoff, outcomes.value(other, layout.time), layout.notation)
+      and times.is_surely_before(outcomes.value(other, layout.time), time, layout.notation)
+  }
+}
+
 spec fn is_all_on(side: Side, set: Table, layout: Layout, seed: u64) -> Bool {
   every row in set.rows {
     any entity: Text {
@@ -130,6 +172,8 @@ spec fn is_joined(example: Example, side: Side, input: Features, held: Escrow, s
     and row.fits_header
     and split.side_of(row.entity, seed) == side
     and has_later_outcome(example, held)
+    and row.cutoff is some(cutoff)
+    and held.is_right_label(row.entity, cutoff, example.label)
 }
 
 spec fn has_later_outcome(example: Example, held: Escrow) -> Bool {
@@ -157,11 +201,13 @@ proof fn set_keeps_rules(
   claim set.rows.size == examples.size
   claim is_all_on(side, set, layout, seed)
   claim leaks_no_label(set, table_of(features), table_of(outcomes), layout)
+  claim guesses_no_label(set, table_of(outcomes), layout)
 
   set_reads_back(input.header + [layout.label], examples)
   prove every i, row in set.rows {
     set.value(row, layout.entity) == examples[i].row.entity
       and is_safely_labeled(set, row, table_of(features), table_of(outcomes), layout)
+      and is_unguessed(set, row, table_of(outcomes), layout)
   } by {
     row_keeps_rules(features, outcomes, input, held, layout, seed, side, examples[i], set, row)
   }
@@ -197,6 +243,7 @@ proof fn row_keeps_rules(
   require inputs.is_same_row(example.row.cells + [example.label], row)
   claim set.value(row, layout.entity) == example.row.entity
   claim is_safely_labeled(set, row, table_of(features), table_of(outcomes), layout)
+  claim is_unguessed(set, row, table_of(outcomes), layout)
 
   spec given = table_of(features)
   spec feature = row[..row.size - 1]
@@ -207,6 +254,7 @@ proof fn row_keeps_rules(
   prove set.value(row, layout.entity) == example.row.entity
   prove set.value(row, layout.cutoff) == example.row.cutoff_text
   outcome_is_in_file(example, held, table_in(outcomes), layout)
+  file_has_no_rival(example, held, outcomes, layout)
 }
 
 proof fn outcome_is_in_file(
@@ -225,5 +273,56 @@ proof fn outcome_is_in_file(
         trimmed(cell_called(layout.time, table[0], table[i])),
         layout.notation,
       )
+  }
+}
+
+proof fn file_has_no_rival(example: Example, held: Escrow, outcomes: [u8], layout: Layout) {
+  require inputs.are_outcomes_of(held.outcomes, table_in(outcomes), layout)
+  require example.row.cutoff == times.span_of(example.row.cutoff_text, layout.notation)?.last
+  require example.row.cutoff is some(cutoff)
+    and held.is_right_label(example.row.entity, cutoff, example.label)
+  claim is_only_possible_label(
+    example.label,
+    example.row.entity,
+    example.row.cutoff_text,
+    table_of(outcomes),
+    layout,
+  )
+
+  spec given = table_of(outcomes)
+  spec entity = example.row.entity
+  spec cutoff_text = example.row.cutoff_text
+  prove every cells in given.rows {
+    given.value(cells, layout.entity) != entity
+      or cell_called(layout.label, given.header, cells) == example.label
+      or is_never_next(given.value(cells, layout.time), entity, cutoff_text, given, layout)
+  } by {
+    if held.outcomes.first_where(
+      outcome => inputs.is_outcome_of(outcome, given.header, cells, layout)
+    ) is some(outcome) {
+      file_rules_out(outcome, given.value(cells, layout.time), cutoff_text, held, outcomes, layout)
+    }
+  }
+}
+
+// The file shows why an outcome can't be next.
+proof fn file_rules_out(
+  outcome: Outcome,
+  time: [u8],
+  cutoff_text: [u8],
+  held: Escrow,
+  outcomes: [u8],
+  layout: Layout,
+) {
+  require inputs.are_outcomes_of(held.outcomes, table_in(outcomes), layout)
+  require times.span_of(time, layout.notation) == outcome.time
+  claim if times.span_of(cutoff_text, layout.notation) is some(cutoff) {
+    held.could_be_next(outcome, outcome.entity, cutoff.last)
+      or is_never_next(time, outcome.entity, cutoff_text, table_of(outcomes), layout)
+  }
+
+  spec given = table_of(outcomes)
+  prove every other in held.outcomes {
+    any cells in given.rows { inputs.is_outcome_of(other, given.header, cells, layout) }
   }
 }

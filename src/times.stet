@@ -111,6 +111,11 @@ pub spec fn is_surely_before(earlier: [u8], later: [u8], notation: Notation) -> 
   span_of(earlier, notation) is some(a) and span_of(later, notation) is some(b) and a.last < b.first
 }
 
+// True if both are times, and the first has surely come by the latest that the cutoff could mean.
+pub spec fn is_surely_past(time: [u8], cutoff: [u8], notation: Notation) -> Bool {
+  span_of(time, notation) is some(a) and span_of(cutoff, notation) is some(b) and a.last <= b.last
+}
+
 // A cutoff is read as before an outcome's time just when that's so whatever the two could mean.
 pub proof fn order_is_never_guessed(cutoff_text: Str, time_text: Str, notation: Notation) {
   claim is_surely_before(cutoff_text, time_text, notation)
