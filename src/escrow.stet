@@ -51,7 +51,6 @@ fn deadlines_of(outcomes: [Outcome]) -> List<Instant> {
 
   var deadlines = outcomes.map(outcome => outcome.time.last)
   for i in reverse 0..outcomes.size {
-    invariant deadlines.size == outcomes.size
     invariant every j in 0..i { deadlines[j] == outcomes[j].time.last }
     invariant every j in i..outcomes.size { is_deadline(deadlines[j], outcomes, j) }
 
