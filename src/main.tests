@@ -201,10 +201,8 @@ test "an unknown zone is a wrong command line, whatever the inputs are" with sce
 }
 
 fn mix_failure(date: Str, timestamp: Str) -> CommandResult {
-  failure(
-    1,
-    "{date} has a date and {timestamp} has a timestamp, so give the dates' time zone with --date-zone",
-  )
+  advice = "so give the dates' time zone with --date-zone"
+  failure(1, "{date} has a date and {timestamp} has a timestamp, {advice}")
 }
 
 test "a mix is refused in either file or across them, unless an option gives the zone"

@@ -3,7 +3,7 @@
 import os, resource, shutil, subprocess
 
 
-# Returns what the run printed, and the processor time that it took, which a busy machine barely alters.
+# Returns what the run printed, and its processor time, which a busy machine barely alters.
 def run(cutoff, count, outcomes):
     with open("features.csv", "w") as file:
         file.write("entity,cutoff\n" + f"cy,{cutoff}\n" * count)
@@ -24,7 +24,7 @@ def check_padding_is_free(reason, cutoff, outcomes, padding):
     assert printed == expected, printed
     printed, long = run(cutoff, 200_000, [(time, padding + label) for time, label in outcomes])
     assert printed == expected, printed
-    assert long < 2 * short + 0.5, f"{reason} for {outcomes}: {long:.1f} s, but {short:.1f} s unpadded"
+    assert long < 2 * short + 0.5, f"{reason}, {outcomes}: {long:.1f} s, up from {short:.1f} s"
 
 
 check_padding_is_free("blank_label", "2026-01-01", [("2026-03-01", "")], " " * 100_000)
