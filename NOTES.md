@@ -1,17 +1,7 @@
 # Notes
 
 ## Open questions about the spec
-- **What share goes to test?** The spec gives none, and says that a split depends *only* on the id
-  and the seed. So the share is fixed, at one entity in five, and there's no option to change it.
-- **Which label does a row get if its entity has several outcomes?** The first one after the cutoff,
-  however far ahead. An earlier outcome doesn't disqualify the row. That suits events that repeat,
-  such as purchases. For one that can only happen once, give each entity one outcome.
-- **Are ids that look alike one entity?** Only if they differ in nothing but the whitespace around
-  them. So `Ann` and `ann`, `7` and `7.0`, or `zoë` with its accent encoded in two ways can be in
-  different sets. Folding them together could join real customers, and would change old splits.
-- **Should a leap second be a time?** It's valid RFC 3339, but here one in the outcomes refuses the
-  run. The alternative is to read it as the next second in a cutoff, and the one before in an
-  outcome.
+None.
 
 ## Rules that must always hold
 1. No entity appears in both the training and the test output.
@@ -27,11 +17,15 @@
 
 ## Other rules
 - Whitespace around an id, a time or a column's name is ignored. Otherwise ids are compared exactly,
-  so `Ann` and `ann`, or `7` and `007`, are different entities.
+  so ids that only look alike are different entities, and can be in different sets: `Ann` and `ann`,
+  `7` and `007` or `7.0`, or `zoë` with its accent encoded in two ways.
 - Whitespace is Unicode's, along with U+200B to U+200D, U+2060 and the byte-order mark U+FEFF. An id
   or a label that has nothing else is blank.
 - The seed is required, and is a whole number from 0 to 2^64 - 1. It and eight zero bytes make the
   SipHash-2-4 key, little-endian. An entity goes to test if its id's hash is a multiple of 5.
+- One entity in five goes to test, and no option changes that.
+- A row gets the first outcome after its cutoff, however far ahead. An earlier outcome doesn't
+  disqualify it.
 - Rows keep their order and their cells. Repeated rows are all kept, and rows can share an outcome.
 - Empty lines aren't rows, but a line of spaces is a row with one cell. A row's line number is the
   line that it starts on, counting from 1.
@@ -46,6 +40,7 @@
   repeated, or a features file that already has a column with the label's name.
 - Times are compared to the nanosecond, and any further digits are dropped, never rounded.
 - A leap second (`23:59:60`) is a bad time, as is a timestamp outside the years 0 to 9999 in UTC.
+  So one in the outcomes refuses the run.
 - A date lasts from its first moment in the run's zone until the next date's first, with daylight
   saving. So if the clocks go back across midnight, the time that they repeat is part of the later
   date. A date that the zone skipped is a bad time.
@@ -55,6 +50,8 @@
 - A run that's refused for mixing dates and timestamps exits with 1, and names the first line of
   each, looking in the features first. Every outcome counts toward a mix, and so does every row but
   those withheld as `wrong_cell_count`, `blank_entity` or `bad_cutoff`.
+- Any dataset that fits in memory and on the disk is saved.
+- A withheld row takes no longer for having a long label.
 - `--out` can't be a link, or end in `.`. An empty folder there is replaced by a new one, which has
   its permissions less the umask, but not its group or its access list.
 - A run that's killed while it saves leaves `.partial-tree-of-NAME` beside `--out`, with part of the
