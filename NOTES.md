@@ -51,7 +51,7 @@ None.
   each, looking in the features first. Every outcome counts toward a mix, and so does every row but
   those withheld as `wrong_cell_count`, `blank_entity` or `bad_cutoff`.
 - Any dataset that fits in memory and on the disk is saved.
-- A withheld row takes no longer for having a long label.
+- Rows that are withheld take about as long whatever the length of their outcomes' labels.
 - `--out` can't be a link, or end in `.`. An empty folder there is replaced by a new one, which has
   its permissions less the umask, but not its group or its access list.
 - A run that's killed while it saves leaves `.partial-tree-of-NAME` beside `--out`, with part of the

@@ -65,8 +65,8 @@ day, so a row only gets a label that's right whichever moment that was.
 
 It exits with 0 once the folder is saved, even if rows were withheld or the counts couldn't be
 printed. It exits with 1 for an input that it can't use, 2 for a wrong command line, and 3 if it
-couldn't save. It works in memory: 10 million rows and 5 million outcomes (800 MB) took 52 seconds
-and 2.8 GB.
+couldn't save. It works in memory: 10 million rows and 5 million outcomes (760 MB) took 39 seconds
+and 3.3 GB.
 
 ## What's proved
 For any two inputs and any options, the lines that a successful run makes for its files, read back
@@ -74,38 +74,48 @@ as CSV, keep these rules. src/rules.stet states them on the files' cells.
 - No entity is in both `train.csv` and `test.csv`, and its file depends only on its id and the seed.
 - Each row of those two has a feature row's cells, unchanged, and then a label. That label comes
   from a row of the outcomes with the same entity, and a time strictly after the cutoff.
-- Where either time is only a date, that's so whatever moment of that UTC day was meant.
+- Where either time is only a date, that's so whatever moment of that day was meant, in the run's
+  zone. And no outcome of the entity with another label could be the first after the cutoff, or tie
+  for first.
 - The three files together have as many rows as the features.
 
 These are proved of each step, and so is that a run hands each step's result to the next:
 - **Reading.** An input's text is refused just when it has broken CSV, a header that won't do or a
   bad outcome. Otherwise no row is lost, and each value comes from its own row and named column.
   An id, a time or a column's name loses the whitespace around it, and nothing else.
-- **Times.** A date is the last nanosecond of its UTC day as a cutoff, and the first as an outcome's
-  time. A timestamp is the instant that it names, to the nanosecond.
-- **Joining.** With times read that way, a label is that of the entity's first outcome after the
-  cutoff. A row is withheld just when one of the reasons above is true of it, and it gets the first.
+- **Times.** A date runs from its first moment in the zone, or in UTC, until the next date's, and is
+  a bad time if those are the same. As a cutoff, it's the last nanosecond of that. A timestamp is
+  the instant that it names, to the nanosecond, whatever the zone. Dates are only joined with
+  timestamps if the run has `--date-zone` or `--assume-utc`.
+- **Joining.** A label is that of the entity's first outcome after the cutoff, whatever moments the
+  dated outcomes came at. A row is withheld just when one of the reasons above is true of it, and it
+  gets the first. The work of refusing a label has a limit that doesn't grow with labels' lengths.
   Each row goes to exactly one file, and each file has its rows in the order that they were read.
 - **Writing.** The lines that are made for each file are its own rows, all of them and no others,
   whatever commas, quotes or line breaks they hold. A run saves one folder at most, never asks to
-  replace one that has files in it, and writes no file outside that save.
-- **Ending.** A run with valid options fails only if an input can't be read or is refused, or the
-  save fails. It exits with 0 just when the save succeeds, and no input makes it panic.
+  replace one that has files in it, and writes no file outside that save. It gives the save no limit
+  on the size of a file or of all three.
+- **Ending.** A run with valid options fails only if its zone is unknown, it mixes dates and
+  timestamps with neither option, an input can't be read or is refused, or the save fails. It exits
+  with 0 just when the save succeeds, and no input makes it panic.
 
 The proofs start at the parsed options and the text that was read, and stop at the lines that are
 made for each file. They take Stet's libraries as given, with their definitions of CSV, dates,
-timestamps and whitespace. They don't say that a run finishes, or that it has enough memory.
+zones, timestamps and whitespace. They don't say that a run finishes, or that it has enough memory.
 
 ## What's only tested
 - Parsing the command line, and reading the inputs from the disk as UTF-8.
-- That those lines, and nothing else, reach their files.
+- That those lines, and nothing else, reach their files, which is tried with up to 120 MB.
+- That no zone changes its clocks on 9999-12-31, which is taken to last 24 hours.
+- How long a run takes, with long labels or with many outcomes for one entity.
 - That the three files appear together, despite a kill, a power cut, a failing disk or a second run.
 - Line numbers, the spelling of the reasons, the printed counts, error messages, and which exit code
   a failure gets.
 - That the hash is SipHash, that a fifth of the entities go to test, and that a seed keeps its split
   in later releases.
-- That another CSV reader and calendar agree with Stet's. Runs on awkward cells and times are
-  compared with a model in Python, and one of 500,000 rows is checked row by row.
+- That another CSV reader, calendar and zone database agree with Stet's. Runs on awkward cells and
+  times, in UTC and three zones, are compared with a model in Python, and one of 500,000 rows is
+  checked row by row.
 
-Nothing can check that your features were really computed before their cutoffs, or that two
-different ids aren't the same customer.
+Nothing can check that your features were really computed before their cutoffs, that you gave
+the right zone, or that two different ids aren't the same customer.
