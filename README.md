@@ -89,7 +89,7 @@ These are proved of each step, and so is that a run hands each step's result to 
   timestamps if the run has `--date-zone` or `--assume-utc`.
 - **Joining.** A label is that of the entity's first outcome after the cutoff, whatever moments the
   dated outcomes came at. A row is withheld just when one of the reasons above is true of it, and it
-  gets the first. The work of refusing a label has a limit that doesn't grow with labels' lengths.
+  gets the first. Withholding it never calls the function that opens a label.
   Each row goes to exactly one file, and each file has its rows in the order that they were read.
 - **Writing.** The lines that are made for each file are its own rows, all of them and no others,
   whatever commas, quotes or line breaks they hold. A run saves one folder at most, never asks to

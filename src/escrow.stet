@@ -1,6 +1,5 @@
 // Holds the outcomes apart from the feature rows. Each label is sealed, and `Escrow.release` is the
 // only way for one to leave this module.
-import cost
 import ./times { Instant, Span }
 
 sealed Sealed
@@ -125,10 +124,8 @@ pub fn Escrow.release(self, entity: Str, cutoff: Instant) -> Verdict {
     }
   }
 
-  // Many rows can share an outcome, so a refusal's work mustn't grow with the labels' lengths.
-  claim if result is :refused(_) {
-    cost.steps() <= 100 * (1 + @outcomes.size) * (1 + entity.size)
-  }
+  // Many rows can share an outcome, so reading its label for each refusal would be slow.
+  claim if result is :refused(_) { Outcome.opened never called }
 
   next = @position_after(entity, cutoff)
   if not @belongs_to(next, entity) {
