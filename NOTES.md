@@ -1,19 +1,25 @@
 # Notes
 
 ## Open questions about the spec
-None.
+- Does a date that the zone skipped count toward `--horizon`? For now it does, so `2d` from
+  2011-12-29 in Pacific/Apia ends with 2011-12-31, as it does anywhere else, and `1d` is an empty
+  window, which gets the default label.
 
 ## Rules that must always hold
 1. No entity appears in both the training and the test output.
 2. A label is only written beside a row of its own entity, whose cutoff is strictly before that
-   outcome's time.
+   outcome's time. The default label is the one label that needs no outcome behind it.
 3. Rows written plus rows withheld equals rows read, and each withheld row gives one reason.
 4. An entity's split depends only on its id and the seed, so reruns with the same seed agree.
 5. A row that can safely be labeled is never withheld.
 6. The three output files always come from one run. An old training file beside a new test file
    could share entities.
-7. A label is only written if it's that of the entity's first outcome strictly after the cutoff,
-   whatever moments of their days, in the run's zone, the dated outcomes came at.
+7. Any label but the default is only written if it's that of the entity's first outcome strictly
+   after the cutoff, whatever moments of their days, in the run's zone, the dated outcomes came at.
+   With a window, that outcome is in it.
+8. A row is defaulted only if its whole window was observed, and no outcome of its entity could be
+   in it.
+9. Whether a row is withheld as `window_open` never depends on the outcomes.
 
 ## Other rules
 - Whitespace around an id, a time or a column's name is ignored. Otherwise ids are compared exactly,
@@ -24,8 +30,15 @@ None.
 - The seed is required, and is a whole number from 0 to 2^64 - 1. It and eight zero bytes make the
   SipHash-2-4 key, little-endian. An entity goes to test if its id's hash is a multiple of 5.
 - One entity in five goes to test, and no option changes that.
-- A row gets the first outcome after its cutoff, however far ahead. An earlier outcome doesn't
-  disqualify it.
+- Without a window, a row gets the first outcome after its cutoff, however far ahead. An earlier
+  outcome doesn't disqualify it, unless it has the `--final-label`.
+- A window's options are checked before either file is read. A missing companion, a bad horizon or
+  time, or a label that's blank or isn't UTF-8 exits with 2, and the message names the option.
+- A horizon is digits and then a lowercase `d` or `h`, with no sign or spaces. It may start with 0.
+- A window of days that runs past 9999-12-31 is always open.
+- Outcomes after `--observed-until` are still read and checked.
+- The default label may be one that outcomes have too, or the final label. `defaulted` counts only
+  the rows that had no outcome in their window.
 - Rows keep their order and their cells. Repeated rows are all kept, and rows can share an outcome.
 - Empty lines aren't rows, but a line of spaces is a row with one cell. A row's line number is the
   line that it starts on, counting from 1.
@@ -49,9 +62,11 @@ None.
 - With both options, dates are in the `--date-zone`, and timestamps with no offset are still UTC.
 - A run that's refused for mixing dates and timestamps exits with 1, and names the first line of
   each, looking in the features first. Every outcome counts toward a mix, and so does every row but
-  those withheld as `wrong_cell_count`, `blank_entity` or `bad_cutoff`.
+  those withheld as `wrong_cell_count`, `blank_entity` or `bad_cutoff`. So does `--observed-until`,
+  which is named only if neither file has a time of its kind. The horizon's unit doesn't count.
 - Any dataset that fits in memory and on the disk is saved.
 - Rows that are withheld take about as long whatever the length of their outcomes' labels.
+- A window doesn't make a run much slower, however many outcomes an entity has.
 - `--out` can't be a link, or end in `.`. An empty folder there is replaced by a new one, which has
   its permissions less the umask, but not its group or its access list.
 - A run that's killed while it saves leaves `.partial-tree-of-NAME` beside `--out`, with part of the
