@@ -48,16 +48,17 @@ pub fn read_time(text: Str, notation: Notation) -> Span? {
 
 // Returns none if the zone skipped that date.
 fn day_of(date: Date, date_zone: Zone?) -> Span? {
-  start = start_of(date, date_zone)
+  (first, last) = (start_of(date, date_zone), end_of(date, date_zone))
+  if first <= last { Span { first, last } } else { none }
+}
+
+// The last instant before the next date starts, even if the zone skipped this one.
+pub fn end_of(date: Date, date_zone: Zone?) -> Instant {
+  claim result == last_instant_of(date, date_zone)
 
   // The calendar has no date after 9999-12-31, on which no zone changes its clocks.
-  end = if date.plus_days(1) is some(next) {
-    start_of(next, date_zone)
-  } else {
-    start + nanos_per_day
-  }
-
-  if start < end { Span { first: start, last: end - 1 } } else { none }
+  next = date.plus_days(1) else return start_of(date, date_zone) + nanos_per_day - 1
+  start_of(next, date_zone) - 1
 }
 
 fn start_of(date: Date, date_zone: Zone?) -> Instant {
@@ -97,6 +98,12 @@ spec fn local_day(date: Date, local: Zone) -> Span? {
   next = date.plus_days(1) else return Span { first, last: first + nanos_per_day - 1 }
   last = local.start_of_day(next).micros() * 1000 - 1
   if first <= last { Span { first, last } } else { none }
+}
+
+pub spec fn last_instant_of(date: Date, date_zone: Zone?) -> Int {
+  local = date_zone else return (time.epoch_day(date) + 1) * nanos_per_day - 1
+  if date.plus_days(1) is some(next) { return local.start_of_day(next).micros() * 1000 - 1 }
+  local.start_of_day(date).micros() * 1000 + nanos_per_day - 1
 }
 
 spec fn timestamp_span(text: [u8]) -> Span? {
