@@ -23,23 +23,27 @@ fn Outcome.opened(self) -> Str { (reveal @label)[..] }
 
 fn Outcome.sort_key(self) -> (Str, Instant) { (@entity[..], @time.first) }
 
-// The two lists have an item for each outcome. With them, a row needs no scan of its entity's.
+// The other lists have an item for each outcome. With them, a row needs no scan of its entity's.
 pub type Escrow {
   pub readonly outcomes: List<Outcome>,
   deadlines: List<Instant>,
+  latest: List<Int>,
   disputed_until: List<Instant?>,
 }
   claim is_sorted(@outcomes)
   claim @deadlines.size == @outcomes.size and @disputed_until.size == @outcomes.size
+  claim @latest.size == @outcomes.size
   claim every i, deadline in @deadlines { is_deadline(deadline, @outcomes, i) }
+  claim every i, position in @latest { is_latest(position, @outcomes, i) }
   claim every i, until in @disputed_until { is_dispute_end(until, @outcomes, i) }
 
 pub fn Escrow.new(take outcomes: List<Outcome>) -> Escrow {
   claim is_permutation(result.outcomes, old outcomes)
 
   outcomes.sort_by(outcome => outcome.sort_key())
-  (deadlines, disputed_until) = (deadlines_of(outcomes), dispute_ends_of(outcomes))
-  Escrow { outcomes, deadlines, disputed_until }
+  (deadlines, latest) = (deadlines_of(outcomes), latest_of(outcomes))
+  disputed_until = dispute_ends_of(outcomes, latest)
+  Escrow { outcomes, deadlines, latest, disputed_until }
 }
 
 // For each outcome, the time by which it or a later one of its entity has surely come.
@@ -61,24 +65,41 @@ fn deadlines_of(outcomes: [Outcome]) -> List<Instant> {
   deadlines
 }
 
+// For each outcome, the position of the one that could come last, among it and the earlier ones of
+// its entity.
+fn latest_of(outcomes: [Outcome]) -> List<Int> {
+  proved require is_sorted(outcomes)
+  claim result.size == outcomes.size
+  claim every i, position in result { is_latest(position, outcomes, i) }
+
+  var positions = List<Int>(), latest = 0
+  for i, outcome in outcomes {
+    invariant positions.size == i
+    invariant every j, position in positions { is_latest(position, outcomes, j) }
+    invariant latest == if i == 0 { 0 } else { positions[i - 1] }
+
+    rival = outcomes[latest]
+    if outcome.entity != rival.entity or rival.time.last < outcome.time.last { latest = i }
+    positions.push(latest)
+  }
+
+  positions
+}
+
 // For each outcome, the last time at which two with different labels could both still come, among
 // it and the earlier ones of its entity. That's none if they all agree.
-fn dispute_ends_of(outcomes: [Outcome]) -> List<Instant?> {
-  proved require is_sorted(outcomes)
+fn dispute_ends_of(outcomes: [Outcome], latest: [Int]) -> List<Instant?> {
+  proved require is_sorted(outcomes) and latest.size == outcomes.size
+  proved require every i, position in latest { is_latest(position, outcomes, i) }
   claim result.size == outcomes.size
   claim every i, until in result { is_dispute_end(until, outcomes, i) }
 
   var ends = List<Instant?>(), until: Instant? = none
-  var latest = 0  // Of the entity's outcomes so far, this is the one that could come last.
   for i, outcome in outcomes {
     invariant ends.size == i and every j, end in ends { is_dispute_end(end, outcomes, j) }
-    invariant if i == 0 {
-      latest == 0 and until is none
-    } else {
-      until == ends[i - 1] and is_latest(latest, outcomes, i - 1)
-    }
+    invariant if i == 0 { until is none } else { until == ends[i - 1] }
 
-    rival = outcomes[latest]
+    rival = if i == 0 { outcome } else { outcomes[latest[i - 1]] }
     if outcome.entity != rival.entity {
       until = none
     } else if outcome.opened() != rival.opened() {
@@ -86,7 +107,6 @@ fn dispute_ends_of(outcomes: [Outcome]) -> List<Instant?> {
       until = max(until else overlap_end, overlap_end)
     }
 
-    if outcome.entity != rival.entity or rival.time.last < outcome.time.last { latest = i }
     ends.push(until)
   }
 
@@ -142,6 +162,34 @@ pub fn Escrow.release(self, entity: Str, cutoff: Instant) -> Verdict {
 
   if @outcomes[next].is_blank { return :refused(:blank_label) }
   :released(@outcomes[next].opened())
+}
+
+// Whether an entity has an outcome in a window, which a date can leave in doubt.
+pub type Presence = absent | possible | certain
+
+pub fn Escrow.presence_in(self, entity: Str, cutoff: Instant, end: Instant) -> Presence {
+  claim (result is :certain) == @surely_has_one_in(entity, cutoff, end)
+  claim (result is :absent) == not @could_have_one_in(entity, cutoff, end)
+
+  // Whatever moment an outcome really came at, `absent` doesn't overlook it.
+  claim if result is :absent {
+    every outcome in @outcomes {
+      every moment: Instant {
+        if outcome.entity == entity and outcome.time.first <= moment <= outcome.time.last {
+          moment <= cutoff or end < moment
+        }
+      }
+    }
+  }
+
+  claim Outcome.opened never called
+
+  next = @position_after(entity, cutoff)
+  if @belongs_to(next, entity) and @deadlines[next] <= end { return :certain }
+
+  last = @position_after(entity, end) - 1
+  could_be_in = @belongs_to(last, entity) and cutoff < @outcomes[@latest[last]].time.last
+  if could_be_in { :possible } else { :absent }
 }
 
 // Returns the position just past the entity's outcomes that could have come by this time.
@@ -243,6 +291,18 @@ pub spec fn Escrow.is_right_label(self, entity: Str, cutoff: Instant, label: Str
     and every outcome in @outcomes {
       if @could_be_next(outcome, entity, cutoff) { outcome.has_label(label) }
     }
+}
+
+pub spec fn Escrow.could_have_one_in(self, entity: Str, cutoff: Int, end: Int) -> Bool {
+  any outcome in @outcomes {
+    outcome.entity == entity and cutoff < outcome.time.last and outcome.time.first <= end
+  }
+}
+
+pub spec fn Escrow.surely_has_one_in(self, entity: Str, cutoff: Int, end: Int) -> Bool {
+  any outcome in @outcomes {
+    outcome.entity == entity and cutoff < outcome.time.first and outcome.time.last <= end
+  }
 }
 
 // The first refusal that's justified, in the order that README.md lists them.

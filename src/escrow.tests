@@ -90,15 +90,40 @@ fn verdict_of_every_history(own: [Drawn], cutoff: Int) -> Verdict {
   if label is :blank { :refused(:blank_label) } else { :released(label.text) }
 }
 
-test "a label is released just when every possible history gives it" (drawn: FewDrawn) {
-  neighbor = each("al", "bob")
-  held = Escrow(drawn.map(one => {
+// The outcomes that aren't ann's belong to the neighbor.
+fn escrow_beside(neighbor: Str, drawn: [Drawn]) -> Escrow {
+  Escrow(drawn.map(one => {
     (first, last) = one.ticks()
     Outcome(0, if one.is_own { "ann" } else { neighbor }, Span { first, last }, one.label.text)
   }))
+}
 
+test "a label is released just when every possible history gives it" (drawn: FewDrawn) {
+  held = escrow_beside(each("al", "bob"), drawn)
   for cutoff in -1..9 {
     expect held.release("ann", cutoff)
       == verdict_of_every_history(drawn.filter(one => one.is_own), cutoff)
   }
+}
+
+test "a window has an outcome in every possible history, in some or in none" (drawn: FewDrawn) {
+  held = escrow_beside(each("al", "bob"), drawn)
+  all = histories(drawn.filter(one => one.is_own))
+  for cutoff in -1..9 {
+    for end in cutoff + 1..10 {
+      count = all.count(history => history.any(((tick, _)) => cutoff < tick <= end))
+      expect held.presence_in("ann", cutoff, end)
+        == if count == 0 { :absent } else if count < all.size { :possible } else { :certain }
+    }
+  }
+}
+
+test "a date on the cutoff's day could be in the window, though timestamps are sorted after it" {
+  held = Escrow([
+    Outcome(0, "ann", Span { first: 0, last: 9 }, "dated"),
+    Outcome(0, "ann", Span { first: 1, last: 1 }, "timed"),
+    Outcome(0, "ann", Span { first: 2, last: 2 }, "timed"),
+  ])
+  expect held.presence_in("ann", 8, 30) == :possible
+  expect held.presence_in("ann", 9, 30) == :absent
 }
