@@ -2,15 +2,24 @@
 import ./escrow { Escrow, Refusal }
 import ./inputs { Row }
 import ./split { Side }
+import ./window { Window }
 
 // A row with several of these faults gets the first.
-pub type Reason = wrong_cell_count | blank_entity | bad_cutoff | refused(Refusal)
+pub type Reason =
+  | wrong_cell_count
+  | blank_entity
+  | bad_cutoff
+  | window_open
+  | outcome_on_edge
+  | refused(Refusal)
 
 pub fn Reason.code(self) -> Str {
   match self {
     :wrong_cell_count => "wrong_cell_count"
     :blank_entity => "blank_entity"
     :bad_cutoff => "bad_cutoff"
+    :window_open => "window_open"
+    :outcome_on_edge => "outcome_on_edge"
     :refused(refusal) => refusal.name
   }
 }
@@ -19,42 +28,61 @@ pub type Example { pub readonly row: read Row, pub readonly label: Text }
   claim @row.cutoff is not none
 
 pub data Withheld { row: read Row, reason: Reason }
-pub data Dataset { train: List<Example>, test: List<Example>, withheld: List<Withheld> }
 
-type Fate = labeled(Text) | withheld(Reason)
+pub data Dataset {
+  train: List<Example>,
+  test: List<Example>,
+  withheld: List<Withheld>,
+  defaulted: Size,  // how many of the examples had no outcome in their windows
+}
 
-fn fate_of(row: Row, held: Escrow) -> Fate {
+type Fate = labeled(Text, is_default: Bool) | withheld(Reason)
+
+fn fate_of(row: Row, held: Escrow, window: Window?) -> Fate {
   claim match result {
-    :labeled(label) => is_right_label(row, held, label)
-    :withheld(reason) => is_true_reason(row, held, reason)
+    :labeled(label, is_default) =>
+      is_right_label(row, held, window, label) and is_default == is_defaulted(row, held, window)
+    :withheld(reason) => is_true_reason(row, held, window, reason)
   }
 
   claim match result {
-    :labeled(_) => first_reason(row, held) is none
-    :withheld(reason) => first_reason(row, held) == reason
+    :labeled(_, _) => first_reason(row, held, window) is none
+    :withheld(reason) => first_reason(row, held, window) == reason
   }
 
   if not row.fits_header { return :withheld(:wrong_cell_count) }
   if row.entity.is_empty() { return :withheld(:blank_entity) }
   cutoff = row.cutoff else return :withheld(:bad_cutoff)
 
+  if window is some(given) {
+    end = given.observed_end(row.cutoff_text, cutoff) else return :withheld(:window_open)
+    match held.presence_in(row.entity, cutoff, end) {
+      :absent => return :labeled(given.default_label, is_default: true)
+      :possible => return :withheld(:outcome_on_edge)
+      :certain => {}  // So the next outcome, whichever that is, is in the window.
+    }
+  }
+
   match held.release(row.entity, cutoff) {
-    :released(label) => :labeled(label)
+    :released(label) => :labeled(label, is_default: false)
     :refused(refusal) => :withheld(:refused(refusal))
   }
 }
 
-pub fn join(rows: [Row], held: Escrow, seed: u64) -> Dataset {
+pub fn join(rows: [Row], held: Escrow, seed: u64, window: Window? = none) -> Dataset {
+  from rows
+
   // No entity is in both sets.
   claim every a in result.train, b in result.test { a.row.entity != b.row.entity }
 
-  // No label comes from another entity, or from at or before its row's cutoff.
+  // No label but the default comes from another entity, or from at or before its row's cutoff.
   claim every example in result.train + result.test {
-    example.row.cutoff is some(cutoff) and any outcome in held.outcomes {
-      outcome.entity == example.row.entity
-        and cutoff < outcome.time.first
-        and outcome.has_label(example.label)
-    }
+    is_defaulted(example.row, held, window)
+      or (example.row.cutoff is some(cutoff) and any outcome in held.outcomes {
+        outcome.entity == example.row.entity
+          and cutoff < outcome.time.first
+          and outcome.has_label(example.label)
+      })
   }
 
   // Every row comes out, exactly once.
@@ -65,28 +93,35 @@ pub fn join(rows: [Row], held: Escrow, seed: u64) -> Dataset {
   claim every example in result.train { split.side_of(example.row.entity, seed) is :train }
   claim every example in result.test { split.side_of(example.row.entity, seed) is :test }
 
-  // Each label is the next outcome's, and a row is only withheld for a reason that's true.
+  // Each label is the default or the next outcome's, whichever is due, and a row is only withheld
+  // for a reason that's true.
   claim every example in result.train + result.test {
-    is_right_label(example.row, held, example.label)
+    is_right_label(example.row, held, window, example.label)
   }
 
-  claim every entry in result.withheld { is_true_reason(entry.row, held, entry.reason) }
+  claim every entry in result.withheld { is_true_reason(entry.row, held, window, entry.reason) }
 
   // A row with several faults gets the first reason.
-  claim every entry in result.withheld { first_reason(entry.row, held) == entry.reason }
+  claim every entry in result.withheld { first_reason(entry.row, held, window) == entry.reason }
 
   // Each part has just the rows that belong there, in the order that they were read.
-  claim result.train.map(example => example.row) == rows_for(:train, rows, held, seed)
-  claim result.test.map(example => example.row) == rows_for(:test, rows, held, seed)
+  claim result.train.map(example => example.row) == rows_for(:train, rows, held, seed, window)
+  claim result.test.map(example => example.row) == rows_for(:test, rows, held, seed, window)
   claim result.withheld.map(entry => entry.row)
-    == rows.filter(row => first_reason(row, held) is not none)
+    == rows.filter(row => first_reason(row, held, window) is not none)
 
-  var dataset = Dataset { train: [], test: [], withheld: [] }
+  // An outcome's label isn't counted as the default, even if it's spelled the same.
+  claim result.defaulted == rows.count(row => is_defaulted(row, held, window))
+
+  var dataset = Dataset { train: [], test: [], withheld: [], defaulted: 0 }
   for row in rows {
-    match fate_of(row, held) {
-      :labeled(label) => match split.side_of(row.entity, seed) {
-        :train => dataset.train.push(Example { row, label })
-        :test => dataset.test.push(Example { row, label })
+    match fate_of(row, held, window) {
+      :labeled(label, is_default) => {
+        if is_default { dataset.defaulted += 1 }
+        match split.side_of(row.entity, seed) {
+          :train => dataset.train.push(Example { row, label })
+          :test => dataset.test.push(Example { row, label })
+        }
       }
       :withheld(reason) => dataset.withheld.push(Withheld { row, reason })
     }
@@ -101,32 +136,68 @@ spec fn Dataset.copies_of(self, row: Row) -> Int {
     + @withheld.count(entry => entry.row == row)
 }
 
-spec fn is_right_label(row: Row, held: Escrow, label: Str) -> Bool {
+pub spec fn is_right_label(row: Row, held: Escrow, window: Window?, label: Str) -> Bool {
   row.fits_header
     and row.entity != ""
     and row.cutoff is some(cutoff)
-    and held.is_right_label(row.entity, cutoff, label)
+    and if window is some(given) {
+      given.end_for(row.cutoff_text, cutoff) is some(end)
+        and end <= given.observed_until
+        and if held.could_have_one_in(row.entity, cutoff, end) {
+          held.surely_has_one_in(row.entity, cutoff, end)
+            and held.is_right_label(row.entity, cutoff, label)
+        } else {
+          label == given.default_label
+        }
+    } else {
+      held.is_right_label(row.entity, cutoff, label)
+    }
 }
 
-spec fn is_true_reason(row: Row, held: Escrow, reason: Reason) -> Bool {
+// True if the row has a window, and no outcome of its entity could be in it.
+spec fn is_uneventful(row: Row, held: Escrow, window: Window?) -> Bool {
+  window is some(given)
+    and row.cutoff is some(cutoff)
+    and given.end_for(row.cutoff_text, cutoff) is some(end)
+    and not held.could_have_one_in(row.entity, cutoff, end)
+}
+
+pub spec fn is_defaulted(row: Row, held: Escrow, window: Window?) -> Bool {
+  is_uneventful(row, held, window) and first_reason(row, held, window) is none
+}
+
+spec fn is_true_reason(row: Row, held: Escrow, window: Window?, reason: Reason) -> Bool {
   match reason {
     :wrong_cell_count => not row.fits_header
     :blank_entity => row.entity == ""
     :bad_cutoff => row.cutoff is none
+    :window_open => window is some(given)
+      and row.cutoff is some(cutoff)
+      and given.is_open(row.cutoff_text, cutoff)
+    :outcome_on_edge => window is some(given)
+      and row.cutoff is some(cutoff)
+      and given.end_for(row.cutoff_text, cutoff) is some(end)
+      and held.could_have_one_in(row.entity, cutoff, end)
+      and not held.surely_has_one_in(row.entity, cutoff, end)
     :refused(refusal) => row.cutoff is some(cutoff) and held.justifies(row.entity, cutoff, refusal)
   }
 }
 
 // The first reason that's true of the row, in the order that README.md lists them.
-spec fn first_reason(row: Row, held: Escrow) -> Reason? {
-  if is_true_reason(row, held, :wrong_cell_count) { return :wrong_cell_count }
-  if is_true_reason(row, held, :blank_entity) { return :blank_entity }
+spec fn first_reason(row: Row, held: Escrow, window: Window?) -> Reason? {
+  if is_true_reason(row, held, window, :wrong_cell_count) { return :wrong_cell_count }
+  if is_true_reason(row, held, window, :blank_entity) { return :blank_entity }
   cutoff = row.cutoff else return :bad_cutoff
+  if is_true_reason(row, held, window, :window_open) { return :window_open }
+  if is_uneventful(row, held, window) { return none }
+  if is_true_reason(row, held, window, :outcome_on_edge) { return :outcome_on_edge }
   refusal = try held.first_refusal(row.entity, cutoff)
   :refused(refusal)
 }
 
 // The rows that have no fault, and whose entity is on this side.
-spec fn rows_for(side: Side, rows: [Row], held: Escrow, seed: u64) -> [Row] {
-  rows.filter(row => first_reason(row, held) is none and split.side_of(row.entity, seed) == side)
+spec fn rows_for(side: Side, rows: [Row], held: Escrow, seed: u64, window: Window?) -> [Row] {
+  rows.filter(
+    row => first_reason(row, held, window) is none and split.side_of(row.entity, seed) == side
+  )
 }

@@ -1,4 +1,5 @@
 import ./inputs { Layout }
+import ./times { Notation }
 
 const outcomes = """
   entity,time,label
@@ -32,4 +33,48 @@ test "a row with several faults gets just the first" {
     :refused(:no_outcome),
     :refused(:outcome_not_after_cutoff),
   ]
+}
+
+// Joins the rows with a window of 30 days, and outcomes that are complete to the end of June.
+fn join_within_30_days(rows: [Row], outcomes_file: Str) -> Dataset {
+  window = Window {
+    horizon: :days(30),
+    observed_until: times.read_cutoff("2026-06-30", Notation {}) else panic("a valid date"),
+    default_label: "no",
+  }
+
+  join(rows, inputs.read_outcomes(outcomes_file, Layout {}), 1, window)
+}
+
+test "a row gets the default label unless its entity has an outcome in its window" {
+  text = """
+    entity,cutoff
+    cy,2026-01-29
+    cy,2026-01-30
+    cy,2026-03-01
+    cy,2026-05-31
+    ann,2026-03-01
+    zoë,2026-03-01
+    """
+  features = inputs.read_features(text, Layout {})
+  dataset = join_within_30_days(features.rows, outcomes)
+  expect lines_and_labels(dataset.train) == [(2, "no"), (3, "no"), (4, "no"), (5, "yes"), (7, "no")]
+  expect lines_and_labels(dataset.test) == [(6, "no")]
+  expect dataset.withheld.is_empty()
+  expect dataset.defaulted == 4  // Line 3's label is its outcome's.
+}
+
+test "an open window withholds its row, whether or not an outcome has come in it" {
+  features = inputs.read_features("entity,cutoff\ncy,2026-06-01\n", Layout {})
+  outcome =
+    each("", "cy,2026-05-01,yes", "cy,2026-06-02,yes", "cy,2026-07-01,yes", "cy,2026-06-02,")
+  dataset = join_within_30_days(features.rows, "entity,time,label\n{outcome}")
+  expect dataset.withheld.map(entry => entry.reason) == [:window_open] and dataset.defaulted == 0
+}
+
+test "a date on either edge of a window withholds its row, whatever the labels" {
+  features = inputs.read_features("entity,cutoff\ncy,2026-03-01T10:00:00Z\n", Layout {})
+  outcome = "cy,{each("2026-03-01", "2026-03-31")},{each("yes", "no", "")}"
+  dataset = join_within_30_days(features.rows, "entity,time,label\n{outcome}\ncy,2026-04-01,yes")
+  expect dataset.withheld.map(entry => entry.reason) == [:outcome_on_edge]
 }

@@ -16,7 +16,12 @@ pub fn read_horizon(text: Str) -> Horizon? {
 
 fn read_count(digits: Str) -> Count? { Count.of(try digits.parse_digits(10)) }
 
-pub data Window { horizon: Horizon, date_zone: Zone? = none, observed_until: Instant }
+pub data Window {
+  horizon: Horizon,
+  date_zone: Zone? = none,
+  observed_until: Instant,
+  default_label: Text,
+}
 
 // The last instant of a row's window, or none if that's after what was observed. So is any end
 // that's too late to write down.

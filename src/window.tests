@@ -32,6 +32,7 @@ fn end_of_window(
     horizon: read_horizon(horizon) else panic("a valid horizon"),
     date_zone: notation.date_zone,
     observed_until,
+    default_label: "0",
   }
 
   window.observed_end(cutoff, instant(cutoff, notation))
