@@ -13,8 +13,9 @@ import ./join { Dataset }
 import ./mixing { Mix, Place }
 import ./outputs
 import ./rules
-import ./times { Notation }
+import ./times { Form, Notation }
 import ./whitespace
+import ./window { Window }
 
 // A run writes nothing but the one folder, so its files can't come from different joins.
 claim never uses files except [files.read, file_trees.save_tree_with, TreeWriter.add_file]
@@ -37,11 +38,15 @@ data Options {
   label_column: Text = "label",    // the column of labels, in OUTCOMES and the output
   date_zone: Text?,                // the time zone of all dates, such as America/New_York
   assume_utc: Bool,                // use UTC wherever no offset or zone is given
+  horizon: Text?,                  // how far each row's window reaches, such as 90d or 36h
+  observed_until: Text?,           // the outcomes are complete up to and including this time
+  default_label: Text?,            // the label for a row with no outcome in its window
 }
 
 Options is cli.Cli {
   features as "FEATURES", outcomes as "OUTCOMES", seed as "--seed N", out as "--out FOLDER"
-  date_zone as "--date-zone NAME"
+  date_zone as "--date-zone NAME", horizon as "--horizon LENGTH"
+  observed_until as "--observed-until TIME", default_label as "--default-label TEXT"
 }
 
 fn Options.layout(self) -> Layout {
@@ -61,6 +66,47 @@ fn Options.zone(self) -> Zone? {
   )
   found
 }
+
+// Returns none if the run has no window.
+fn Options.window(self, notation: Notation) -> Window? {
+  claim succeeds == (not @wants_window() or @has_valid_window(notation))
+  claim if succeeds { @is_window(result, notation) }
+
+  if not @wants_window() { return none }
+  (some(length), some(until), some(label)) = (@horizon, @observed_until, @default_label)
+    else fail Failure.bad_option("a window also needs {@missing_for_window().join(" and ")}")
+
+  horizon = window.read_horizon(length) else fail Failure.bad_option(
+    "--horizon has to be a whole number from 1 to 99999 and then d or h, not \"{length}\""
+  )
+  observed_until = times.read_cutoff(whitespace.trim(until), notation) else fail Failure.bad_option(
+    "--observed-until has to be a time like 2026-03-01 or 2026-03-01T09:30:00Z, not \"{until}\""
+  )
+  default_label = read_label("--default-label", label)
+  Window { horizon, date_zone: notation.date_zone, observed_until, default_label }
+}
+
+fn Options.wants_window(self) -> Bool {
+  @horizon is not none or @observed_until is not none or @default_label is not none
+}
+
+fn Options.missing_for_window(self) -> List<Str> {
+  var names = List<Str>()
+  if @horizon is none { names.push("--horizon") }
+  if @observed_until is none { names.push("--observed-until") }
+  if @default_label is none { names.push("--default-label") }
+  names
+}
+
+// An argument arrives with some bytes escaped, and a label has to be just what was typed.
+fn read_label(option: Str, argument: Str) -> Text {
+  label =
+    system.raw_name_bytes(argument).into_text() else fail Failure.bad_option("{option} isn't UTF-8")
+  if label.is_blank() { fail Failure.bad_option("{option} can't be blank") }
+  label
+}
+
+fn Options.observed_form(self) -> Form? { times.form_of(whitespace.trim(try @observed_until)) }
 
 type Failure = bad_option(Text) | bad_input(Text) | not_saved(Text)
 
@@ -94,6 +140,7 @@ fn Options.describe(self, place: Place) -> Text {
   match place {
     :features(line) => "{@features.text()}: line {line}"
     :outcomes(line) => "{@outcomes.text()}: line {line}"
+    :observed_until => "--observed-until"
   }
 }
 
@@ -179,8 +226,9 @@ fn run(options: Options) {
     options.is_layout(given) and is_text_of(options.outcomes, text)
   }
 
-  claim before join.join(rows, outcomes, seed) {
+  claim before join.join(rows, outcomes, seed, given) {
     seed == options.seed
+      and options.is_window(given, options.layout().notation)
       and (last inputs.read_features returned found and rows == found.rows)
       and (any inputs.read_outcomes returned escrow { identical(outcomes, escrow) })
   }
@@ -193,14 +241,15 @@ fn run(options: Options) {
   }
 
   // A date is never compared with a timestamp in a zone that the user didn't give.
-  claim before join.join(rows, escrow, _) { not options.lacks_zone_for(rows, escrow) }
+  claim before join.join(rows, escrow, _, _) { not options.lacks_zone_for(rows, escrow) }
 
   claim if succeeds { save returned _ }
 
-  // It only gives up if the zone is unknown or lacking, or if a file can't be read, is refused by
-  // its reader, or can't be saved.
+  // It only gives up if the zone is unknown or lacking, if the window's options won't do, or if a
+  // file can't be read, is refused by its reader, or can't be saved.
   claim if fails {
     (options.date_zone is some(name) and tzdata.load(name) is none)
+      or Options.window failed
       or read_input failed
       or inputs.read_features failed
       or inputs.read_outcomes failed
@@ -210,6 +259,7 @@ fn run(options: Options) {
   }
 
   layout = options.layout()
+  prediction_window = options.window(layout.notation)
   features = inputs.read_features(
     read_input(options.features),
     layout,
@@ -221,14 +271,18 @@ fn run(options: Options) {
     fail invalid(options.outcomes, problem)
   }
 
-  if not options.states_zone() and mixing.find(features.rows, held.outcomes) is some(mix) {
+  if not options.states_zone()
+      and mixing.find(features.rows, held.outcomes, options.observed_form()) is some(mix) {
     fail needs_zone(options, mix)
   }
 
-  dataset = join.join(features.rows, held, options.seed)
+  dataset = join.join(features.rows, held, options.seed, prediction_window)
   proof rules.follow_from_the_join(features, held, layout, options.seed, dataset)
   save(options.out, features.header + [layout.label], dataset)
-  print_counts(options.out, outputs.summary(features.rows.size, dataset))
+  print_counts(
+    options.out,
+    outputs.summary(features.rows.size, dataset, prediction_window is not none),
+  )
 }
 
 // The folder is saved by now, so losing the counts is only worth a warning.
@@ -248,8 +302,30 @@ spec fn Options.is_layout(self, layout: Layout) -> Bool {
     and if @date_zone is some(name) { identical(layout.notation.date_zone, tzdata.load(name)) }
 }
 
+spec fn Options.has_valid_window(self, notation: Notation) -> Bool {
+  (@horizon is some(length) and window.read_horizon(length) is not none)
+    and (@observed_until is some(until)
+      and times.span_of(whitespace.trim(until), notation) is not none)
+    and (@default_label is some(label) and is_valid_label(label))
+}
+
+spec fn is_valid_label(argument: Str) -> Bool {
+  any label: Text { is_typed_as(label, argument) and not label.is_blank() }
+}
+
+spec fn is_typed_as(label: Str, argument: Str) -> Bool { label == system.raw_name_bytes(argument) }
+
+spec fn Options.is_window(self, found: Window?, notation: Notation) -> Bool {
+  given = found else return not @wants_window()
+  (@horizon is some(length) and window.read_horizon(length) == given.horizon)
+    and identical(given.date_zone, notation.date_zone)
+    and (@observed_until is some(until)
+      and times.span_of(whitespace.trim(until), notation)?.last == given.observed_until)
+    and (@default_label is some(label) and is_typed_as(given.default_label, label))
+}
+
 spec fn Options.lacks_zone_for(self, rows: [Row], held: Escrow) -> Bool {
-  @date_zone is none and not @assume_utc and mixing.is_mixed(rows, held.outcomes)
+  @date_zone is none and not @assume_utc and mixing.is_mixed(rows, held.outcomes, @observed_form())
 }
 
 spec fn is_text_of(file: cli.File, text: Str) -> Bool {

@@ -327,6 +327,171 @@ test "a dated outcome may come before or after a timed one on the same day" with
   })
 }
 
+fn window_command(horizon: Str, observed_until: Str, default_label: Str = "0") -> Text {
+  "{command} --horizon '{horizon}' --observed-until '{observed_until}' "
+    + "--default-label '{default_label}'"
+}
+
+fn write_inputs(rows: [Str], known: [Str]) {
+  write_file("features", "entity,cutoff\n{rows.join("\n")}\n")
+  write_file("outcomes", "entity,time,label\n{known.join("\n")}\n")
+}
+
+test "with a window, a row where nothing happened gets the default label" with scenarios {
+  with_tool(() => {
+    write_inputs(
+      [
+        "cy,2026-01-31", "cy,2026-02-01", "cy,2026-03-03", "ann,2026-03-31", "ann,2026-04-01",
+        "zoë,2026-04-10",
+      ],
+      ["cy,2026-03-03,1", "zoë,2026-04-12,1"],
+    )
+    expect run_command(window_command("30d", "2026-04-30")) == CommandResult {
+      stdout: "read: 6\ntrain: 3\ntest: 1\nwithheld: 2\n  window_open: 2\ndefaulted: 3\n",
+    }
+
+    expect read_file("out/train.csv")
+      == "entity,cutoff,label\ncy,2026-01-31,0\ncy,2026-02-01,1\ncy,2026-03-03,0\n"
+    expect read_file("out/test.csv") == "entity,cutoff,label\nann,2026-03-31,0\n"
+    expect read_file("out/withheld.csv")
+      == "line,entity,cutoff,reason\n6,ann,2026-04-01,window_open\n7,zoë,2026-04-10,window_open\n"
+  })
+}
+
+test "a window's days follow the clocks from a date, and are 24 hours from a timestamp"
+    with scenarios {
+  with_tool(() => {
+    write_inputs(
+      [
+        "cy,2026-10-31", "cy,2026-10-31", "ann,2026-11-01T00:00:00-04:00", "zoë,2026-03-07",
+        "zoë,2026-11-01",
+      ],
+      [
+        "cy,2026-11-01T23:30:00-05:00,1", "ann,2026-11-01T23:30:00-05:00,1",
+        "zoë,2026-03-09T00:00:00-04:00,1",
+      ],
+    )
+    expect run_command("{window_command("1d", "2026-11-01")} --date-zone America/New_York").stdout
+      == "read: 5\ntrain: 3\ntest: 1\nwithheld: 1\n  window_open: 1\ndefaulted: 2\n"
+    expect read_file("out/train.csv")
+      == "entity,cutoff,label\ncy,2026-10-31,1\ncy,2026-10-31,1\nzoë,2026-03-07,0\n"
+  })
+}
+
+test "a window leaves out its cutoff and includes its end, to the nanosecond" with scenarios {
+  with_tool(() => {
+    write_inputs(
+      [
+        "cy,2026-03-01T10:00:00Z", "cy,2026-03-01T10:00:00.000000001Z", "ann,2026-03-01T10:00:00Z",
+        "zoë,2026-03-01T10:00:00Z", "zoë,2026-02-28T00:00:00Z", "dee,2026-03-01T10:00:00Z",
+      ],
+      [
+        "cy,2026-03-02T22:00:00Z,1", "ann,2026-03-01T10:00:00Z,1",
+        "ann,2026-03-02T22:00:00.000000001Z,1", "zoë,2026-03-02T09:00:00Z,1",
+        "zoë,2026-03-02T09:00:00Z,2", "dee,2026-03-02T09:00:00Z,",
+      ],
+    )
+    expect run_command(window_command("36h", "2026-03-02T23:00:00+01:00")).stdout
+      == "read: 6\ntrain: 2\ntest: 1\nwithheld: 3\n"
+        + "  blank_label: 1\n  conflicting_labels: 1\n  window_open: 1\ndefaulted: 2\n"
+    expect read_file("out/train.csv")
+      == "entity,cutoff,label\ncy,2026-03-01T10:00:00Z,1\nzoë,2026-02-28T00:00:00Z,0\n"
+  })
+}
+
+test "a row's own faults come before its window, which may run past the calendar" with scenarios {
+  with_tool(() => {
+    write_inputs(["cy,9999-12-01", "cy,2026-01-01,extra", ",9999-12-01", "ann,soon"], [])
+    expect run_command(window_command("99999d", "9999-12-31")).stdout
+      == "read: 4\ntrain: 0\ntest: 0\nwithheld: 4\n"
+        + "  bad_cutoff: 1\n  blank_entity: 1\n  window_open: 1\n  wrong_cell_count: 1\ndefaulted: 0\n"
+  })
+}
+
+test "the default label is written exactly as it was given" with scenarios {
+  (label, cell) = each((" a b ", " a b "), ("-1", "-1"), (`a,"b"`, `"a,""b"""`), ("zoë", "zoë"))
+  with_tool(() => {
+    write_inputs(["cy,2026-03-01"], [])
+    expect run_command(window_command("1d", "2026-03-02", label)).exit_code == 0
+    expect read_file("out/train.csv") == "entity,cutoff,label\ncy,2026-03-01,{cell}\n"
+  })
+}
+
+test "an outcome after --observed-until is still checked" with scenarios {
+  with_tool(() => {
+    write_inputs(["cy,2026-03-01"], [",2027-01-01,1"])
+    expect run_command(window_command("1d", "2026-03-02"))
+      == failure(1, "outcomes: line 2: the entity is blank")
+  })
+}
+
+test "--observed-until counts toward a mix, after both files" with scenarios {
+  (day, noon, option) = ("2026-03-01", "2026-03-01T10:00:00Z", "--observed-until")
+  (cutoff, known, until, date, timestamp) = each(
+    (noon, "2026-03-02T10:00:00Z", "2026-03-31", option, "features: line 2"),
+    (noon, noon, " {day} ", option, "features: line 2"),
+    ("soon", day, noon, "outcomes: line 2", option),
+    (noon, day, day, "outcomes: line 2", "features: line 2"),
+  )
+  with_tool(() => {
+    write_inputs(["cy,{cutoff}"], ["cy,{known},1"])
+    windowed = window_command("7d", until)
+    expect run_command(windowed) == mix_failure(date, timestamp)
+    expect read_file("out/train.csv") is none
+    expect run_command("{windowed} {each("--assume-utc", "--date-zone UTC")}").exit_code == 0
+  })
+}
+
+test "--observed-until is read with the run's options, and hours don't make a mix" with scenarios {
+  (until, options) = each(("2026-03-02", ""), ("2026-03-03 00:00:00", "--assume-utc"))
+  with_tool(() => {
+    write_inputs(["cy,2026-03-01", "cy,2026-03-02"], [])
+    expect run_command("{window_command("24h", until)} {options}").stdout
+      == "read: 2\ntrain: 1\ntest: 0\nwithheld: 1\n  window_open: 1\ndefaulted: 1\n"
+  })
+}
+
+fn expect_wrong_command(arguments: Str, message: Str) {
+  with_tool(() => {
+    write_file("features", each(features, ""))  // The command line is checked first.
+    expect run_command(arguments) == failure(2, message)
+    expect read_file("out/train.csv") is none
+  })
+}
+
+test "a window's options go together, and the missing ones are named" with scenarios {
+  (given, missing) = each(
+    ("--horizon 7d --default-label 0", "--observed-until"),
+    ("--horizon 7d --observed-until 2026-03-31", "--default-label"),
+    ("--observed-until 2026-03-31 --default-label 0", "--horizon"),
+    ("--horizon 7d", "--observed-until and --default-label"),
+    ("--observed-until 2026-03-31", "--horizon and --default-label"),
+    ("--default-label 0", "--horizon and --observed-until"),
+  )
+  expect_wrong_command("{command} {given}", "a window also needs {missing}")
+}
+
+test "a bad horizon is named" with scenarios {
+  horizon = each("", "0d", "-1d", "100000h", "90")
+  expect_wrong_command(
+    window_command(horizon, "2026-03-31"),
+    "--horizon has to be a whole number from 1 to 99999 and then d or h, not \"{horizon}\"",
+  )
+}
+
+test "a bad --observed-until is named" with scenarios {
+  until = each("", "soon", "2026-02-30", "2026-03-31 10:00:00", "2011-12-30")
+  expect_wrong_command(
+    "{window_command("7d", until)} --date-zone Pacific/Apia",
+    "--observed-until has to be a time like 2026-03-01 or 2026-03-01T09:30:00Z, not \"{until}\"",
+  )
+}
+
+test "a blank label in an option is named" with scenarios {
+  blank = each("", " ", "\u{a0}\u{200b}")
+  expect_wrong_command(window_command("7d", "2026-03-31", blank), "--default-label can't be blank")
+}
+
 test "with no rows, each file has just its header" with scenarios {
   with_tool(() => {
     write_file("features", "entity,cutoff\n")

@@ -3,23 +3,25 @@ import ./escrow { Outcome }
 import ./inputs { Row }
 import ./times { Form }
 
-pub type Place = features(line: Size) | outcomes(line: Size)
+pub type Place = features(line: Size) | outcomes(line: Size) | observed_until
 pub data Mix { date: Place, timestamp: Place }
 
-pub fn find(rows: [Row], outcomes: [Outcome]) -> Mix? {
-  claim (result is not none) == is_mixed(rows, outcomes)
+// `until` is how --observed-until is written, if it was given.
+pub fn find(rows: [Row], outcomes: [Outcome], until: Form?) -> Mix? {
+  claim (result is not none) == is_mixed(rows, outcomes, until)
   claim if result is some(mix) {
-    is_at(mix.date, :date, rows, outcomes) and is_at(mix.timestamp, :timestamp, rows, outcomes)
+    is_at(mix.date, :date, rows, outcomes, until)
+      and is_at(mix.timestamp, :timestamp, rows, outcomes, until)
   }
 
-  date = try first_place(:date, rows, outcomes)
-  timestamp = try first_place(:timestamp, rows, outcomes)
+  date = try first_place(:date, rows, outcomes, until)
+  timestamp = try first_place(:timestamp, rows, outcomes, until)
   Mix { date, timestamp }
 }
 
-fn first_place(form: Form, rows: [Row], outcomes: [Outcome]) -> Place? {
-  claim (result is not none) == has(form, rows, outcomes)
-  claim if result is some(place) { is_at(place, form, rows, outcomes) }
+fn first_place(form: Form, rows: [Row], outcomes: [Outcome], until: Form?) -> Place? {
+  claim (result is not none) == has(form, rows, outcomes, until)
+  claim if result is some(place) { is_at(place, form, rows, outcomes, until) }
 
   for row in rows {
     is_usable = row.fits_header and not row.entity.is_empty() and row.cutoff is not none
@@ -27,29 +29,32 @@ fn first_place(form: Form, rows: [Row], outcomes: [Outcome]) -> Place? {
   }
 
   // The outcomes aren't in the file's order.
-  line = try outcomes
+  first_line = outcomes
     .filter_map(outcome => if outcome.time.form() == form { outcome.line } else { none })
     .min()
-  :outcomes(line)
+  if first_line is some(line) { return :outcomes(line) }
+  if until == form { :observed_until } else { none }
 }
 
 // The rest defines the terms that the claims use.
 
-pub spec fn is_mixed(rows: [Row], outcomes: [Outcome]) -> Bool {
-  has(:date, rows, outcomes) and has(:timestamp, rows, outcomes)
+pub spec fn is_mixed(rows: [Row], outcomes: [Outcome], until: Form?) -> Bool {
+  has(:date, rows, outcomes, until) and has(:timestamp, rows, outcomes, until)
 }
 
-spec fn has(form: Form, rows: [Row], outcomes: [Outcome]) -> Bool {
+spec fn has(form: Form, rows: [Row], outcomes: [Outcome], until: Form?) -> Bool {
   (any row in rows { counts_as(form, row) })
-    or any outcome in outcomes { outcome.time.form() == form }
+    or (any outcome in outcomes { outcome.time.form() == form })
+    or until == form
 }
 
-spec fn is_at(place: Place, form: Form, rows: [Row], outcomes: [Outcome]) -> Bool {
+spec fn is_at(place: Place, form: Form, rows: [Row], outcomes: [Outcome], until: Form?) -> Bool {
   match place {
     :features(line) => any row in rows { row.line == line and counts_as(form, row) }
     :outcomes(line) => any outcome in outcomes {
       outcome.line == line and outcome.time.form() == form
     }
+    :observed_until => until == form
   }
 }
 

@@ -45,7 +45,7 @@ fn csv_line(cells: [Text]) -> Text {
   line
 }
 
-pub fn summary(rows_read: Int, dataset: Dataset) -> Text {
+pub fn summary(rows_read: Int, dataset: Dataset, has_window: Bool) -> Text {
   var by_reason = Map<Text, Int>()
   for entry in dataset.withheld { by_reason.increment(entry.reason.code()) }
 
@@ -56,6 +56,7 @@ pub fn summary(rows_read: Int, dataset: Dataset) -> Text {
     "withheld: {dataset.withheld.size}",
   ]
   for code in by_reason.keys().sorted() { lines.push("  {code}: {by_reason[code]}") }
+  if has_window { lines.push("defaulted: {dataset.defaulted}") }
   lines.join("\n")
 }
 

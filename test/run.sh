@@ -37,6 +37,15 @@ diff -r first second
 expect_exit 1 "$PROGRAM" missing outcomes.csv --seed 1 --out third
 expect_text err 'no such file or folder'
 
+# A default label keeps its bytes, even those of U+10FEFF, which is how an argument's 0xFF is
+# escaped. One that isn't UTF-8 can't be written.
+window='--horizon 1d --observed-until 2026-02-01 --default-label'
+label=$(printf '\364\217\273\277')
+expect_exit 0 "$PROGRAM" features.csv outcomes.csv --seed 1 --out exact $window "$label"
+printf 'entity,cutoff,label\ncy,2026-01-31,%s\n' "$label" | diff - exact/train.csv
+expect_exit 2 "$PROGRAM" features.csv outcomes.csv --seed 1 --out third $window "$(printf '\377')"
+expect_text err "--default-label isn't UTF-8"
+
 expect_exit 0 "$PROGRAM" --help
 expect_text out usage
 
