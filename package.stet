@@ -5,3 +5,4 @@ limits src/main.stet
   may read $1, $2
   may edit $--out
   only src/join may use src/escrow.Escrow.release
+  only src/join may use src/escrow.Escrow.has_ended

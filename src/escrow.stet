@@ -26,24 +26,27 @@ fn Outcome.sort_key(self) -> (Str, Instant) { (@entity[..], @time.first) }
 // The other lists have an item for each outcome. With them, a row needs no scan of its entity's.
 pub type Escrow {
   pub readonly outcomes: List<Outcome>,
+  pub readonly final_label: Text?,
   deadlines: List<Instant>,
   latest: List<Int>,
   disputed_until: List<Instant?>,
+  ended: List<Bool>,
 }
   claim is_sorted(@outcomes)
   claim @deadlines.size == @outcomes.size and @disputed_until.size == @outcomes.size
-  claim @latest.size == @outcomes.size
+  claim @latest.size == @outcomes.size and @ended.size == @outcomes.size
   claim every i, deadline in @deadlines { is_deadline(deadline, @outcomes, i) }
   claim every i, position in @latest { is_latest(position, @outcomes, i) }
   claim every i, until in @disputed_until { is_dispute_end(until, @outcomes, i) }
+  claim every i, has_ended in @ended { has_ended == has_final(@final_label, @outcomes, i) }
 
-pub fn Escrow.new(take outcomes: List<Outcome>) -> Escrow {
-  claim is_permutation(result.outcomes, old outcomes)
+pub fn Escrow.new(take outcomes: List<Outcome>, take final_label: Text? = none) -> Escrow {
+  claim is_permutation(result.outcomes, old outcomes) and result.final_label == old final_label
 
   outcomes.sort_by(outcome => outcome.sort_key())
   (deadlines, latest) = (deadlines_of(outcomes), latest_of(outcomes))
-  disputed_until = dispute_ends_of(outcomes, latest)
-  Escrow { outcomes, deadlines, latest, disputed_until }
+  (disputed_until, ended) = (dispute_ends_of(outcomes, latest), endings_of(outcomes, final_label))
+  Escrow { outcomes, final_label, deadlines, latest, disputed_until, ended }
 }
 
 // For each outcome, the time by which it or a later one of its entity has surely come.
@@ -113,6 +116,24 @@ fn dispute_ends_of(outcomes: [Outcome], latest: [Int]) -> List<Instant?> {
   ends
 }
 
+// For each outcome, whether it or an earlier one of its entity has the final label.
+fn endings_of(outcomes: [Outcome], final_label: Text?) -> List<Bool> {
+  proved require is_sorted(outcomes)
+  claim result.size == outcomes.size
+  claim every i, has_ended in result { has_ended == has_final(final_label, outcomes, i) }
+
+  var ended = List.filled(outcomes.size, false)
+  label = final_label else return ended
+  for i, outcome in outcomes {
+    invariant every j in 0..i { ended[j] == has_final(final_label, outcomes, j) }
+
+    had_ended = i > 0 and ended[i - 1] and outcomes[i - 1].entity == outcome.entity
+    ended[i] = had_ended or outcome.opened() == label
+  }
+
+  ended
+}
+
 pub type Refusal = no_outcome | outcome_not_after_cutoff | conflicting_labels | blank_label
 pub type Verdict = released(Text) | refused(Refusal)
 
@@ -162,6 +183,16 @@ pub fn Escrow.release(self, entity: Str, cutoff: Instant) -> Verdict {
 
   if @outcomes[next].is_blank { return :refused(:blank_label) }
   :released(@outcomes[next].opened())
+}
+
+// True if the entity has an outcome with the final label that isn't surely after the cutoff.
+pub fn Escrow.has_ended(self, entity: Str, cutoff: Instant) -> Bool {
+  claim result == @could_have_ended(entity, cutoff)
+  claim Outcome.opened never called
+
+  if @final_label is none { return false }
+  last = @position_after(entity, cutoff) - 1
+  @belongs_to(last, entity) and @ended[last]
 }
 
 // Whether an entity has an outcome in a window, which a date can leave in doubt.
@@ -244,6 +275,12 @@ spec fn is_latest(latest: Int, outcomes: [Outcome], to: Int) -> Bool {
     }
 }
 
+spec fn has_final(final_label: Text?, outcomes: [Outcome], to: Int) -> Bool {
+  0 <= to < outcomes.size and final_label is some(label) and any i in 0..=to {
+    outcomes[i].entity == outcomes[to].entity and outcomes[i].has_label(label)
+  }
+}
+
 spec fn disagree(a: Outcome, b: Outcome, entity: Str) -> Bool {
   a.entity == entity and b.entity == entity and a.opened() != b.opened()
 }
@@ -291,6 +328,12 @@ pub spec fn Escrow.is_right_label(self, entity: Str, cutoff: Instant, label: Str
     and every outcome in @outcomes {
       if @could_be_next(outcome, entity, cutoff) { outcome.has_label(label) }
     }
+}
+
+pub spec fn Escrow.could_have_ended(self, entity: Str, cutoff: Int) -> Bool {
+  @final_label is some(label) and any outcome in @outcomes {
+    outcome.entity == entity and outcome.has_label(label) and outcome.time.first <= cutoff
+  }
 }
 
 pub spec fn Escrow.could_have_one_in(self, entity: Str, cutoff: Int, end: Int) -> Bool {

@@ -4,13 +4,15 @@ import ./escrow { Escrow, Outcome }
 import ./times { Instant, Notation }
 import ./whitespace
 
-// The names of the columns that the join uses, and how their times are written.
+// The names of the columns that the join uses, how their times are written, and the label that ends
+// an entity's story.
 pub data Layout {
   entity: Text = "entity",
   cutoff: Text = "cutoff",
   time: Text = "time",
   label: Text = "label",
   notation: Notation = Notation {},
+  final_label: Text? = none,
 }
 
 // Why a whole file is refused. No case holds a cell, so a message can't give away a label.
@@ -50,6 +52,7 @@ pub fn read_outcomes(text: Str, layout: Layout) -> Escrow {
 
   // Each outcome's entity, time and label are the cells of one row, and each row gives one.
   claim if succeeds { are_outcomes_of(result.outcomes, table_in(text), layout) }
+  claim if succeeds { result.final_label == layout.final_label }
 
   var reader = csv.reader(text, ',')
   header = read_header(edit reader)
@@ -74,7 +77,7 @@ pub fn read_outcomes(text: Str, layout: Layout) -> Escrow {
     outcomes.push(Outcome(line, entity, time, cells[label_column]))
   }
 
-  Escrow(outcomes)
+  Escrow(outcomes, layout.final_label)
 }
 
 pub data Features { header: List<Text>, rows: List<Row> }

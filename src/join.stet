@@ -10,6 +10,7 @@ pub type Reason =
   | blank_entity
   | bad_cutoff
   | window_open
+  | already_ended
   | outcome_on_edge
   | refused(Refusal)
 
@@ -19,6 +20,7 @@ pub fn Reason.code(self) -> Str {
     :blank_entity => "blank_entity"
     :bad_cutoff => "bad_cutoff"
     :window_open => "window_open"
+    :already_ended => "already_ended"
     :outcome_on_edge => "outcome_on_edge"
     :refused(refusal) => refusal.name
   }
@@ -56,6 +58,7 @@ fn fate_of(row: Row, held: Escrow, window: Window?) -> Fate {
 
   if window is some(given) {
     end = given.observed_end(row.cutoff_text, cutoff) else return :withheld(:window_open)
+    if held.has_ended(row.entity, cutoff) { return :withheld(:already_ended) }
     match held.presence_in(row.entity, cutoff, end) {
       :absent => return :labeled(given.default_label, is_default: true)
       :possible => return :withheld(:outcome_on_edge)
@@ -143,6 +146,7 @@ pub spec fn is_right_label(row: Row, held: Escrow, window: Window?, label: Str) 
     and if window is some(given) {
       given.end_for(row.cutoff_text, cutoff) is some(end)
         and end <= given.observed_until
+        and not held.could_have_ended(row.entity, cutoff)
         and if held.could_have_one_in(row.entity, cutoff, end) {
           held.surely_has_one_in(row.entity, cutoff, end)
             and held.is_right_label(row.entity, cutoff, label)
@@ -174,6 +178,9 @@ spec fn is_true_reason(row: Row, held: Escrow, window: Window?, reason: Reason) 
     :window_open => window is some(given)
       and row.cutoff is some(cutoff)
       and given.is_open(row.cutoff_text, cutoff)
+    :already_ended => window is not none
+      and row.cutoff is some(cutoff)
+      and held.could_have_ended(row.entity, cutoff)
     :outcome_on_edge => window is some(given)
       and row.cutoff is some(cutoff)
       and given.end_for(row.cutoff_text, cutoff) is some(end)
@@ -189,6 +196,7 @@ spec fn first_reason(row: Row, held: Escrow, window: Window?) -> Reason? {
   if is_true_reason(row, held, window, :blank_entity) { return :blank_entity }
   cutoff = row.cutoff else return :bad_cutoff
   if is_true_reason(row, held, window, :window_open) { return :window_open }
+  if is_true_reason(row, held, window, :already_ended) { return :already_ended }
   if is_uneventful(row, held, window) { return none }
   if is_true_reason(row, held, window, :outcome_on_edge) { return :outcome_on_edge }
   refusal = try held.first_refusal(row.entity, cutoff)

@@ -41,12 +41,14 @@ data Options {
   horizon: Text?,                  // how far each row's window reaches, such as 90d or 36h
   observed_until: Text?,           // the outcomes are complete up to and including this time
   default_label: Text?,            // the label for a row with no outcome in its window
+  final_label: Text?,              // with a window, the label that ends an entity's story
 }
 
 Options is cli.Cli {
   features as "FEATURES", outcomes as "OUTCOMES", seed as "--seed N", out as "--out FOLDER"
   date_zone as "--date-zone NAME", horizon as "--horizon LENGTH"
   observed_until as "--observed-until TIME", default_label as "--default-label TEXT"
+  final_label as "--final-label TEXT"
 }
 
 fn Options.layout(self) -> Layout {
@@ -56,6 +58,11 @@ fn Options.layout(self) -> Layout {
     time: whitespace.trim(@time_column),
     label: whitespace.trim(@label_column),
     notation: Notation { assume_utc: @assume_utc, date_zone: @zone() },
+    final_label: if @final_label is some(label) {
+      read_label("--final-label", label)
+    } else {
+      none
+    },
   }
 }
 
@@ -87,7 +94,10 @@ fn Options.window(self, notation: Notation) -> Window? {
 }
 
 fn Options.wants_window(self) -> Bool {
-  @horizon is not none or @observed_until is not none or @default_label is not none
+  @horizon is not none
+    or @observed_until is not none
+    or @default_label is not none
+    or @final_label is not none
 }
 
 fn Options.missing_for_window(self) -> List<Str> {
@@ -249,6 +259,7 @@ fn run(options: Options) {
   // file can't be read, is refused by its reader, or can't be saved.
   claim if fails {
     (options.date_zone is some(name) and tzdata.load(name) is none)
+      or (options.final_label is some(label) and not is_valid_label(label))
       or Options.window failed
       or read_input failed
       or inputs.read_features failed
@@ -298,6 +309,10 @@ spec fn Options.is_layout(self, layout: Layout) -> Bool {
     and layout.time == whitespace.trim(@time_column)
     and layout.label == whitespace.trim(@label_column)
     and layout.notation.assume_utc == @assume_utc
+    and (layout.final_label is none) == (@final_label is none)
+    and (if @final_label is some(typed) and layout.final_label is some(label) {
+      is_typed_as(label, typed)
+    })
     and (layout.notation.date_zone is none) == (@date_zone is none)
     and if @date_zone is some(name) { identical(layout.notation.date_zone, tzdata.load(name)) }
 }

@@ -408,6 +408,59 @@ test "a row's own faults come before its window, which may run past the calendar
   })
 }
 
+test "a row is withheld once its entity has had exactly the final label" with scenarios {
+  with_tool(() => {
+    write_inputs(
+      ["cy,2026-01-31", "cy,2026-02-01", "cy,2026-03-03", "cy,2026-04-15", "ann,2026-01-31"],
+      [
+        "cy,2026-01-10,renewed", "cy,2026-03-03,churned", "cy,2026-03-20,renewed",
+        "ann,2026-01-05,Churned",
+      ],
+    )
+    expect run_command(
+      "{window_command("30d", "2026-04-30", "stayed")} --final-label churned"
+    ).stdout
+      == "read: 5\ntrain: 2\ntest: 1\nwithheld: 2\n  already_ended: 1\n  window_open: 1\ndefaulted: 2\n"
+    expect read_file("out/train.csv")
+      == "entity,cutoff,label\ncy,2026-01-31,stayed\ncy,2026-02-01,churned\n"
+    expect read_file("out/withheld.csv")
+      == "line,entity,cutoff,reason\n4,cy,2026-03-03,already_ended\n5,cy,2026-04-15,window_open\n"
+  })
+}
+
+test "the final label's whitespace counts" with scenarios {
+  with_tool(() => {
+    write_inputs(
+      ["cy,2026-03-01", "ann,2026-03-01"],
+      ["cy,2026-01-01,gone", "ann,2026-01-01, gone"],
+    )
+    expect run_command("{window_command("1d", "2026-03-02")} --final-label ' gone'").exit_code == 0
+    expect read_file("out/withheld.csv")
+      == "line,entity,cutoff,reason\n3,ann,2026-03-01,already_ended\n"
+  })
+}
+
+test "a date on a window's edge can end a story or conflict, but gives no label" with scenarios {
+  timed = ["cy", "ann", "zoë", "dee", "eve", "flo"].map(entity => "{entity},2026-03-01 10:00:00")
+  with_tool(() => {
+    write_inputs(
+      [timed.join("\n"), "cy,2026-03-01", "ann,2026-03-01"],
+      [
+        "cy,2026-03-08,1", "ann,2026-03-01,1", "zoë,2026-03-01,1", "zoë,2026-03-04,1",
+        "zoë,2026-03-08,2", "dee,2026-03-01,1", "dee,2026-03-04,2", "eve,2026-03-08,0",
+        "flo,2026-03-01,gone",
+      ],
+    )
+    expect run_command(
+      "{window_command("7d", "2026-03-31")} --final-label gone --assume-utc"
+    ).stdout
+      == "read: 8\ntrain: 2\ntest: 1\nwithheld: 5\n"
+        + "  already_ended: 1\n  conflicting_labels: 1\n  outcome_on_edge: 3\ndefaulted: 1\n"
+    expect read_file("out/train.csv")
+      == "entity,cutoff,label\nzoë,2026-03-01 10:00:00,1\ncy,2026-03-01,1\n"
+  })
+}
+
 test "the default label is written exactly as it was given" with scenarios {
   (label, cell) = each((" a b ", " a b "), ("-1", "-1"), (`a,"b"`, `"a,""b"""`), ("zoë", "zoë"))
   with_tool(() => {
@@ -467,6 +520,7 @@ test "a window's options go together, and the missing ones are named" with scena
     ("--horizon 7d", "--observed-until and --default-label"),
     ("--observed-until 2026-03-31", "--horizon and --default-label"),
     ("--default-label 0", "--horizon and --observed-until"),
+    ("--final-label gone", "--horizon and --observed-until and --default-label"),
   )
   expect_wrong_command("{command} {given}", "a window also needs {missing}")
 }
@@ -489,7 +543,11 @@ test "a bad --observed-until is named" with scenarios {
 
 test "a blank label in an option is named" with scenarios {
   blank = each("", " ", "\u{a0}\u{200b}")
-  expect_wrong_command(window_command("7d", "2026-03-31", blank), "--default-label can't be blank")
+  (arguments, option) = each(
+    (window_command("7d", "2026-03-31", blank), "--default-label"),
+    ("{window_command("7d", "2026-03-31")} --final-label '{blank}'", "--final-label"),
+  )
+  expect_wrong_command(arguments, "{option} can't be blank")
 }
 
 test "with no rows, each file has just its header" with scenarios {
