@@ -640,15 +640,24 @@ table Entity | cell: Str | id: Str | in_test: Bool {
   zoe        | "zoë"     | "zoë"   | false
 }
 
-// `first` and `last` rank the earliest and the latest instant that the cell could mean.
-table When   | cell: Str                   | first: Int | last: Int {
-  eve        | "2026-02-28"                | 0          | 1
-  day        | "2026-03-01"                | 2          | 5
-  midnight   | "2026-03-01T00:00:00Z"      | 2          | 2
-  morning    | "2026-03-01T12:00:00+02:00" | 3          | 3
-  noon       | "2026-03-01T07:00:00-05:00" | 4          | 4
-  far_future | "9999-12-31"                | 6          | 7
+// `first` and `last` are the earliest and the latest instant that the cell could mean. They count
+// two for each hour since March began, and an odd number is an hour's last nanosecond.
+table When   | cell: Str                   | first: Int  | last: Int {
+  eve        | "2026-02-28"                | -48         | -1
+  day        | "2026-03-01"                | 0           | 47
+  midnight   | "2026-03-01T00:00:00Z"      | 0           | 0
+  morning    | "2026-03-01T12:00:00+02:00" | 20          | 20
+  noon       | "2026-03-01T07:00:00-05:00" | 24          | 24
+  far_future | "9999-12-31"                | 139_794_384 | 139_794_431
 }
+
+table Length | cell: Str | hours: Int {
+  two_hours  | "2h"      | 2
+  ten_hours  | "10h"     | 10
+  one_day    | "1d"      | 24
+}
+
+data ModelWindow { length: Length, observed_until: When, ends_at_yes: Bool }
 
 table Label | cell: Str {
   yes       | "yes"
@@ -658,10 +667,11 @@ table Label | cell: Str {
 
 type FeatureLine = valid(Entity, When) | extra_cell | no_entity | no_cutoff
 data OutcomeLine { entity: Entity, when: When, label: Label }
-type Answer = label(Label) | reason(Text)
+type Answer = label(Label) | defaulted | reason(Text)
 
-fn model_answer(entity: Entity, cutoff: When, all: [OutcomeLine]) -> Answer {
+fn model_answer(entity: Entity, cutoff: When, all: [OutcomeLine], within: ModelWindow?) -> Answer {
   own = all.filter(outcome => outcome.entity.id == entity.id)
+  if within is some(given) and window_answer(given, cutoff, own) is some(answer) { return answer }
   if own.is_empty() { return :reason("no_outcome") }
   later = own.filter(outcome => cutoff.last < outcome.when.first)
   next = later.min_by(outcome => outcome.when.last) else return :reason("outcome_not_after_cutoff")
@@ -671,8 +681,38 @@ fn model_answer(entity: Entity, cutoff: When, all: [OutcomeLine]) -> Answer {
   if next.label is :blank { :reason("blank_label") } else { :label(next.label) }
 }
 
+// Returns none if the row is left to its next outcome.
+fn window_answer(given: ModelWindow, cutoff: When, own: [OutcomeLine]) -> Answer? {
+  (start, end) = (cutoff.last + 1, cutoff.last + 2 * given.length.hours)
+  if end > given.observed_until.last { return :reason("window_open") }
+  if given.ends_at_yes and own.any(one => one.label is :yes and one.when.first < start) {
+    return :reason("already_ended")
+  }
+
+  if own.all(one => one.when.last < start or end < one.when.first) { return :defaulted }
+  if own.any(one => start <= one.when.first and one.when.last <= end) { return none }
+  :reason("outcome_on_edge")
+}
+
+fn ModelWindow.command(self) -> Text {
+  ending = if @ends_at_yes { " --final-label yes" } else { "" }
+  window_command(@length.cell, @observed_until.cell, "nothing") + ending
+}
+
 test "all three files match a simple model" (rows: List<FeatureLine>, all: List<OutcomeLine>)
     with scenarios {
+  expect_model_files(rows, all, none)
+}
+
+test "with a window, all three files match a simple model" (
+  rows: List<FeatureLine>,
+  all: List<OutcomeLine>,
+  within: ModelWindow,
+) with scenarios {
+  expect_model_files(rows, all, within)
+}
+
+fn expect_model_files(rows: [FeatureLine], all: [OutcomeLine], within: ModelWindow?) {
   var input = "n,cutoff,entity\n", withheld = "line,entity,cutoff,reason\n"
   var train = "n,cutoff,entity,label\n", tested = "n,cutoff,entity,label\n"
   for n, row in rows {
@@ -694,8 +734,9 @@ test "all three files match a simple model" (rows: List<FeatureLine>, all: List<
         record = "{n},{cutoff.cell},{entity.cell}"
         input.add("{record}\n")
         edit set = if entity.in_test { tested } else { train }
-        match model_answer(entity, cutoff, all) {
+        match model_answer(entity, cutoff, all, within) {
           :label(label) => set.add("{record},{label.cell}\n")
+          :defaulted => set.add("{record},nothing\n")
           :reason(reason) => withheld.add("{line},{entity.id},{cutoff.cell},{reason}\n")
         }
       }
@@ -706,7 +747,7 @@ test "all three files match a simple model" (rows: List<FeatureLine>, all: List<
   with_tool(() => {
     write_file("features", input)
     write_file("outcomes", "entity,time,label\n" + outcome_lines.join(""))
-    expect run_command("{command} --date-zone UTC").exit_code == 0
+    expect run_command("{within?.command() else command} --date-zone UTC").exit_code == 0
     expect read_file("out/train.csv") == train
     expect read_file("out/test.csv") == tested
     expect read_file("out/withheld.csv") == withheld

@@ -10,6 +10,8 @@ PIECES = ["a", "A", "7", "0", " ", ",", '"', "\n", "\r\n", "é", "e\u0301", "語
           "long" * 9, "\u00a0", "\u200b", "\ufeff"]
 DATES = ["0001-01-03", "1969-12-31", "1970-01-01", "2024-02-29", "2024-03-01", "9999-12-29",
          "2024-03-10", "2024-11-03"]  # The clocks change on these two in New York and Havana.
+NEARBY_DATES = ["2024-03-09", "2024-03-10", "2024-03-11", "2024-11-02", "2024-11-03", "2024-11-04"]
+Window = collections.namedtuple("Window", "count unit observed_until default_label final_label")
 
 
 def siphash(seed, data):
@@ -51,8 +53,8 @@ def start_of(date, date_zone):
 
 
 # Returns a time's text, and the first and the last nanosecond that it could mean.
-def draw_time(date_zone):
-    date = datetime.date.fromisoformat(rng.choice(DATES))
+def draw_time(dates, date_zone):
+    date = datetime.date.fromisoformat(rng.choice(dates))
     start, end = start_of(date, date_zone), start_of(date + datetime.timedelta(days=1), date_zone)
     if rng.random() < 0.4:
         return date.isoformat(), start * SECOND, end * SECOND - 1
@@ -80,13 +82,37 @@ def could_be_next(first, last, cutoff, own):
     return moment <= last and all(start <= cutoff or moment <= end for start, end, _ in own)
 
 
-def reason_or_label(cells, cutoff, own):
+def end_of_day(text, days_later, date_zone):
+    date = datetime.date.fromisoformat(text) + datetime.timedelta(days=days_later + 1)
+    return start_of(date, date_zone) * SECOND - 1
+
+
+# Returns a reason, "defaulted", or None if the row is left to its next outcome.
+def window_verdict(text, cutoff, own, window, date_zone):
+    if window.unit == "d" and len(text) == 10:
+        end = end_of_day(text, window.count, date_zone)
+    else:
+        end = cutoff + window.count * {"d": 86_400, "h": 3600}[window.unit] * SECOND
+    if end > end_of_day(window.observed_until, 0, date_zone):
+        return "window_open"
+    if any(label == window.final_label and not cutoff < first for first, _, label in own):
+        return "already_ended"
+    if not any(max(first, cutoff + 1) <= min(last, end) for first, last, _ in own):
+        return "defaulted"
+    if not any(cutoff < first and last <= end for first, last, _ in own):
+        return "outcome_on_edge"
+    return None
+
+
+def reason_or_label(cells, cutoff, own, window, date_zone):
     if len(cells) != 3:
         return "wrong_cell_count", None
     if not trim(cells[1]):
         return "blank_entity", None
     if cutoff is None:
         return "bad_cutoff", None
+    if window and (verdict := window_verdict(cells[2], cutoff, own, window, date_zone)):
+        return verdict, None
     if not own:
         return "no_outcome", None
     if not any(cutoff < first for first, _, _ in own):
@@ -98,13 +124,14 @@ def reason_or_label(cells, cutoff, own):
     return (None, label) if trim(label) else ("blank_label", None)
 
 
-def check(seed, date_zone):
+def check(seed, date_zone, window=None):
+    dates = NEARBY_DATES if window else DATES
     ids = [draw_text() for _ in range(300)]
     features, outcomes = io.StringIO(newline=""), io.StringIO(newline="")
     known = collections.defaultdict(list)
     add_row(outcomes, ["label", "time", "note", "entity"])
     for entity in rng.choices([entity for entity in ids if trim(entity)], k=600):
-        (text, first, last), label = draw_time(date_zone), draw_text()
+        (text, first, last), label = draw_time(dates, date_zone), draw_text()
         add_row(outcomes, [label, text, draw_text(), entity])
         known[trim(entity)].append((first, last, label))
 
@@ -112,11 +139,15 @@ def check(seed, date_zone):
     expected = {"train": [header + ["label"]], "test": [header + ["label"]],
                 "withheld": [["line", "entity", "cutoff", "reason"]]}
     add_row(features, header)
+    defaulted = 0
     for entity in rng.choices(ids, k=2000):
-        text, _, cutoff = draw_time(date_zone) if rng.random() < 0.9 else (draw_text(), None, None)
+        is_time = rng.random() < 0.9
+        text, _, cutoff = draw_time(dates, date_zone) if is_time else (draw_text(), None, None)
         cells = [draw_text(), entity, text] + ["extra"] * (rng.random() < 0.05)
         line = add_row(features, cells)
-        reason, label = reason_or_label(cells, cutoff, known[trim(entity)])
+        reason, label = reason_or_label(cells, cutoff, known[trim(entity)], window, date_zone)
+        if reason == "defaulted":
+            reason, label, defaulted = None, window.default_label, defaulted + 1
         if reason:
             expected["withheld"].append([str(line), trim(entity), trim(text), reason])
         else:
@@ -129,6 +160,10 @@ def check(seed, date_zone):
     command = [os.environ["PROGRAM"], "features", "outcomes", "--assume-utc",
                "--seed", str(seed), "--out", f"out{seed}"]
     command += ["--date-zone", date_zone] if date_zone else []
+    if window:
+        command += ["--horizon", f"{window.count}{window.unit}", "--observed-until",
+                    window.observed_until, "--default-label", window.default_label,
+                    "--final-label", window.final_label]
     printed = subprocess.run(command, check=True, timeout=60, capture_output=True, text=True).stdout
 
     for name, rows in expected.items():
@@ -140,11 +175,12 @@ def check(seed, date_zone):
         assert len(found) == len(rows), (seed, name)
 
     reasons = collections.Counter(row[3] for row in expected["withheld"][1:])
-    assert len(reasons) == 7, f"the input gives only {sorted(reasons)}"
+    assert len(reasons) == (8 if window else 7), f"the input gives only {sorted(reasons)}"
     assert printed.splitlines() == (
         ["read: 2000"]
         + [f"{name}: {len(rows) - 1}" for name, rows in expected.items()]
         + [f"  {reason}: {count}" for reason, count in sorted(reasons.items())]
+        + ([f"defaulted: {defaulted}"] if window else [])
     ), printed
 
 
@@ -152,3 +188,8 @@ for seed in [0, 1, 0x0123_4567_89AB_CDEF, 2**64 - 1]:
     check(seed, None)
 for seed, date_zone in enumerate(["America/New_York", "America/Havana", "Asia/Tokyo"], start=2):
     check(seed, date_zone)
+for seed, (date_zone, count, unit) in enumerate([
+    (None, 1, "d"), ("America/New_York", 1, "d"), ("America/New_York", 24, "h"),
+    ("America/Havana", 1, "d"), ("America/Havana", 238, "d"), ("Asia/Tokyo", 36, "h"),
+], start=5):
+    check(seed, date_zone, Window(count, unit, "2024-11-04", rng.choice(["0", ' "a",\n']), "a"))
