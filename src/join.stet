@@ -107,6 +107,13 @@ pub fn join(rows: [Row], held: Escrow, seed: u64, window: Window? = none) -> Dat
   // A row with several faults gets the first reason.
   claim every entry in result.withheld { first_reason(entry.row, held, window) == entry.reason }
 
+  // With a window, no row is lost for want of an outcome.
+  claim if window is not none {
+    every entry in result.withheld {
+      entry.reason is not (:refused(:no_outcome) | :refused(:outcome_not_after_cutoff))
+    }
+  }
+
   // Each part has just the rows that belong there, in the order that they were read.
   claim result.train.map(example => example.row) == rows_for(:train, rows, held, seed, window)
   claim result.test.map(example => example.row) == rows_for(:test, rows, held, seed, window)
@@ -131,6 +138,12 @@ pub fn join(rows: [Row], held: Escrow, seed: u64, window: Window? = none) -> Dat
   }
 
   dataset
+}
+
+// Withholding just some of the open windows would skew the labels, so no outcome has a say in it.
+pub proof fn open_windows_ignore_outcomes(row: Row, one: Escrow, other: Escrow, window: Window?) {
+  claim (fate_of(row, one, window) is :withheld(:window_open))
+    == (fate_of(row, other, window) is :withheld(:window_open))
 }
 
 spec fn Dataset.copies_of(self, row: Row) -> Int {
@@ -166,7 +179,7 @@ spec fn is_uneventful(row: Row, held: Escrow, window: Window?) -> Bool {
     and not held.could_have_one_in(row.entity, cutoff, end)
 }
 
-pub spec fn is_defaulted(row: Row, held: Escrow, window: Window?) -> Bool {
+spec fn is_defaulted(row: Row, held: Escrow, window: Window?) -> Bool {
   is_uneventful(row, held, window) and first_reason(row, held, window) is none
 }
 

@@ -110,6 +110,9 @@ fn Options.missing_for_window(self) -> List<Str> {
 
 // An argument arrives with some bytes escaped, and a label has to be just what was typed.
 fn read_label(option: Str, argument: Str) -> Text {
+  claim succeeds == is_valid_label(argument)
+  claim if succeeds { is_typed_as(result, argument) }
+
   label =
     system.raw_name_bytes(argument).into_text() else fail Failure.bad_option("{option} isn't UTF-8")
   if label.is_blank() { fail Failure.bad_option("{option} can't be blank") }
@@ -222,7 +225,17 @@ fn run(options: Options) {
   claim before save(_, header, saved) {
     any inputs.read_features(features_file) returned _ {
       any inputs.read_outcomes(outcomes_file) returned _ {
-        rules.are_kept(features_file, outcomes_file, options.layout(), options.seed, header, saved)
+        any Options.window returned given {
+          rules.are_kept(
+            features_file,
+            outcomes_file,
+            options.layout(),
+            options.seed,
+            given,
+            header,
+            saved,
+          )
+        }
       }
     }
   }
@@ -288,7 +301,7 @@ fn run(options: Options) {
   }
 
   dataset = join.join(features.rows, held, options.seed, prediction_window)
-  proof rules.follow_from_the_join(features, held, layout, options.seed, dataset)
+  proof rules.follow_from_the_join(features, held, layout, options.seed, prediction_window, dataset)
   save(options.out, features.header + [layout.label], dataset)
   print_counts(
     options.out,

@@ -1,12 +1,13 @@
-// States the spec's four rules, and that no label is a guess, on the cells of the input and output
-// files, as a user would check them. Then it proves that the steps of a run keep them. None of it
-// is built into the program.
+// States the spec's four rules, that no label is a guess, and what a window allows, on the cells of
+// the input and output files, as a user would check them. Then it proves that the steps of a run
+// keep them. None of it is built into the program.
 import ./escrow { Escrow, Outcome }
 import ./inputs { Features, Layout, cell_called, table_in, trimmed }
 import ./join { Dataset, Example }
 import ./outputs { example_table, file_of, report_table }
 import ./split { Side }
-import ./times
+import ./times { Span }
+import ./window { Window }
 
 // True if the rules hold of the files that are written for this header and dataset.
 pub spec fn are_kept(
@@ -14,6 +15,7 @@ pub spec fn are_kept(
   outcomes_file: [u8],
   layout: Layout,
   seed: u64,
+  window: Window?,
   header: [Text],
   dataset: Dataset,
 ) -> Bool {
@@ -23,10 +25,8 @@ pub spec fn are_kept(
   report = table_of(file_of(report_table(dataset.withheld)))
 
   share_no_entity(train, tested, layout)
-    and leaks_no_label(train, features, outcomes, layout)
-    and leaks_no_label(tested, features, outcomes, layout)
-    and guesses_no_label(train, outcomes, layout)
-    and guesses_no_label(tested, outcomes, layout)
+    and has_right_labels(train, features, outcomes, layout, window)
+    and has_right_labels(tested, features, outcomes, layout, window)
     and train.rows.size + tested.rows.size + report.rows.size == features.rows.size
     and is_all_on(:train, train, layout, seed)
     and is_all_on(:test, tested, layout, seed)
@@ -59,9 +59,82 @@ spec fn share_no_entity(train: Table, tested: Table, layout: Layout) -> Bool {
   }
 }
 
-spec fn leaks_no_label(set: Table, features: Table, outcomes: Table, layout: Layout) -> Bool {
-  set.header == features.header + [layout.label.bytes]
-    and every row in set.rows { is_safely_labeled(set, row, features, outcomes, layout) }
+spec fn has_right_labels(
+  set: Table,
+  features: Table,
+  outcomes: Table,
+  layout: Layout,
+  window: Window?,
+) -> Bool {
+  set.header == features.header + [layout.label.bytes] and every row in set.rows {
+    is_rightly_labeled(set, row, features, outcomes, layout, window)
+  }
+}
+
+spec fn is_rightly_labeled(
+  set: Table,
+  row: [List<u8>],
+  features: Table,
+  outcomes: Table,
+  layout: Layout,
+  window: Window?,
+) -> Bool {
+  has_next_label = is_safely_labeled(set, row, features, outcomes, layout)
+    and is_unguessed(set, row, outcomes, layout)
+  given = window else return has_next_label
+
+  (entity, cutoff_text) = (set.value(row, layout.entity), set.value(row, layout.cutoff))
+  times.span_of(cutoff_text, layout.notation)?.last is some(cutoff)
+    and given.end_for(cutoff_text, cutoff) is some(end)
+    and end <= given.observed_until
+    and not could_have_ended(entity, cutoff, outcomes, layout)
+    and if could_have_one_in(entity, cutoff, end, outcomes, layout) {
+      has_next_label and surely_has_one_in(entity, cutoff, end, outcomes, layout)
+    } else {
+      any feature in features.rows { row == feature + [given.default_label.bytes] }
+    }
+}
+
+spec fn could_have_ended(entity: [u8], cutoff: Int, outcomes: Table, layout: Layout) -> Bool {
+  layout.final_label is some(label) and any outcome in outcomes.rows {
+    outcomes.time_for(entity, outcome, layout) is some(time)
+      and time.first <= cutoff
+      and cell_called(layout.label, outcomes.header, outcome) == label
+  }
+}
+
+spec fn could_have_one_in(
+  entity: [u8],
+  cutoff: Int,
+  end: Int,
+  outcomes: Table,
+  layout: Layout,
+) -> Bool {
+  any outcome in outcomes.rows {
+    outcomes.time_for(entity, outcome, layout) is some(time)
+      and cutoff < time.last
+      and time.first <= end
+  }
+}
+
+spec fn surely_has_one_in(
+  entity: [u8],
+  cutoff: Int,
+  end: Int,
+  outcomes: Table,
+  layout: Layout,
+) -> Bool {
+  any outcome in outcomes.rows {
+    outcomes.time_for(entity, outcome, layout) is some(time)
+      and cutoff < time.first
+      and time.last <= end
+  }
+}
+
+// An outcome's time, or none if the outcome is another entity's.
+spec fn Table.time_for(self, entity: [u8], outcome: [List<u8>], layout: Layout) -> Span? {
+  if @value(outcome, layout.entity) != entity { return none }
+  times.span_of(@value(outcome, layout.time), layout.notation)
 }
 
 // True if the row is a feature row, followed by the label of an outcome of the same entity whose
@@ -82,10 +155,6 @@ spec fn is_safely_labeled(
         layout.notation,
       )
   }
-}
-
-spec fn guesses_no_label(set: Table, outcomes: Table, layout: Layout) -> Bool {
-  every row in set.rows { is_unguessed(set, row, outcomes, layout) }
 }
 
 spec fn is_unguessed(set: Table, row: [List<u8>], outcomes: Table, layout: Layout) -> Bool {
@@ -138,18 +207,19 @@ pub proof fn follow_from_the_join(
   held: Escrow,
   layout: Layout,
   seed: u64,
+  window: Window?,
   dataset: Dataset,
 ) {
-  require every example in dataset.train { is_joined(example, :train, input, held, seed) }
-  require every example in dataset.test { is_joined(example, :test, input, held, seed) }
+  require every example in dataset.train { is_joined(example, :train, input, held, seed, window) }
+  require every example in dataset.test { is_joined(example, :test, input, held, seed, window) }
   require dataset.train.size + dataset.test.size + dataset.withheld.size == input.rows.size
   claim every features: Text, outcomes: Text {
     if were_read(features, outcomes, input, held, layout) {
-      are_kept(features, outcomes, layout, seed, input.header + [layout.label], dataset)
+      are_kept(features, outcomes, layout, seed, window, input.header + [layout.label], dataset)
     }
   } by {
-    set_keeps_rules(features, outcomes, input, held, layout, seed, :train, dataset.train)
-    set_keeps_rules(features, outcomes, input, held, layout, seed, :test, dataset.test)
+    set_keeps_rules(features, outcomes, input, held, layout, seed, window, :train, dataset.train)
+    set_keeps_rules(features, outcomes, input, held, layout, seed, window, :test, dataset.test)
     outputs.file_reads_back(report_table(dataset.withheld))
   }
 }
@@ -163,17 +233,22 @@ spec fn were_read(
 ) -> Bool {
   input.is_read_from(table_in(features), layout)
     and inputs.are_outcomes_of(held.outcomes, table_in(outcomes), layout)
+    and held.final_label == layout.final_label
 }
 
 // What the proof needs from the join's claims.
-spec fn is_joined(example: Example, side: Side, input: Features, held: Escrow, seed: u64) -> Bool {
+spec fn is_joined(
+  example: Example,
+  side: Side,
+  input: Features,
+  held: Escrow,
+  seed: u64,
+  window: Window?,
+) -> Bool {
   row = example.row
   (any other in input.rows { other == row })
-    and row.fits_header
     and split.side_of(row.entity, seed) == side
-    and has_later_outcome(example, held)
-    and row.cutoff is some(cutoff)
-    and held.is_right_label(row.entity, cutoff, example.label)
+    and join.is_right_label(row, held, window, example.label)
 }
 
 spec fn has_later_outcome(example: Example, held: Escrow) -> Bool {
@@ -191,25 +266,36 @@ proof fn set_keeps_rules(
   held: Escrow,
   layout: Layout,
   seed: u64,
+  window: Window?,
   side: Side,
   examples: [Example],
 ) {
   require were_read(features, outcomes, input, held, layout)
-  require every example in examples { is_joined(example, side, input, held, seed) }
+  require every example in examples { is_joined(example, side, input, held, seed, window) }
 
   spec set = written_set(input.header + [layout.label], examples)
   claim set.rows.size == examples.size
   claim is_all_on(side, set, layout, seed)
-  claim leaks_no_label(set, table_of(features), table_of(outcomes), layout)
-  claim guesses_no_label(set, table_of(outcomes), layout)
+  claim has_right_labels(set, table_of(features), table_of(outcomes), layout, window)
 
   set_reads_back(input.header + [layout.label], examples)
   prove every i, row in set.rows {
     set.value(row, layout.entity) == examples[i].row.entity
-      and is_safely_labeled(set, row, table_of(features), table_of(outcomes), layout)
-      and is_unguessed(set, row, table_of(outcomes), layout)
+      and is_rightly_labeled(set, row, table_of(features), table_of(outcomes), layout, window)
   } by {
-    row_keeps_rules(features, outcomes, input, held, layout, seed, side, examples[i], set, row)
+    row_keeps_rules(
+      features,
+      outcomes,
+      input,
+      held,
+      layout,
+      seed,
+      window,
+      side,
+      examples[i],
+      set,
+      row,
+    )
   }
 }
 
@@ -232,18 +318,18 @@ proof fn row_keeps_rules(
   held: Escrow,
   layout: Layout,
   seed: u64,
+  window: Window?,
   side: Side,
   example: Example,
   set: Table,
   row: [List<u8>],
 ) {
   require were_read(features, outcomes, input, held, layout),
-    is_joined(example, side, input, held, seed)
+    is_joined(example, side, input, held, seed, window)
   require set.header == table_of(features).header + [layout.label.bytes]
   require inputs.is_same_row(example.row.cells + [example.label], row)
   claim set.value(row, layout.entity) == example.row.entity
-  claim is_safely_labeled(set, row, table_of(features), table_of(outcomes), layout)
-  claim is_unguessed(set, row, table_of(outcomes), layout)
+  claim is_rightly_labeled(set, row, table_of(features), table_of(outcomes), layout, window)
 
   spec given = table_of(features)
   spec feature = row[..row.size - 1]
@@ -253,8 +339,45 @@ proof fn row_keeps_rules(
   prove row == feature + [example.label.bytes]
   prove set.value(row, layout.entity) == example.row.entity
   prove set.value(row, layout.cutoff) == example.row.cutoff_text
-  outcome_is_in_file(example, held, table_in(outcomes), layout)
-  file_has_no_rival(example, held, outcomes, layout)
+
+  cutoff = example.row.cutoff else return
+  if held.is_right_label(example.row.entity, cutoff, example.label) {
+    outcome_is_in_file(example, held, table_in(outcomes), layout)
+    file_has_no_rival(example, held, outcomes, layout)
+    prove is_safely_labeled(set, row, given, table_of(outcomes), layout)
+    prove is_unguessed(set, row, table_of(outcomes), layout)
+  }
+
+  if window?.end_for(example.row.cutoff_text, cutoff) is some(end) {
+    file_agrees_on_window(example.row.entity, cutoff, end, held, outcomes, layout)
+  }
+}
+
+proof fn file_agrees_on_window(
+  entity: Str,
+  cutoff: Int,
+  end: Int,
+  held: Escrow,
+  outcomes: [u8],
+  layout: Layout,
+) {
+  require inputs.are_outcomes_of(held.outcomes, table_in(outcomes), layout)
+  require held.final_label == layout.final_label
+
+  spec given = table_of(outcomes)
+  claim held.could_have_ended(entity, cutoff) == could_have_ended(entity, cutoff, given, layout)
+  claim held.could_have_one_in(entity, cutoff, end)
+    == could_have_one_in(entity, cutoff, end, given, layout)
+  claim held.surely_has_one_in(entity, cutoff, end)
+    == surely_has_one_in(entity, cutoff, end, given, layout)
+
+  prove every outcome in held.outcomes {
+    any cells in given.rows { inputs.is_outcome_of(outcome, given.header, cells, layout) }
+  }
+
+  prove every cells in given.rows {
+    any outcome in held.outcomes { inputs.is_outcome_of(outcome, given.header, cells, layout) }
+  }
 }
 
 proof fn outcome_is_in_file(
