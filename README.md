@@ -2,7 +2,8 @@
 
 Joins feature rows to outcome labels without leaking the future, and splits them so that no entity
 is in both the training set and the test set. Each row gets the label of its entity's first outcome
-strictly after the row's cutoff. Any other row is withheld, and reported with the reason.
+strictly after the row's cutoff, or with a [prediction window](#prediction-windows), a default label
+if nothing happened in it. Any other row is withheld, and reported with the reason.
 
 ## Run it
 Build it with `stet release -o out/label-escrow`, and then:
@@ -43,8 +44,11 @@ these files, or none:
 | `wrong_cell_count` | The row is longer or shorter than the header. |
 | `blank_entity` | The row has no entity. |
 | `bad_cutoff` | The cutoff isn't a time, as described below. |
-| `no_outcome` | The entity has no outcome at all. |
-| `outcome_not_after_cutoff` | None of its outcomes is surely after the cutoff. |
+| `window_open` | Its window ends after `--observed-until`, even if an outcome has already come. |
+| `already_ended` | The entity has a `--final-label` outcome that isn't surely after the cutoff. |
+| `outcome_on_edge` | A dated outcome could be in its window, and no outcome is surely in it. |
+| `no_outcome` | There's no window, and the entity has no outcome at all. |
+| `outcome_not_after_cutoff` | There's no window, and no outcome is surely after the cutoff. |
 | `conflicting_labels` | The outcomes that could be next, or tie for next, disagree. |
 | `blank_label` | Its next outcome has a blank label. |
 
@@ -66,17 +70,71 @@ day, so a row only gets a label that's right whichever moment that was.
 It exits with 0 once the folder is saved, even if rows were withheld or the counts couldn't be
 printed. It exits with 1 for an input that it can't use, 2 for a wrong command line, and 3 if it
 couldn't save. It works in memory: 10 million rows and 5 million outcomes (760 MB) took 39 seconds
-and 3.3 GB.
+and 3.3 GB. A window adds about a sixth to the time.
+
+## Prediction windows
+To ask "will this customer cancel within 90 days?" of outcomes that list only cancellations:
+
+```sh
+cat > snapshots.csv <<END
+entity,cutoff,spend
+ann,2026-01-31,120
+ann,2026-05-31,110
+cy,2026-01-31,15
+cy,2026-02-28,10
+dee,2026-02-28,0
+END
+cat > cancellations.csv <<END
+entity,time,label
+cy,2026-05-20,1
+dee,2026-02-01,1
+END
+out/label-escrow snapshots.csv cancellations.csv --seed 1 --out churn \
+  --horizon 90d --observed-until 2026-06-30 --default-label 0 --final-label 1
+cat churn/train.csv
+```
+```text
+read: 5
+train: 2
+test: 1
+withheld: 2
+  already_ended: 1
+  window_open: 1
+defaulted: 2
+entity,cutoff,spend,label
+cy,2026-01-31,15,0
+cy,2026-02-28,10,1
+```
+
+The first three of these options go together, and the fourth is optional.
+- `--horizon` is a whole number from 1 to 99999, and then `d` or `h`. A row's window starts just
+  after its cutoff, and includes its own end. From a date, `90d` is the next 90 dates in the run's
+  zone. From a timestamp, a day is 24 hours. Hours are always elapsed hours.
+- `--observed-until` says that the outcomes are complete up to and including that time. It's read
+  as a cutoff is, and counts toward a mix of dates and timestamps.
+- `--default-label` is written, exactly as given, if no outcome of the row's entity could be in its
+  window, unless the row is withheld as `already_ended` or for a reason above that. The last count,
+  `defaulted`, is of those rows. Any other label is that of the window's first outcome.
+- `--final-label` is the label that ends an entity's story, compared exactly. It keeps customers who
+  have already left from being labeled as staying.
+
+A missing outcome looks just like nothing happening. So **the outcomes must reach back to the
+earliest cutoff,** and for `--final-label`, to the endings before it. And **an id that's spelled
+differently in the two files gets the default label.**
 
 ## What's proved
 For any two inputs and any options, the lines that a successful run makes for its files, read back
 as CSV, keep these rules. src/rules.stet states them on the files' cells.
 - No entity is in both `train.csv` and `test.csv`, and its file depends only on its id and the seed.
-- Each row of those two has a feature row's cells, unchanged, and then a label. That label comes
-  from a row of the outcomes with the same entity, and a time strictly after the cutoff.
+- Each row of those two has a feature row's cells, unchanged, and then a label. Unless the row is
+  defaulted, that label comes from a row of the outcomes with the same entity, and a time strictly
+  after the cutoff.
 - Where either time is only a date, that's so whatever moment of that day was meant, in the run's
   zone. And no outcome of the entity with another label could be the first after the cutoff, or tie
   for first.
+- With a window, each of those rows had its whole window observed, and its entity has no outcome
+  with the final label that could have come by the cutoff. If no outcome of the entity could be in
+  the window, the row is defaulted. Otherwise one is surely in it, so the first one is.
 - The three files together have as many rows as the features.
 
 These are proved of each step, and so is that a run hands each step's result to the next:
@@ -87,35 +145,40 @@ These are proved of each step, and so is that a run hands each step's result to 
   a bad time if those are the same. As a cutoff, it's the last nanosecond of that. A timestamp is
   the instant that it names, to the nanosecond, whatever the zone. Dates are only joined with
   timestamps if the run has `--date-zone` or `--assume-utc`.
-- **Joining.** A label is that of the entity's first outcome after the cutoff, whatever moments the
-  dated outcomes came at. A row is withheld just when one of the reasons above is true of it, and it
-  gets the first. Withholding it never calls the function that opens a label.
-  Each row goes to exactly one file, and each file has its rows in the order that they were read.
+  A window ends as described above, and one that runs past 9999-12-31 is open.
+- **Joining.** Unless its row is defaulted, a label is that of the entity's first outcome after the
+  cutoff, whatever moments the dated outcomes came at. A row is withheld just when one of the
+  reasons above is true of it, and it gets the first, but the last two don't apply to a row whose
+  window could have no outcome. Whether it's `window_open` never depends on the outcomes.
+  Withholding it never calls the function that opens a label. Each row goes to exactly one file,
+  each file has its rows in the order that they were read, and the defaulted ones are counted right.
 - **Writing.** The lines that are made for each file are its own rows, all of them and no others,
   whatever commas, quotes or line breaks they hold. A run saves one folder at most, never asks to
   replace one that has files in it, and writes no file outside that save. It gives the save no limit
   on the size of a file or of all three.
-- **Ending.** A run with valid options fails only if its zone is unknown, it mixes dates and
-  timestamps with neither option, an input can't be read or is refused, or the save fails. It exits
-  with 0 just when the save succeeds, and no input makes it panic.
+- **Ending.** A run whose options parse fails only if its zone is unknown, a window's option is
+  missing or wrong, it mixes dates and timestamps with neither option, an input can't be read or is
+  refused, or the save fails. It exits with 0 just when the save succeeds, and no input makes it
+  panic.
 
 The proofs start at the parsed options and the text that was read, and stop at the lines that are
 made for each file. They take Stet's libraries as given, with their definitions of CSV, dates,
 zones, timestamps and whitespace. They don't say that a run finishes, or that it has enough memory.
 
 ## What's only tested
-- Parsing the command line, and reading the inputs from the disk as UTF-8.
+- Parsing the command line, and reading the inputs from the disk as UTF-8. That includes reading a
+  horizon, which options ask for a window, and whether `--observed-until` counts as a date in a mix.
 - That those lines, and nothing else, reach their files, which is tried with up to 120 MB.
 - That no zone changes its clocks on 9999-12-31, which is taken to last 24 hours.
-- How long a run takes, with long labels or with many outcomes for one entity.
+- How long a run takes, with long labels, many outcomes for one entity or a window.
 - That the three files appear together, despite a kill, a power cut, a failing disk or a second run.
 - Line numbers, the spelling of the reasons, the printed counts, error messages, and which exit code
   a failure gets.
 - That the hash is SipHash, that a fifth of the entities go to test, and that a seed keeps its split
   in later releases.
 - That another CSV reader, calendar and zone database agree with Stet's. Runs on awkward cells and
-  times, in UTC and three zones, are compared with a model in Python, and one of 500,000 rows is
-  checked row by row.
+  times, in UTC and three zones, with and without a window, are compared with a model in Python, and
+  one of 500,000 rows is checked row by row.
 
 Nothing can check that your features were really computed before their cutoffs, that you gave
-the right zone, or that two different ids aren't the same customer.
+the right zone, that the outcomes are complete, or that two different ids aren't the same customer.
