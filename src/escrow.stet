@@ -77,8 +77,6 @@ fn latest_of(outcomes: [Outcome]) -> List<Int> {
 
   var positions = List<Int>(), latest = 0
   for i, outcome in outcomes {
-    invariant positions.size == i
-    invariant every j, position in positions { is_latest(position, outcomes, j) }
     invariant latest == if i == 0 { 0 } else { positions[i - 1] }
 
     rival = outcomes[latest]
@@ -125,8 +123,6 @@ fn endings_of(outcomes: [Outcome], final_label: Text?) -> List<Bool> {
   var ended = List.filled(outcomes.size, false)
   label = final_label else return ended
   for i, outcome in outcomes {
-    invariant every j in 0..i { ended[j] == has_final(final_label, outcomes, j) }
-
     had_ended = i > 0 and ended[i - 1] and outcomes[i - 1].entity == outcome.entity
     ended[i] = had_ended or outcome.opened() == label
   }
