@@ -404,7 +404,8 @@ test "a row's own faults come before its window, which may run past the calendar
     write_inputs(["cy,9999-12-01", "cy,2026-01-01,extra", ",9999-12-01", "ann,soon"], [])
     expect run_command(window_command("99999d", "9999-12-31")).stdout
       == "read: 4\ntrain: 0\ntest: 0\nwithheld: 4\n"
-        + "  bad_cutoff: 1\n  blank_entity: 1\n  window_open: 1\n  wrong_cell_count: 1\ndefaulted: 0\n"
+        + "  bad_cutoff: 1\n  blank_entity: 1\n  window_open: 1\n  wrong_cell_count: 1\n"
+        + "defaulted: 0\n"
   })
 }
 
@@ -420,7 +421,8 @@ test "a row is withheld once its entity has had exactly the final label" with sc
     expect run_command(
       "{window_command("30d", "2026-04-30", "stayed")} --final-label churned"
     ).stdout
-      == "read: 5\ntrain: 2\ntest: 1\nwithheld: 2\n  already_ended: 1\n  window_open: 1\ndefaulted: 2\n"
+      == "read: 5\ntrain: 2\ntest: 1\nwithheld: 2\n"
+        + "  already_ended: 1\n  window_open: 1\ndefaulted: 2\n"
     expect read_file("out/train.csv")
       == "entity,cutoff,label\ncy,2026-01-31,stayed\ncy,2026-02-01,churned\n"
     expect read_file("out/withheld.csv")

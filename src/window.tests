@@ -9,9 +9,11 @@ test "a horizon is a whole number from 1 to 99999, and then d or h" {
     expect read_horizon(text) is none
   }
 
-  for text in ["-1d", "+1d", "1.5d", "1_0d", " 1d", "1 d", "1d ", "1D", "1w", "1dh", "1d1h", "٣d"] {
+  for text in ["-1d", "+1d", "1.5d", "1_0d", " 1d", "1 d", "1d ", "1D", "1w", "1dh", "1d1h"] {
     expect read_horizon(text) is none
   }
+
+  expect read_horizon("٣d") is none
 }
 
 fn notation_in(zone_name: Str) -> Notation {
