@@ -130,8 +130,8 @@ as CSV, keep these rules. src/rules.stet states them on the files' cells.
   defaulted, that label comes from a row of the outcomes with the same entity, and a time strictly
   after the cutoff.
 - Where either time is only a date, that's so whatever moment of that day was meant, in the run's
-  zone. And no outcome of the entity with another label could be the first after the cutoff, or tie
-  for first.
+  zone. And unless the row is defaulted, no outcome of the entity with another label could be the
+  first after the cutoff, or tie for first.
 - With a window, each of those rows had its whole window observed, and its entity has no outcome
   with the final label that could have come by the cutoff. If no outcome of the entity could be in
   the window, the row is defaulted. Otherwise one is surely in it, so the first one is.
