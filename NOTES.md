@@ -1,12 +1,13 @@
 # Notes
 
 ## Open questions about the spec
-- Does a date that the zone skipped count toward `--horizon`? For now it does, so `2d` from
-  2011-12-29 in Pacific/Apia ends with 2011-12-31, as it does anywhere else, and `1d` is an empty
-  window, which gets the default label.
+- With `--ignore-id-case`, what should happen if the features spell one entity in ways that go to
+  different sets, as `ann` and `Ann` do with seed 1? The ticket leaves the split as it was, which
+  would break rule 1. For now such a run is refused. Hashing the id in lowercase would let it
+  through, but the flag would then move about a third of the ids with capitals to the other set.
 
 ## Rules that must always hold
-1. No entity appears in both the training and the test output.
+1. No entity appears in both the training and the test output, under any of its spellings.
 2. A label is only written beside a row of its own entity, whose cutoff is strictly before that
    outcome's time. The default label is the one label that needs no outcome behind it.
 3. Rows written plus rows withheld equals rows read, and each withheld row gives one reason.
@@ -20,11 +21,18 @@
 8. A row is defaulted only if its whole window was observed, and no outcome of its entity could be
    in it.
 9. Whether a row is withheld as `window_open` never depends on the outcomes.
+10. With `--ignore-id-case`, changing the case of A to Z in the outcomes' ids never changes the
+    counts or the files.
+11. No id is rewritten in the output.
 
 ## Other rules
 - Whitespace around an id, a time or a column's name is ignored. Otherwise ids are compared exactly,
   so ids that only look alike are different entities, and can be in different sets: `Ann` and `ann`,
-  `7` and `007` or `7.0`, or `zoë` with its accent encoded in two ways.
+  `7` and `007` or `7.0`, or `zoë` with its accent encoded in two ways. The one exception is
+  that with `--ignore-id-case`, ids that differ only in the case of A to Z name the same entity.
+- With `--ignore-id-case`, a row's set still comes from its own spelling of the id. A run that would
+  write one entity to both sets exits with 1, and names the first such training row's line and the
+  line of that entity's first test row. Withheld rows don't count toward that.
 - Whitespace is Unicode's, along with U+200B to U+200D, U+2060 and the byte-order mark U+FEFF. An id
   or a label that has nothing else is blank.
 - The seed is required, and is a whole number from 0 to 2^64 - 1. It and eight zero bytes make the
@@ -35,6 +43,8 @@
 - A window's options are checked before either file is read. A missing companion, a bad horizon or
   time, or a label that's blank or isn't UTF-8 exits with 2, and the message names the option.
 - A horizon is digits and then a lowercase `d` or `h`, with no sign or spaces. It may start with 0.
+- A date that the zone skipped counts toward `--horizon`. So `2d` from 2011-12-29 in Pacific/Apia
+  ends with 2011-12-31, and `1d` is an empty window, which gets the default label.
 - A window of days that runs past 9999-12-31 is always open.
 - Outcomes after `--observed-until` are still read and checked.
 - The default label may be one that outcomes have too, or the final label. `defaulted` counts only
@@ -66,7 +76,8 @@
   which is named only if neither file has a time of its kind. The horizon's unit doesn't count.
 - Any dataset that fits in memory and on the disk is saved.
 - Rows that are withheld take about as long whatever the length of their outcomes' labels.
-- A window doesn't make a run much slower, however many outcomes an entity has.
+- A window doesn't make a run much slower, however many outcomes an entity has. Nor does
+  `--ignore-id-case`, however many spellings it has.
 - `--out` can't be a link, or end in `.`. An empty folder there is replaced by a new one, which has
   its permissions less the umask, but not its group or its access list.
 - A run that's killed while it saves leaves `.partial-tree-of-NAME` beside `--out`, with part of the
