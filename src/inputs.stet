@@ -1,16 +1,18 @@
 // Reads the CSV input files.
 import csv
 import ./escrow { Escrow, Outcome }
+import ./ids { IdCase }
 import ./times { Instant, Notation }
 import ./whitespace
 
-// The names of the columns that the join uses, how their times are written, and the label that ends
-// an entity's story.
+// The names of the columns that the join uses, how their ids and times are written, and the label
+// that ends an entity's story.
 pub data Layout {
   entity: Text = "entity",
   cutoff: Text = "cutoff",
   time: Text = "time",
   label: Text = "label",
+  id_case: IdCase = :exact,
   notation: Notation = Notation {},
   final_label: Text? = none,
 }
@@ -52,7 +54,9 @@ pub fn read_outcomes(text: Str, layout: Layout) -> Escrow {
 
   // Each outcome's entity, time and label are the cells of one row, and each row gives one.
   claim if succeeds { are_outcomes_of(result.outcomes, table_in(text), layout) }
-  claim if succeeds { result.final_label == layout.final_label }
+  claim if succeeds {
+    result.final_label == layout.final_label and result.id_case == layout.id_case
+  }
 
   var reader = csv.reader(text, ',')
   header = read_header(edit reader)
@@ -74,10 +78,10 @@ pub fn read_outcomes(text: Str, layout: Layout) -> Escrow {
     if entity.is_empty() { fail Problem.blank_entity(line) }
     time = times.read_time(trimmed_cell(cells, time_column), layout.notation)
       else fail Problem.bad_time(line)
-    outcomes.push(Outcome(line, entity, time, cells[label_column]))
+    outcomes.push(Outcome(line, layout.id_case.key(entity), time, cells[label_column]))
   }
 
-  Escrow(outcomes, layout.final_label)
+  Escrow(outcomes, layout.final_label, layout.id_case)
 }
 
 pub data Features { header: List<Text>, rows: List<Row> }
@@ -278,7 +282,7 @@ pub spec fn is_outcome_of(
   layout: Layout,
 ) -> Bool {
   cells.size == header.size
-    and outcome.entity == trimmed(cell_called(layout.entity, header, cells))
+    and outcome.entity == layout.id_case.key_of(trimmed(cell_called(layout.entity, header, cells)))
     and outcome.entity != ""
     and times.span_of(trimmed(cell_called(layout.time, header, cells)), layout.notation)
       == outcome.time

@@ -56,17 +56,18 @@ fn fate_of(row: Row, held: Escrow, window: Window?) -> Fate {
   if row.entity.is_empty() { return :withheld(:blank_entity) }
   cutoff = row.cutoff else return :withheld(:bad_cutoff)
 
+  entity = held.id_case.key(row.entity)
   if window is some(given) {
     end = given.observed_end(row.cutoff_text, cutoff) else return :withheld(:window_open)
-    if held.has_ended(row.entity, cutoff) { return :withheld(:already_ended) }
-    match held.presence_in(row.entity, cutoff, end) {
+    if held.has_ended(entity, cutoff) { return :withheld(:already_ended) }
+    match held.presence_in(entity, cutoff, end) {
       :absent => return :labeled(given.default_label, is_default: true)
       :possible => return :withheld(:outcome_on_edge)
       :certain => {}  // So the next outcome, whichever that is, is in the window.
     }
   }
 
-  match held.release(row.entity, cutoff) {
+  match held.release(entity, cutoff) {
     :released(label) => :labeled(label, is_default: false)
     :refused(refusal) => :withheld(:refused(refusal))
   }

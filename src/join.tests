@@ -78,3 +78,12 @@ test "a date on either edge of a window withholds its row, whatever the labels" 
   dataset = join_within_30_days(features.rows, "entity,time,label\n{outcome}\ncy,2026-04-01,yes")
   expect dataset.withheld.map(entry => entry.reason) == [:outcome_on_edge]
 }
+
+test "if case is ignored, a row has the outcomes of every spelling, and keeps its own" {
+  layout = Layout { id_case: :ignored }
+  features = inputs.read_features("entity,cutoff\nCy,2026-01-01\ncy,2026-04-01\n", layout)
+  held = inputs.read_outcomes("entity,time,label\nCy,2026-06-01,late\nCY,2026-03-01,Soon\n", layout)
+  dataset = join(features.rows, held, 1)
+  expect lines_and_labels(dataset.train) == [(2, "Soon"), (3, "late")]
+  expect dataset.train.map(example => example.row.entity) == ["Cy", "cy"]
+}
