@@ -12,6 +12,7 @@ import ./inputs { Layout, Row }
 import ./join { Dataset }
 import ./mixing { Mix, Place }
 import ./outputs
+import ./overlap { Overlap }
 import ./rules
 import ./times { Form, Notation }
 import ./whitespace
@@ -36,6 +37,7 @@ data Options {
   cutoff_column: Text = "cutoff",  // the column of cutoffs, in FEATURES
   time_column: Text = "time",      // the column of times, in OUTCOMES
   label_column: Text = "label",    // the column of labels, in OUTCOMES and the output
+  ignore_id_case: Bool,            // find a row's outcomes whatever the case of A to Z in their ids
   date_zone: Text?,                // the time zone of all dates, such as America/New_York
   assume_utc: Bool,                // use UTC wherever no offset or zone is given
   horizon: Text?,                  // how far each row's window reaches, such as 90d or 36h
@@ -57,6 +59,7 @@ fn Options.layout(self) -> Layout {
     cutoff: whitespace.trim(@cutoff_column),
     time: whitespace.trim(@time_column),
     label: whitespace.trim(@label_column),
+    id_case: if @ignore_id_case { :ignored } else { :exact },
     notation: Notation { assume_utc: @assume_utc, date_zone: @zone() },
     final_label: if @final_label is some(label) {
       read_label("--final-label", label)
@@ -155,6 +158,13 @@ fn Options.describe(self, place: Place) -> Text {
     :outcomes(line) => "{@outcomes.text()}: line {line}"
     :observed_until => "--observed-until"
   }
+}
+
+fn needs_one_spelling(features: cli.File, found: Overlap) -> Failure {
+  :bad_input(
+    "{features.text()}: line {found.train_line} would go to train.csv and line {found.test_line} "
+      + "to test.csv, but --ignore-id-case makes them one entity, so spell each id one way there"
+  )
 }
 
 // The folder appears whole or not at all, and never replaces anything. Saving the files one by one
@@ -301,6 +311,10 @@ fn run(options: Options) {
   }
 
   dataset = join.join(features.rows, held, options.seed, prediction_window)
+  if options.ignore_id_case and overlap.find(dataset, layout.id_case) is some(found) {
+    fail needs_one_spelling(options.features, found)
+  }
+
   proof rules.follow_from_the_join(features, held, layout, options.seed, prediction_window, dataset)
   save(options.out, features.header + [layout.label], dataset)
   print_counts(
@@ -321,6 +335,7 @@ spec fn Options.is_layout(self, layout: Layout) -> Bool {
     and layout.cutoff == whitespace.trim(@cutoff_column)
     and layout.time == whitespace.trim(@time_column)
     and layout.label == whitespace.trim(@label_column)
+    and (layout.id_case is :ignored) == @ignore_id_case
     and layout.notation.assume_utc == @assume_utc
     and (layout.final_label is none) == (@final_label is none)
     and (if @final_label is some(typed) and layout.final_label is some(label) {

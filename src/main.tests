@@ -506,6 +506,126 @@ test "--observed-until is read with the run's options, and hours don't make a mi
   })
 }
 
+test "a date that the zone skipped counts toward the horizon" with scenarios {
+  with_tool(() => {
+    write_inputs(["cy,2011-12-29", "ann,2011-12-29"], ["cy,2011-12-31,1", "ann,2012-01-01,1"])
+    expect run_command("{window_command("2d", "2012-01-31")} --date-zone Pacific/Apia")
+      == CommandResult { stdout: "read: 2\ntrain: 1\ntest: 1\nwithheld: 0\ndefaulted: 1\n" }
+    expect read_file("out/train.csv") == "entity,cutoff,label\ncy,2011-12-29,1\n"
+  })
+}
+
+test "an outcome whose id has other capitals is only found with --ignore-id-case" with scenarios {
+  (flag, label, defaulted) = each(("--ignore-id-case", 1, 1), ("", 0, 3))
+  with_tool(() => {
+    write_inputs(
+      ["cy,2026-01-31", "ann,2026-01-31", "Dee,2026-01-31"],
+      ["CY,2026-02-10,1", "Ann,2026-02-20,1"],
+    )
+    expect run_command("{window_command("30d", "2026-04-30")} {flag}") == CommandResult {
+      stdout: "read: 3\ntrain: 2\ntest: 1\nwithheld: 0\ndefaulted: {defaulted}\n",
+    }
+
+    expect read_file("out/train.csv")
+      == "entity,cutoff,label\ncy,2026-01-31,{label}\nDee,2026-01-31,0\n"
+    expect read_file("out/test.csv") == "entity,cutoff,label\nann,2026-01-31,{label}\n"
+  })
+}
+
+test "the outcomes of all spellings are taken together, and no id is rewritten" with scenarios {
+  with_tool(() => {
+    write_inputs(
+      [
+        "cy,2026-01-31", "Flo,2026-01-31", "dee,2026-03-01", "ann,2026-01-31", "ZOë,2026-01-31",
+        "ZOË,2026-01-31",
+      ],
+      [
+        "cy,2026-02-10,yes",
+        "Cy,2026-02-10,Yes",
+        "Flo,2026-02-20,yes",
+        "flo,2026-02-05,",
+        "DEE,2026-02-01,yes",
+        "ann,2026-02-20,second",
+        " ANN ,2026-02-10,first",
+        "zoë,2026-02-10,yes",
+      ],
+    )
+    expect run_command("{command} --ignore-id-case") == CommandResult {
+      stdout: "read: 6\ntrain: 1\ntest: 1\nwithheld: 4\n  blank_label: 1\n"
+        + "  conflicting_labels: 1\n  no_outcome: 1\n  outcome_not_after_cutoff: 1\n",
+    }
+
+    expect read_file("out/train.csv") == "entity,cutoff,label\nZOë,2026-01-31,yes\n"
+    expect read_file("out/test.csv") == "entity,cutoff,label\nann,2026-01-31,first\n"
+    expect read_file("out/withheld.csv")
+      == "line,entity,cutoff,reason\n2,cy,2026-01-31,conflicting_labels\n"
+        + "3,Flo,2026-01-31,blank_label\n4,dee,2026-03-01,outcome_not_after_cutoff\n"
+        + "7,ZOË,2026-01-31,no_outcome\n"
+  })
+}
+
+test "a window's reasons see every spelling, but the final label keeps its case" with scenarios {
+  options = "--ignore-id-case --date-zone UTC --final-label churned"
+  with_tool(() => {
+    write_inputs(
+      ["cy,2026-01-31", "ann,2026-01-31", "DEE,2026-01-31T12:00:00Z", "flo,2026-04-15"],
+      [
+        "CY,2026-01-10,churned", "cy,2026-02-10,renewed", "ANN,2026-01-05,Churned",
+        "dee,2026-03-02,renewed", "FLO,2026-04-16,churned",
+      ],
+    )
+    expect run_command("{window_command("30d", "2026-04-30", "stayed")} {options}")
+      == CommandResult {
+        stdout: "read: 4\ntrain: 0\ntest: 1\nwithheld: 3\n"
+          + "  already_ended: 1\n  outcome_on_edge: 1\n  window_open: 1\ndefaulted: 1\n",
+      }
+  })
+}
+
+test "--ignore-id-case ignores no other difference, nor the case of a column" with scenarios {
+  with_tool(() => {
+    write_file("features", "Entity,cutoff\ncy,2026-01-31\n")
+    expect run_command("{command} --ignore-id-case")
+      == failure(1, "features: there's no column called entity")
+
+    write_inputs(
+      ["a@b,2026-01-31", "x[1],2026-01-31", "7,2026-01-31"],
+      ["A`B,2026-02-10,1", `X{1},2026-02-10,1`, "007,2026-02-10,1"],
+    )
+    expect run_command("{command} --ignore-id-case")
+      == CommandResult { stdout: "read: 3\ntrain: 0\ntest: 0\nwithheld: 3\n  no_outcome: 3\n" }
+  })
+}
+
+// Seed 1 puts ann in the test set, and Ann in the training set.
+test "--ignore-id-case doesn't move an id, and a withheld row is in neither set" with scenarios {
+  with_tool(() => {
+    write_inputs(["Ann,2026-01-31", "ann,2026-03-31"], ["ann,2026-02-10,1"])
+    expect run_command("{command} --ignore-id-case").exit_code == 0
+    expect read_file("out/train.csv") == "entity,cutoff,label\nAnn,2026-01-31,1\n"
+    expect read_file("out/test.csv") == "entity,cutoff,label\n"
+  })
+}
+
+fn overlap_failure(train_line: Int, test_line: Int) -> CommandResult {
+  failure(
+    1,
+    "features: line {train_line} would go to train.csv and line {test_line} to test.csv, "
+      + "but --ignore-id-case makes them one entity, so spell each id one way there",
+  )
+}
+
+test "a run is refused if --ignore-id-case would put one entity in both sets" with scenarios {
+  (arguments, known) =
+    each((command, "ann,2026-02-10,1\nAnn,2026-02-10,1"), (window_command("30d", "2026-04-30"), ""))
+  with_tool(() => {
+    write_inputs(["ann,2026-01-31", "cy,2026-01-31", "Ann,2026-01-31"], [known])
+    expect run_command("{arguments} --ignore-id-case") == overlap_failure(4, 2)
+    expect read_file("out/train.csv") is none
+    expect run_command(arguments).exit_code == 0
+  })
+}
+
 fn expect_wrong_command(arguments: Str, message: Str) {
   with_tool(() => {
     write_file("features", each(features, ""))  // The command line is checked first.

@@ -48,6 +48,7 @@ expect_text err "--default-label isn't UTF-8"
 
 expect_exit 0 "$PROGRAM" --help
 expect_text out usage
+expect_text out --ignore-id-case
 
 # The folder is what a run is for, so losing the printed counts doesn't make it a failure.
 expect_saved_without_counts() {
