@@ -755,11 +755,14 @@ test "two runs with different seeds never mix their files" with scenarios {
 }
 
 // The model's world is small, so that entities and times often collide. `in_test` is for seed 1.
-table Entity | cell: Str | id: Str | in_test: Bool {
-  ann        | "ann"     | "ann"   | true
-  padded_ann | " ann "   | "ann"   | true
-  cy         | "cy"      | "cy"    | false
-  zoe        | "zoë"     | "zoë"   | false
+// `person` is who the id names with --ignore-id-case.
+table Entity  | cell: Str | id: Str | person: Int | in_test: Bool {
+  ann         | "ann"     | "ann"   | 1           | true
+  padded_ann  | " ann "   | "ann"   | 1           | true
+  capital_ann | "Ann"     | "Ann"   | 1           | false
+  cy          | "cy"      | "cy"    | 2           | false
+  capital_cy  | "CY"      | "CY"    | 2           | false
+  zoe         | "zoë"     | "zoë"   | 3           | false
 }
 
 // `first` and `last` are the earliest and the latest instant that the cell could mean. They count
@@ -791,8 +794,7 @@ type FeatureLine = valid(Entity, When) | extra_cell | no_entity | no_cutoff
 data OutcomeLine { entity: Entity, when: When, label: Label }
 type Answer = label(Label) | defaulted | reason(Text)
 
-fn model_answer(entity: Entity, cutoff: When, all: [OutcomeLine], within: ModelWindow?) -> Answer {
-  own = all.filter(outcome => outcome.entity.id == entity.id)
+fn model_answer(cutoff: When, own: [OutcomeLine], within: ModelWindow?) -> Answer {
   if within is some(given) and window_answer(given, cutoff, own) is some(answer) { return answer }
   if own.is_empty() { return :reason("no_outcome") }
   later = own.filter(outcome => cutoff.last < outcome.when.first)
@@ -834,9 +836,36 @@ test "with a window, all three files match a simple model" (
   expect_model_files(rows, all, within)
 }
 
-fn expect_model_files(rows: [FeatureLine], all: [OutcomeLine], within: ModelWindow?) {
+test "with --ignore-id-case, a run matches a simple model" (
+  rows: List<FeatureLine>,
+  all: List<OutcomeLine>,
+  within: ModelWindow?,
+) with scenarios {
+  expect_model_files(rows, all, within, ignores_case: true)
+}
+
+// The first training row whose person is in the test set too, and their first row there.
+fn model_overlap(written: [(Int, Entity)]) -> (Int, Int)? {
+  for (train_line, one) in written {
+    for (test_line, other) in written {
+      if one.person == other.person and not one.in_test and other.in_test {
+        return (train_line, test_line)
+      }
+    }
+  }
+
+  none
+}
+
+fn expect_model_files(
+  rows: [FeatureLine],
+  all: [OutcomeLine],
+  within: ModelWindow?,
+  ignores_case: Bool = false,
+) {
   var input = "n,cutoff,entity\n", withheld = "line,entity,cutoff,reason\n"
   var train = "n,cutoff,entity,label\n", tested = "n,cutoff,entity,label\n"
+  var written = List<(Int, Entity)>()
   for n, row in rows {
     line = n + 2
     match row {
@@ -856,7 +885,15 @@ fn expect_model_files(rows: [FeatureLine], all: [OutcomeLine], within: ModelWind
         record = "{n},{cutoff.cell},{entity.cell}"
         input.add("{record}\n")
         edit set = if entity.in_test { tested } else { train }
-        match model_answer(entity, cutoff, all, within) {
+        own = all.filter(one => if ignores_case {
+          one.entity.person == entity.person
+        } else {
+          one.entity.id == entity.id
+        })
+
+        answer = model_answer(cutoff, own, within)
+        if answer is not :reason(_) { written.push((line, entity)) }
+        match answer {
           :label(label) => set.add("{record},{label.cell}\n")
           :defaulted => set.add("{record},nothing\n")
           :reason(reason) => withheld.add("{line},{entity.id},{cutoff.cell},{reason}\n")
@@ -869,7 +906,14 @@ fn expect_model_files(rows: [FeatureLine], all: [OutcomeLine], within: ModelWind
   with_tool(() => {
     write_file("features", input)
     write_file("outcomes", "entity,time,label\n" + outcome_lines.join(""))
-    expect run_command("{within?.command() else command} --date-zone UTC").exit_code == 0
+    flag = if ignores_case { "--ignore-id-case" } else { "" }
+    ran = run_command("{within?.command() else command} --date-zone UTC {flag}")
+    if ignores_case and model_overlap(written) is some((train_line, test_line)) {
+      expect ran == overlap_failure(train_line, test_line) and read_file("out/train.csv") is none
+      return
+    }
+
+    expect ran.exit_code == 0
     expect read_file("out/train.csv") == train
     expect read_file("out/test.csv") == tested
     expect read_file("out/withheld.csv") == withheld

@@ -45,6 +45,14 @@ def draw_text():
     return "".join(rng.choices(PIECES, k=rng.randrange(4)))
 
 
+def is_in_test(seed, entity):
+    return siphash(seed, trim(entity).encode()) % 5 == 0
+
+
+def respell(entity):
+    return "".join(rng.choice([c.lower(), c.upper()]) if c.isascii() else c for c in entity)
+
+
 # In seconds since 1970.
 def start_of(date, date_zone):
     midnight = datetime.datetime.combine(date, datetime.time())
@@ -124,35 +132,44 @@ def reason_or_label(cells, cutoff, own, window, date_zone):
     return (None, label) if trim(label) else ("blank_label", None)
 
 
-def check(seed, date_zone, window=None):
+def check(seed, date_zone, window=None, ignore_case=False):
+    def key(entity):
+        return trim(entity).encode().lower() if ignore_case else trim(entity)  # only A to Z
+
     dates = NEARBY_DATES if window else DATES
     ids = [draw_text() for _ in range(300)]
+    if ignore_case:
+        ids += [entity.upper() for entity in ids if "é" in entity]
     features, outcomes = io.StringIO(newline=""), io.StringIO(newline="")
     known = collections.defaultdict(list)
     add_row(outcomes, ["label", "time", "note", "entity"])
     for entity in rng.choices([entity for entity in ids if trim(entity)], k=600):
         (text, first, last), label = draw_time(dates, date_zone), draw_text()
-        add_row(outcomes, [label, text, draw_text(), entity])
-        known[trim(entity)].append((first, last, label))
+        add_row(outcomes, [label, text, draw_text(), respell(entity) if ignore_case else entity])
+        known[key(entity)].append((first, last, label))
 
     header = ['a "note",\nhere', " entity", "cutoff"]
     expected = {"train": [header + ["label"]], "test": [header + ["label"]],
                 "withheld": [["line", "entity", "cutoff", "reason"]]}
     add_row(features, header)
-    defaulted = 0
+    defaulted, first_spellings = 0, {}
     for entity in rng.choices(ids, k=2000):
+        if ignore_case:
+            # Spellings in both sets would refuse the run, which src/main.tests has a model of.
+            entity = respell(entity)
+            first = first_spellings.setdefault(key(entity), entity)
+            entity = entity if is_in_test(seed, entity) == is_in_test(seed, first) else first
         is_time = rng.random() < 0.9
         text, _, cutoff = draw_time(dates, date_zone) if is_time else (draw_text(), None, None)
         cells = [draw_text(), entity, text] + ["extra"] * (rng.random() < 0.05)
         line = add_row(features, cells)
-        reason, label = reason_or_label(cells, cutoff, known[trim(entity)], window, date_zone)
+        reason, label = reason_or_label(cells, cutoff, known[key(entity)], window, date_zone)
         if reason == "defaulted":
             reason, label, defaulted = None, window.default_label, defaulted + 1
         if reason:
             expected["withheld"].append([str(line), trim(entity), trim(text), reason])
         else:
-            in_test = siphash(seed, trim(entity).encode()) % 5 == 0
-            expected["test" if in_test else "train"].append(cells + [label])
+            expected["test" if is_in_test(seed, entity) else "train"].append(cells + [label])
 
     for name, contents in [("features", features), ("outcomes", outcomes)]:
         with open(name, "w", newline="", encoding=rng.choice(["utf-8", "utf-8-sig"])) as file:
@@ -160,6 +177,7 @@ def check(seed, date_zone, window=None):
     command = [os.environ["PROGRAM"], "features", "outcomes", "--assume-utc",
                "--seed", str(seed), "--out", f"out{seed}"]
     command += ["--date-zone", date_zone] if date_zone else []
+    command += ["--ignore-id-case"] if ignore_case else []
     if window:
         command += ["--horizon", f"{window.count}{window.unit}", "--observed-until",
                     window.observed_until, "--default-label", window.default_label,
@@ -193,3 +211,5 @@ for seed, (date_zone, count, unit) in enumerate([
     ("America/Havana", 1, "d"), ("America/Havana", 238, "d"), ("Asia/Tokyo", 36, "h"),
 ], start=5):
     check(seed, date_zone, Window(count, unit, "2024-11-04", rng.choice(["0", ' "a",\n']), "a"))
+check(11, None, ignore_case=True)
+check(12, "America/New_York", Window(1, "d", "2024-11-04", "0", "a"), ignore_case=True)
