@@ -284,7 +284,7 @@ spec fn has_final(final_label: Text?, outcomes: [Outcome], to: Int) -> Bool {
   }
 }
 
-spec fn disagree(a: Outcome, b: Outcome, entity: Str) -> Bool {
+spec fn disagree(a: Outcome, b: Outcome, entity: [u8]) -> Bool {
   a.entity == entity and b.entity == entity and a.opened() != b.opened()
 }
 
@@ -298,7 +298,7 @@ spec fn Escrow.is_next_at(
   self,
   moments: [Instant],
   position: Int,
-  entity: Str,
+  entity: [u8],
   cutoff: Instant,
 ) -> Bool {
   moments.size == @outcomes.size
@@ -313,7 +313,7 @@ spec fn Escrow.is_next_at(
 
 // True if the outcome is the entity's, may be after the cutoff, and has no other surely between
 // them.
-pub spec fn Escrow.could_be_next(self, outcome: Outcome, entity: Str, cutoff: Instant) -> Bool {
+pub spec fn Escrow.could_be_next(self, outcome: Outcome, entity: [u8], cutoff: Instant) -> Bool {
   outcome.entity == entity and cutoff < outcome.time.last and every other in @outcomes {
     not (other.entity == entity
       and cutoff < other.time.first
@@ -323,7 +323,7 @@ pub spec fn Escrow.could_be_next(self, outcome: Outcome, entity: Str, cutoff: In
 
 // True if the label isn't blank, the entity has an outcome that's surely after the cutoff, and all
 // that could be next have the label.
-pub spec fn Escrow.is_right_label(self, entity: Str, cutoff: Instant, label: Str) -> Bool {
+pub spec fn Escrow.is_right_label(self, entity: [u8], cutoff: Instant, label: Str) -> Bool {
   not label.is_blank()
     and (any outcome in @outcomes {
       @could_be_next(outcome, entity, cutoff) and cutoff < outcome.time.first
@@ -333,26 +333,26 @@ pub spec fn Escrow.is_right_label(self, entity: Str, cutoff: Instant, label: Str
     }
 }
 
-pub spec fn Escrow.could_have_ended(self, entity: Str, cutoff: Int) -> Bool {
+pub spec fn Escrow.could_have_ended(self, entity: [u8], cutoff: Int) -> Bool {
   @final_label is some(label) and any outcome in @outcomes {
     outcome.entity == entity and outcome.has_label(label) and outcome.time.first <= cutoff
   }
 }
 
-pub spec fn Escrow.could_have_one_in(self, entity: Str, cutoff: Int, end: Int) -> Bool {
+pub spec fn Escrow.could_have_one_in(self, entity: [u8], cutoff: Int, end: Int) -> Bool {
   any outcome in @outcomes {
     outcome.entity == entity and cutoff < outcome.time.last and outcome.time.first <= end
   }
 }
 
-pub spec fn Escrow.surely_has_one_in(self, entity: Str, cutoff: Int, end: Int) -> Bool {
+pub spec fn Escrow.surely_has_one_in(self, entity: [u8], cutoff: Int, end: Int) -> Bool {
   any outcome in @outcomes {
     outcome.entity == entity and cutoff < outcome.time.first and outcome.time.last <= end
   }
 }
 
 // The first refusal that's justified, in the order that README.md lists them.
-pub spec fn Escrow.first_refusal(self, entity: Str, cutoff: Instant) -> Refusal? {
+pub spec fn Escrow.first_refusal(self, entity: [u8], cutoff: Instant) -> Refusal? {
   if @justifies(entity, cutoff, :no_outcome) { return :no_outcome }
   if @justifies(entity, cutoff, :outcome_not_after_cutoff) { return :outcome_not_after_cutoff }
   if @justifies(entity, cutoff, :conflicting_labels) { return :conflicting_labels }
@@ -361,7 +361,7 @@ pub spec fn Escrow.first_refusal(self, entity: Str, cutoff: Instant) -> Refusal?
 }
 
 // True if what the refusal says is so.
-pub spec fn Escrow.justifies(self, entity: Str, cutoff: Instant, refusal: Refusal) -> Bool {
+pub spec fn Escrow.justifies(self, entity: [u8], cutoff: Instant, refusal: Refusal) -> Bool {
   match refusal {
     :no_outcome => every outcome in @outcomes { outcome.entity != entity }
     :outcome_not_after_cutoff => (any outcome in @outcomes { outcome.entity == entity })

@@ -12,8 +12,20 @@ pub fn IdCase.key(self, id: Str) -> Text {
   }
 }
 
-// The rest defines the terms that the claims use.
+// The rest defines the term that the claims use, and proves that it's what README.md describes.
 
 pub spec fn IdCase.key_of(self, id: [u8]) -> [u8] {
   if self is :ignored { id.lower_ascii() } else { id }
+}
+
+pub proof fn only_a_to_z_lose_their_case(a: [u8], b: [u8]) {
+  claim (IdCase.exact.key_of(a) == IdCase.exact.key_of(b)) == (a == b)
+  claim (IdCase.ignored.key_of(a) == IdCase.ignored.key_of(b))
+    == (a.size == b.size and every i in 0..a.size {
+      a[i] == b[i] or is_capital_of(a[i], b[i]) or is_capital_of(b[i], a[i])
+    })
+}
+
+spec fn is_capital_of(capital: u8, small: u8) -> Bool {
+  'A' <= capital <= 'Z' and capital - 'A' == small - 'a'
 }

@@ -76,14 +76,14 @@ fn fate_of(row: Row, held: Escrow, window: Window?) -> Fate {
 pub fn join(rows: [Row], held: Escrow, seed: u64, window: Window? = none) -> Dataset {
   from rows
 
-  // No entity is in both sets.
+  // No id is in both sets. If case is ignored, src/overlap.stet looks for an entity that is.
   claim every a in result.train, b in result.test { a.row.entity != b.row.entity }
 
   // No label but the default comes from another entity, or from at or before its row's cutoff.
   claim every example in result.train + result.test {
     is_defaulted(example.row, held, window)
       or (example.row.cutoff is some(cutoff) and any outcome in held.outcomes {
-        outcome.entity == example.row.entity
+        outcome.entity == entity_of(example.row, held)
           and cutoff < outcome.time.first
           and outcome.has_label(example.label)
       })
@@ -147,6 +147,9 @@ pub proof fn open_windows_ignore_outcomes(row: Row, one: Escrow, other: Escrow, 
     == (fate_of(row, other, window) is :withheld(:window_open))
 }
 
+// The key that the row's outcomes are held under.
+pub spec fn entity_of(row: Row, held: Escrow) -> [u8] { held.id_case.key_of(row.entity) }
+
 spec fn Dataset.copies_of(self, row: Row) -> Int {
   @train.count(example => example.row == row)
     + @test.count(example => example.row == row)
@@ -160,15 +163,15 @@ pub spec fn is_right_label(row: Row, held: Escrow, window: Window?, label: Str) 
     and if window is some(given) {
       given.end_for(row.cutoff_text, cutoff) is some(end)
         and end <= given.observed_until
-        and not held.could_have_ended(row.entity, cutoff)
-        and if held.could_have_one_in(row.entity, cutoff, end) {
-          held.surely_has_one_in(row.entity, cutoff, end)
-            and held.is_right_label(row.entity, cutoff, label)
+        and not held.could_have_ended(entity_of(row, held), cutoff)
+        and if held.could_have_one_in(entity_of(row, held), cutoff, end) {
+          held.surely_has_one_in(entity_of(row, held), cutoff, end)
+            and held.is_right_label(entity_of(row, held), cutoff, label)
         } else {
           label == given.default_label
         }
     } else {
-      held.is_right_label(row.entity, cutoff, label)
+      held.is_right_label(entity_of(row, held), cutoff, label)
     }
 }
 
@@ -177,7 +180,7 @@ spec fn is_uneventful(row: Row, held: Escrow, window: Window?) -> Bool {
   window is some(given)
     and row.cutoff is some(cutoff)
     and given.end_for(row.cutoff_text, cutoff) is some(end)
-    and not held.could_have_one_in(row.entity, cutoff, end)
+    and not held.could_have_one_in(entity_of(row, held), cutoff, end)
 }
 
 spec fn is_defaulted(row: Row, held: Escrow, window: Window?) -> Bool {
@@ -194,13 +197,14 @@ spec fn is_true_reason(row: Row, held: Escrow, window: Window?, reason: Reason) 
       and given.is_open(row.cutoff_text, cutoff)
     :already_ended => window is not none
       and row.cutoff is some(cutoff)
-      and held.could_have_ended(row.entity, cutoff)
+      and held.could_have_ended(entity_of(row, held), cutoff)
     :outcome_on_edge => window is some(given)
       and row.cutoff is some(cutoff)
       and given.end_for(row.cutoff_text, cutoff) is some(end)
-      and held.could_have_one_in(row.entity, cutoff, end)
-      and not held.surely_has_one_in(row.entity, cutoff, end)
-    :refused(refusal) => row.cutoff is some(cutoff) and held.justifies(row.entity, cutoff, refusal)
+      and held.could_have_one_in(entity_of(row, held), cutoff, end)
+      and not held.surely_has_one_in(entity_of(row, held), cutoff, end)
+    :refused(refusal) =>
+      row.cutoff is some(cutoff) and held.justifies(entity_of(row, held), cutoff, refusal)
   }
 }
 
@@ -213,7 +217,7 @@ spec fn first_reason(row: Row, held: Escrow, window: Window?) -> Reason? {
   if is_true_reason(row, held, window, :already_ended) { return :already_ended }
   if is_uneventful(row, held, window) { return none }
   if is_true_reason(row, held, window, :outcome_on_edge) { return :outcome_on_edge }
-  refusal = try held.first_refusal(row.entity, cutoff)
+  refusal = try held.first_refusal(entity_of(row, held), cutoff)
   :refused(refusal)
 }
 

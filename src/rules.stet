@@ -3,8 +3,9 @@
 // keep them. None of it is built into the program.
 import ./escrow { Escrow, Outcome }
 import ./inputs { Features, Layout, cell_called, table_in, trimmed }
-import ./join { Dataset, Example }
+import ./join { Dataset, Example, entity_of }
 import ./outputs { example_table, file_of, report_table }
+import ./overlap
 import ./split { Side }
 import ./times { Span }
 import ./window { Window }
@@ -53,10 +54,13 @@ spec fn Table.value(self, row: [List<u8>], column: Str) -> [u8] {
   trimmed(cell_called(column, @header, row))
 }
 
+// Whose row it is. With --ignore-id-case, that's the same for each spelling of the id.
+spec fn Table.entity(self, row: [List<u8>], layout: Layout) -> [u8] {
+  layout.id_case.key_of(@value(row, layout.entity))
+}
+
 spec fn share_no_entity(train: Table, tested: Table, layout: Layout) -> Bool {
-  every a in train.rows, b in tested.rows {
-    train.value(a, layout.entity) != tested.value(b, layout.entity)
-  }
+  every a in train.rows, b in tested.rows { train.entity(a, layout) != tested.entity(b, layout) }
 }
 
 spec fn has_right_labels(
@@ -83,7 +87,7 @@ spec fn is_rightly_labeled(
     and is_unguessed(set, row, outcomes, layout)
   given = window else return has_next_label
 
-  (entity, cutoff_text) = (set.value(row, layout.entity), set.value(row, layout.cutoff))
+  (entity, cutoff_text) = (set.entity(row, layout), set.value(row, layout.cutoff))
   times.span_of(cutoff_text, layout.notation)?.last is some(cutoff)
     and given.end_for(cutoff_text, cutoff) is some(end)
     and end <= given.observed_until
@@ -133,7 +137,7 @@ spec fn surely_has_one_in(
 
 // An outcome's time, or none if the outcome is another entity's.
 spec fn Table.time_for(self, entity: [u8], outcome: [List<u8>], layout: Layout) -> Span? {
-  if @value(outcome, layout.entity) != entity { return none }
+  if @entity(outcome, layout) != entity { return none }
   times.span_of(@value(outcome, layout.time), layout.notation)
 }
 
@@ -148,7 +152,7 @@ spec fn is_safely_labeled(
 ) -> Bool {
   row.size == set.header.size and any feature in features.rows, outcome in outcomes.rows {
     row == feature + [cell_called(layout.label, outcomes.header, outcome)]
-      and set.value(row, layout.entity) == outcomes.value(outcome, layout.entity)
+      and set.entity(row, layout) == outcomes.entity(outcome, layout)
       and times.is_surely_before(
         set.value(row, layout.cutoff),
         outcomes.value(outcome, layout.time),
@@ -158,7 +162,7 @@ spec fn is_safely_labeled(
 }
 
 spec fn is_unguessed(set: Table, row: [List<u8>], outcomes: Table, layout: Layout) -> Bool {
-  (entity, cutoff) = (set.value(row, layout.entity), set.value(row, layout.cutoff))
+  (entity, cutoff) = (set.entity(row, layout), set.value(row, layout.cutoff))
   row.last() is some(label) and is_only_possible_label(label, entity, cutoff, outcomes, layout)
 }
 
@@ -171,7 +175,7 @@ spec fn is_only_possible_label(
   layout: Layout,
 ) -> Bool {
   every outcome in outcomes.rows {
-    outcomes.value(outcome, layout.entity) != entity
+    outcomes.entity(outcome, layout) != entity
       or cell_called(layout.label, outcomes.header, outcome) == label
       or is_never_next(outcomes.value(outcome, layout.time), entity, cutoff, outcomes, layout)
   }
@@ -186,7 +190,7 @@ spec fn is_never_next(
   layout: Layout,
 ) -> Bool {
   times.is_surely_past(time, cutoff, layout.notation) or any other in outcomes.rows {
-    outcomes.value(other, layout.entity) == entity
+    outcomes.entity(other, layout) == entity
       and times.is_surely_before(cutoff, outcomes.value(other, layout.time), layout.notation)
       and times.is_surely_before(outcomes.value(other, layout.time), time, layout.notation)
   }
@@ -194,8 +198,8 @@ spec fn is_never_next(
 
 spec fn is_all_on(side: Side, set: Table, layout: Layout, seed: u64) -> Bool {
   every row in set.rows {
-    any entity: Text {
-      entity == set.value(row, layout.entity) and split.side_of(entity, seed) == side
+    any id: Text {
+      id == set.value(row, layout.entity) and split.side_of(id, seed) == side
     }
   }
 }
@@ -212,6 +216,7 @@ pub proof fn follow_from_the_join(
 ) {
   require every example in dataset.train { is_joined(example, :train, input, held, seed, window) }
   require every example in dataset.test { is_joined(example, :test, input, held, seed, window) }
+  require overlap.are_apart(dataset, layout.id_case)
   require dataset.train.size + dataset.test.size + dataset.withheld.size == input.rows.size
   claim every features: Text, outcomes: Text {
     if were_read(features, outcomes, input, held, layout) {
@@ -234,6 +239,7 @@ spec fn were_read(
   input.is_read_from(table_in(features), layout)
     and inputs.are_outcomes_of(held.outcomes, table_in(outcomes), layout)
     and held.final_label == layout.final_label
+    and held.id_case == layout.id_case
 }
 
 // What the proof needs from the join's claims.
@@ -253,7 +259,7 @@ spec fn is_joined(
 
 spec fn has_later_outcome(example: Example, held: Escrow) -> Bool {
   example.row.cutoff is some(cutoff) and any outcome in held.outcomes {
-    outcome.entity == example.row.entity
+    outcome.entity == entity_of(example.row, held)
       and cutoff < outcome.time.first
       and outcome.has_label(example.label)
   }
@@ -275,6 +281,7 @@ proof fn set_keeps_rules(
 
   spec set = written_set(input.header + [layout.label], examples)
   claim set.rows.size == examples.size
+  claim every i, row in set.rows { set.value(row, layout.entity) == examples[i].row.entity }
   claim is_all_on(side, set, layout, seed)
   claim has_right_labels(set, table_of(features), table_of(outcomes), layout, window)
 
@@ -341,7 +348,7 @@ proof fn row_keeps_rules(
   prove set.value(row, layout.cutoff) == example.row.cutoff_text
 
   cutoff = example.row.cutoff else return
-  if held.is_right_label(example.row.entity, cutoff, example.label) {
+  if held.is_right_label(entity_of(example.row, held), cutoff, example.label) {
     outcome_is_in_file(example, held, table_in(outcomes), layout)
     file_has_no_rival(example, held, outcomes, layout)
     prove is_safely_labeled(set, row, given, table_of(outcomes), layout)
@@ -349,12 +356,12 @@ proof fn row_keeps_rules(
   }
 
   if window?.end_for(example.row.cutoff_text, cutoff) is some(end) {
-    file_agrees_on_window(example.row.entity, cutoff, end, held, outcomes, layout)
+    file_agrees_on_window(entity_of(example.row, held), cutoff, end, held, outcomes, layout)
   }
 }
 
 proof fn file_agrees_on_window(
-  entity: Str,
+  entity: [u8],
   cutoff: Int,
   end: Int,
   held: Escrow,
@@ -390,7 +397,8 @@ proof fn outcome_is_in_file(
   require example.row.cutoff == times.span_of(example.row.cutoff_text, layout.notation)?.last
   claim any i in 1..table.size {
     cell_called(layout.label, table[0], table[i]) == example.label
-      and trimmed(cell_called(layout.entity, table[0], table[i])) == example.row.entity
+      and layout.id_case.key_of(trimmed(cell_called(layout.entity, table[0], table[i])))
+        == entity_of(example.row, held)
       and times.is_surely_before(
         example.row.cutoff_text,
         trimmed(cell_called(layout.time, table[0], table[i])),
@@ -403,20 +411,20 @@ proof fn file_has_no_rival(example: Example, held: Escrow, outcomes: [u8], layou
   require inputs.are_outcomes_of(held.outcomes, table_in(outcomes), layout)
   require example.row.cutoff == times.span_of(example.row.cutoff_text, layout.notation)?.last
   require example.row.cutoff is some(cutoff)
-    and held.is_right_label(example.row.entity, cutoff, example.label)
+    and held.is_right_label(entity_of(example.row, held), cutoff, example.label)
   claim is_only_possible_label(
     example.label,
-    example.row.entity,
+    entity_of(example.row, held),
     example.row.cutoff_text,
     table_of(outcomes),
     layout,
   )
 
   spec given = table_of(outcomes)
-  spec entity = example.row.entity
+  spec entity = entity_of(example.row, held)
   spec cutoff_text = example.row.cutoff_text
   prove every cells in given.rows {
-    given.value(cells, layout.entity) != entity
+    given.entity(cells, layout) != entity
       or cell_called(layout.label, given.header, cells) == example.label
       or is_never_next(given.value(cells, layout.time), entity, cutoff_text, given, layout)
   } by {
