@@ -55,6 +55,13 @@ these files, or none:
 Both inputs are UTF-8 CSV with a header. If your columns have other names, give them with
 `--entity-column`, `--cutoff-column`, `--time-column` and `--label-column`.
 
+Ids are compared exactly, apart from the whitespace around them. With `--ignore-id-case`, ids that
+differ only in the case of **the letters A to Z** name the same entity, and a row's outcomes are
+those under all its spellings. So `ZOë` matches `zoë`, but `ZOË` doesn't. Labels, `--final-label`
+and the columns' names keep their case. Each row keeps its own spelling in the output, and that
+spelling still chooses its set. So **spell each id one way in the features:** a run that would put
+`Ann` in one set and `ann` in the other is refused, and the message names their lines.
+
 A time is a date, or an RFC 3339 timestamp with an offset. Add `--assume-utc` to accept ones with no
 offset, such as `2026-03-01 09:30:00`, as UTC.
 
@@ -70,7 +77,7 @@ day, so a row only gets a label that's right whichever moment that was.
 It exits with 0 once the folder is saved, even if rows were withheld or the counts couldn't be
 printed. It exits with 1 for an input that it can't use, 2 for a wrong command line, and 3 if it
 couldn't save. It works in memory: 10 million rows and 5 million outcomes (760 MB) took 39 seconds
-and 3.3 GB. A window adds about a sixth to the time.
+and 3.3 GB. A window adds about a sixth to the time, and `--ignore-id-case` up to as much.
 
 ## Prediction windows
 To ask "will this customer cancel within 90 days?" of outcomes that list only cancellations:
@@ -120,12 +127,14 @@ The first three of these options go together, and the fourth is optional.
 
 A missing outcome looks just like nothing happening. So **the outcomes must reach back to the
 earliest cutoff,** and for `--final-label`, to the endings before it. And **an id that's spelled
-differently in the two files gets the default label.**
+differently in the two files gets the default label,** unless `--ignore-id-case` matches them.
 
 ## What's proved
 For any two inputs and any options, the lines that a successful run makes for its files, read back
-as CSV, keep these rules. src/rules.stet states them on the files' cells.
-- No entity is in both `train.csv` and `test.csv`, and its file depends only on its id and the seed.
+as CSV, keep these rules. src/rules.stet states them on the files' cells. With `--ignore-id-case`,
+an entity is all the ids that differ only in the case of A to Z.
+- No entity is in both `train.csv` and `test.csv`. With `--ignore-id-case`, that's checked on every
+  run, before anything is saved. A row's file depends only on its id, as it spells it, and the seed.
 - Each row of those two has a feature row's cells, unchanged, and then a label. Unless the row is
   defaulted, that label comes from a row of the outcomes with the same entity, and a time strictly
   after the cutoff.
@@ -140,7 +149,8 @@ as CSV, keep these rules. src/rules.stet states them on the files' cells.
 These are proved of each step, and so is that a run hands each step's result to the next:
 - **Reading.** An input's text is refused just when it has broken CSV, a header that won't do or a
   bad outcome. Otherwise no row is lost, and each value comes from its own row and named column.
-  An id, a time or a column's name loses the whitespace around it, and nothing else.
+  An id, a time or a column's name loses the whitespace around it, and nothing else. With
+  `--ignore-id-case`, outcomes are held and looked up by their ids with A to Z in lowercase.
 - **Times.** A date runs from its first moment in the zone, or in UTC, until the next date's, and is
   a bad time if those are the same. As a cutoff, it's the last nanosecond of that. A timestamp is
   the instant that it names, to the nanosecond, whatever the zone. Dates are only joined with
@@ -158,8 +168,8 @@ These are proved of each step, and so is that a run hands each step's result to 
   on the size of a file or of all three.
 - **Ending.** A run whose options parse fails only if its zone is unknown, a window's option is
   missing or wrong, it mixes dates and timestamps with neither option, an input can't be read or is
-  refused, or the save fails. It exits with 0 just when the save succeeds, and no input makes it
-  panic.
+  refused, `--ignore-id-case` would put an entity in both sets, or the save fails. It exits with 0
+  just when the save succeeds, and no input makes it panic.
 
 The proofs start at the parsed options and the text that was read, and stop at the lines that are
 made for each file. They take Stet's libraries as given, with their definitions of CSV, dates,
@@ -170,15 +180,17 @@ zones, timestamps and whitespace. They don't say that a run finishes, or that it
   horizon, which options ask for a window, and whether `--observed-until` counts as a date in a mix.
 - That those lines, and nothing else, reach their files, which is tried with up to 120 MB.
 - That no zone changes its clocks on 9999-12-31, which is taken to last 24 hours.
-- How long a run takes, with long labels, many outcomes for one entity or a window.
+- How long a run takes, with long labels, many outcomes for one entity, a window or
+  `--ignore-id-case`.
+- That with that flag, two runs whose outcomes differ only in their ids' case give the same bytes.
 - That the three files appear together, despite a kill, a power cut, a failing disk or a second run.
 - Line numbers, the spelling of the reasons, the printed counts, error messages, and which exit code
   a failure gets.
 - That the hash is SipHash, that a fifth of the entities go to test, and that a seed keeps its split
   in later releases.
 - That another CSV reader, calendar and zone database agree with Stet's. Runs on awkward cells and
-  times, in UTC and three zones, with and without a window, are compared with a model in Python, and
-  one of 500,000 rows is checked row by row.
+  times, in UTC and three zones, with and without a window or `--ignore-id-case`, are compared with
+  a model in Python, and one of 500,000 rows is checked row by row.
 
 Nothing can check that your features were really computed before their cutoffs, that you gave
 the right zone, that the outcomes are complete, or that two different ids aren't the same customer.
