@@ -130,50 +130,52 @@ earliest cutoff,** and for `--final-label`, to the endings before it. And **an i
 differently in the two files gets the default label,** unless `--ignore-id-case` matches them.
 
 ## What's proved
-For any two inputs and any options, the lines that a successful run makes for its files, read back
-as CSV, keep these rules. src/rules.stet states them on the files' cells. With `--ignore-id-case`,
-an entity is all the ids that differ only in the case of A to Z.
+These rules hold of every successful run, for any two inputs and any options. src/rules.stet states
+them on the files' cells. A cutoff that's a date counts as the end of its day. With
+`--ignore-id-case`, an entity is all the ids that differ only in the case of A to Z.
 - No entity is in both `train.csv` and `test.csv`. With `--ignore-id-case`, that's checked on every
-  run, before anything is saved. A row's file depends only on its id, as it spells it, and the seed.
-- Each row of those two has a feature row's cells, unchanged, and then a label. Unless the row is
-  defaulted, that label comes from a row of the outcomes with the same entity, and a time strictly
-  after the cutoff.
-- Where either time is only a date, that's so whatever moment of that day was meant, in the run's
-  zone. And unless the row is defaulted, no outcome of the entity with another label could be the
-  first after the cutoff, or tie for first.
-- With a window, each of those rows had its whole window observed, and its entity has no outcome
-  with the final label that could have come by the cutoff. If no outcome of the entity could be in
-  the window, the row is defaulted. Otherwise one is surely in it, so the first one is.
+  run, before anything is saved.
+- Which of the two a row goes to depends only on the seed and its id, as that row spells it. So even
+  with `--ignore-id-case`, an entity can change sets between runs if its spelling changes.
+- Each row of those two has a feature row's cells, unchanged, and then a label.
+- Unless the row is defaulted, its label is that of its entity's first outcome strictly after the
+  cutoff. That's so whatever moment of its day each dated outcome came at, and no outcome with
+  another label could tie for first.
+- With a window, a row is only labeled if its whole window was observed, and no outcome of its
+  entity with the final label could have come by the cutoff. It gets the default label if none of
+  the entity's outcomes could be in the window. Otherwise its label's outcome is surely in it.
 - The three files together have as many rows as the features.
 
-These are proved of each step, and so is that a run hands each step's result to the next:
+These are proved of each step of a run, and so is that each hands its result to the next:
 - **Reading.** An input's text is refused just when it has broken CSV, a header that won't do or a
   bad outcome. Otherwise no row is lost, and each value comes from its own row and named column.
-  An id, a time or a column's name loses the whitespace around it, and nothing else. With
-  `--ignore-id-case`, outcomes are held and looked up by their ids with A to Z in lowercase.
-- **Times.** A date runs from its first moment in the zone, or in UTC, until the next date's, and is
-  a bad time if those are the same. As a cutoff, it's the last nanosecond of that. A timestamp is
-  the instant that it names, to the nanosecond, whatever the zone. Dates are only joined with
-  timestamps if the run has `--date-zone` or `--assume-utc`.
-  A window ends as described above, and one that runs past 9999-12-31 is open.
-- **Joining.** Unless its row is defaulted, a label is that of the entity's first outcome after the
-  cutoff, whatever moments the dated outcomes came at. A row is withheld just when one of the
-  reasons above is true of it, and it gets the first, but the last two don't apply to a row whose
-  window could have no outcome. Whether it's `window_open` never depends on the outcomes.
-  Withholding it never calls the function that opens a label. Each row goes to exactly one file,
-  each file has its rows in the order that they were read, and the defaulted ones are counted right.
-- **Writing.** The lines that are made for each file are its own rows, all of them and no others,
-  whatever commas, quotes or line breaks they hold. A run saves one folder at most, never asks to
-  replace one that has files in it, and writes no file outside that save. It gives the save no limit
-  on the size of a file or of all three.
-- **Ending.** A run whose options parse fails only if its zone is unknown, a window's option is
-  missing or wrong, it mixes dates and timestamps with neither option, an input can't be read or is
-  refused, `--ignore-id-case` would put an entity in both sets, or the save fails. It exits with 0
-  just when the save succeeds, and no input makes it panic.
+  An id, a time or a column's name loses the whitespace around it, and nothing else. A label keeps
+  its whitespace.
+- **Times.** A date runs from its first moment in the run's zone until the next date's, and one that
+  the zone skipped is a bad time. A timestamp is the instant that it names, to the nanosecond,
+  whatever the zone. Dates are only joined with timestamps if the run has `--date-zone` or
+  `--assume-utc`. A window ends as described above, and is open if it runs past 9999-12-31.
+- **Joining.** Each row goes to exactly one file, and each file keeps the rows' order. A row is
+  withheld just when a reason in the table above is true of it, and it gets the first such reason.
+  `conflicting_labels` and `blank_label` don't apply if the row's window is surely empty of
+  outcomes. Whether a row is `window_open` never depends on the outcomes. The defaulted rows are
+  counted right.
+- **Writing.** Each file gets all of its own rows and no others, whatever commas, quotes or line
+  breaks they hold. `withheld.csv` gets only each row's line number, entity, cutoff and reason, and
+  never its label. A run writes only the `--out` folder, never asks to replace one that has files in
+  it, and sets no limit on its size.
+- **Ending.** No input makes a run panic. Once its options parse, it exits with 0 just when the
+  folder is saved, and it fails only if:
+  - its zone is unknown, or a window's option is missing or wrong
+  - an input can't be read, or is refused
+  - it mixes dates and timestamps without `--date-zone` or `--assume-utc`
+  - `--ignore-id-case` would put an entity in both sets
+  - the save fails
 
 The proofs start at the parsed options and the text that was read, and stop at the lines that are
-made for each file. They take Stet's libraries as given, with their definitions of CSV, dates,
-zones, timestamps and whitespace. They don't say that a run finishes, or that it has enough memory.
+made for each file, before those reach the disk. They take Stet's libraries as given, with their
+definitions of CSV, dates, zones, timestamps and whitespace. They don't say that a run finishes, or
+that it has enough memory.
 
 ## What's only tested
 - Parsing the command line, and reading the inputs from the disk as UTF-8. That includes reading a
