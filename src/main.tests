@@ -597,13 +597,30 @@ test "--ignore-id-case ignores no other difference, nor the case of a column" wi
   })
 }
 
-// Seed 1 puts ann in the test set, and Ann in the training set.
-test "--ignore-id-case doesn't move an id, and a withheld row is in neither set" with scenarios {
+// Without the flag, seed 1 puts ann in the test set, and Ann and ANN in the training set.
+test "with --ignore-id-case, an id goes to the set of its lowercase spelling" with scenarios {
+  (flag, train, tested) =
+    each(("--ignore-id-case", "", "Ann,2026-01-31,1\n"), ("", "Ann,2026-01-31,1\n", ""))
   with_tool(() => {
-    write_inputs(["Ann,2026-01-31", "ann,2026-03-31"], ["ann,2026-02-10,1"])
-    expect run_command("{command} --ignore-id-case").exit_code == 0
-    expect read_file("out/train.csv") == "entity,cutoff,label\nAnn,2026-01-31,1\n"
-    expect read_file("out/test.csv") == "entity,cutoff,label\n"
+    write_inputs(["Ann,2026-01-31", "ann,2026-03-31"], ["Ann,2026-02-10,1"])
+    expect run_command("{command} {flag}").exit_code == 0
+    expect read_file("out/train.csv") == "entity,cutoff,label\n{train}"
+    expect read_file("out/test.csv") == "entity,cutoff,label\n{tested}"
+  })
+}
+
+test "with --ignore-id-case, all spellings go to one set, and each row keeps its own"
+    with scenarios {
+  with_tool(() => {
+    write_inputs(
+      ["ann,2026-01-01", "Ann,2026-02-01", "Bo,2026-01-01", "ANN,2026-02-15", "bo,2026-02-01"],
+      ["aNN,2026-03-01,1", "BO,2026-03-01,0"],
+    )
+    expect run_command("{command} --ignore-id-case")
+      == CommandResult { stdout: "read: 5\ntrain: 2\ntest: 3\nwithheld: 0\n" }
+    expect read_file("out/train.csv") == "entity,cutoff,label\nBo,2026-01-01,0\nbo,2026-02-01,0\n"
+    expect read_file("out/test.csv")
+      == "entity,cutoff,label\nann,2026-01-01,1\nAnn,2026-02-01,1\nANN,2026-02-15,1\n"
   })
 }
 
@@ -613,17 +630,6 @@ fn overlap_failure(train_line: Int, test_line: Int) -> CommandResult {
     "features: line {train_line} would go to train.csv and line {test_line} to test.csv, "
       + "but --ignore-id-case makes them one entity, so spell each id one way there",
   )
-}
-
-test "a run is refused if --ignore-id-case would put one entity in both sets" with scenarios {
-  (arguments, known) =
-    each((command, "ann,2026-02-10,1\nAnn,2026-02-10,1"), (window_command("30d", "2026-04-30"), ""))
-  with_tool(() => {
-    write_inputs(["ann,2026-01-31", "cy,2026-01-31", "Ann,2026-01-31"], [known])
-    expect run_command("{arguments} --ignore-id-case") == overlap_failure(4, 2)
-    expect read_file("out/train.csv") is none
-    expect run_command(arguments).exit_code == 0
-  })
 }
 
 fn expect_wrong_command(arguments: Str, message: Str) {
