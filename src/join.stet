@@ -76,8 +76,10 @@ fn fate_of(row: Row, held: Escrow, window: Window?) -> Fate {
 pub fn join(rows: [Row], held: Escrow, seed: u64, window: Window? = none) -> Dataset {
   from rows
 
-  // No id is in both sets. If case is ignored, src/overlap.stet looks for an entity that is.
-  claim every a in result.train, b in result.test { a.row.entity != b.row.entity }
+  // No entity is in both sets, under any of its spellings.
+  claim every a in result.train, b in result.test {
+    entity_of(a.row, held) != entity_of(b.row, held)
+  }
 
   // No label but the default comes from another entity, or from at or before its row's cutoff.
   claim every example in result.train + result.test {
@@ -93,9 +95,9 @@ pub fn join(rows: [Row], held: Escrow, seed: u64, window: Window? = none) -> Dat
   claim result.train.size + result.test.size + result.withheld.size == rows.size
   claim every row: Row { result.copies_of(row) == rows.count(other => other == row) }
 
-  // Nothing but its id and the seed chooses an entity's set.
-  claim every example in result.train { split.side_of(example.row.entity, seed) is :train }
-  claim every example in result.test { split.side_of(example.row.entity, seed) is :test }
+  // Nothing but its key and the seed chooses an entity's set.
+  claim every example in result.train { side_for(example.row, held, seed) is :train }
+  claim every example in result.test { side_for(example.row, held, seed) is :test }
 
   // Each label is the default or the next outcome's, whichever is due, and a row is only withheld
   // for a reason that's true.
@@ -149,6 +151,10 @@ pub proof fn open_windows_ignore_outcomes(row: Row, one: Escrow, other: Escrow, 
 
 // The key that the row's outcomes are held under.
 pub spec fn entity_of(row: Row, held: Escrow) -> [u8] { held.id_case.key_of(row.entity) }
+
+pub spec fn side_for(row: Row, held: Escrow, seed: u64) -> Side {
+  split.side_of(held.id_case.key(row.entity), seed)
+}
 
 spec fn Dataset.copies_of(self, row: Row) -> Int {
   @train.count(example => example.row == row)
@@ -223,7 +229,5 @@ spec fn first_reason(row: Row, held: Escrow, window: Window?) -> Reason? {
 
 // The rows that have no fault, and whose entity is on this side.
 spec fn rows_for(side: Side, rows: [Row], held: Escrow, seed: u64, window: Window?) -> [Row] {
-  rows.filter(
-    row => first_reason(row, held, window) is none and split.side_of(row.entity, seed) == side
-  )
+  rows.filter(row => first_reason(row, held, window) is none and side_for(row, held, seed) == side)
 }

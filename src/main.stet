@@ -278,9 +278,8 @@ fn run(options: Options) {
 
   claim if succeeds { save returned _ }
 
-  // It only gives up if the zone is unknown or lacking, if the window's options won't do, if a
-  // file can't be read, is refused by its reader, or can't be saved, or if --ignore-id-case would
-  // put an entity in both sets.
+  // It only gives up if the zone is unknown or lacking, if the window's options won't do, or if a
+  // file can't be read, is refused by its reader, or can't be saved.
   claim if fails {
     (options.date_zone is some(name) and tzdata.load(name) is none)
       or (options.final_label is some(label) and not is_valid_label(label))
@@ -289,9 +288,6 @@ fn run(options: Options) {
       or inputs.read_features failed
       or inputs.read_outcomes failed
       or save failed
-      or (options.ignore_id_case
-        and last join.join returned joined
-        and not overlap.are_apart(joined, :ignored))
       or (last inputs.read_features returned found
         and any inputs.read_outcomes returned escrow { options.lacks_zone_for(found.rows, escrow) })
   }

@@ -624,14 +624,6 @@ test "with --ignore-id-case, all spellings go to one set, and each row keeps its
   })
 }
 
-fn overlap_failure(train_line: Int, test_line: Int) -> CommandResult {
-  failure(
-    1,
-    "features: line {train_line} would go to train.csv and line {test_line} to test.csv, "
-      + "but --ignore-id-case makes them one entity, so spell each id one way there",
-  )
-}
-
 fn expect_wrong_command(arguments: Str, message: Str) {
   with_tool(() => {
     write_file("features", each(features, ""))  // The command line is checked first.
@@ -761,14 +753,20 @@ test "two runs with different seeds never mix their files" with scenarios {
 }
 
 // The model's world is small, so that entities and times often collide. `in_test` is for seed 1.
-// `person` is who the id names with --ignore-id-case.
-table Entity  | cell: Str | id: Str | person: Int | in_test: Bool {
-  ann         | "ann"     | "ann"   | 1           | true
-  padded_ann  | " ann "   | "ann"   | 1           | true
-  capital_ann | "Ann"     | "Ann"   | 1           | false
-  cy          | "cy"      | "cy"    | 2           | false
-  capital_cy  | "CY"      | "CY"    | 2           | false
-  zoe         | "zoë"     | "zoë"   | 3           | false
+// `lowercase` is who the id names with --ignore-id-case.
+table Entity  | cell: Str | id: Str | lowercase: Str | in_test: Bool {
+  ann         | "ann"     | "ann"   | "ann"          | true
+  padded_ann  | " ann "   | "ann"   | "ann"          | true
+  capital_ann | "Ann"     | "Ann"   | "ann"          | false
+  cy          | "cy"      | "cy"    | "cy"           | false
+  capital_cy  | "CY"      | "CY"    | "cy"           | false
+  zoe         | "zoë"     | "zoë"   | "zoë"          | false
+}
+
+// Who the id names in a run.
+fn Entity.person(self, ignores_case: Bool) -> Entity {
+  id = if ignores_case { @lowercase } else { @id }
+  Entity.all.first_where(other => other.id == id) else panic("a listed id")
 }
 
 // `first` and `last` are the earliest and the latest instant that the cell could mean. They count
@@ -850,19 +848,6 @@ test "with --ignore-id-case, a run matches a simple model" (
   expect_model_files(rows, all, within, ignores_case: true)
 }
 
-// The first training row whose person is in the test set too, and their first row there.
-fn model_overlap(written: [(Int, Entity)]) -> (Int, Int)? {
-  for (train_line, one) in written {
-    for (test_line, other) in written {
-      if one.person == other.person and not one.in_test and other.in_test {
-        return (train_line, test_line)
-      }
-    }
-  }
-
-  none
-}
-
 fn expect_model_files(
   rows: [FeatureLine],
   all: [OutcomeLine],
@@ -871,7 +856,6 @@ fn expect_model_files(
 ) {
   var input = "n,cutoff,entity\n", withheld = "line,entity,cutoff,reason\n"
   var train = "n,cutoff,entity,label\n", tested = "n,cutoff,entity,label\n"
-  var written = List<(Int, Entity)>()
   for n, row in rows {
     line = n + 2
     match row {
@@ -890,16 +874,10 @@ fn expect_model_files(
       :valid(entity, cutoff) => {
         record = "{n},{cutoff.cell},{entity.cell}"
         input.add("{record}\n")
-        edit set = if entity.in_test { tested } else { train }
-        own = all.filter(one => if ignores_case {
-          one.entity.person == entity.person
-        } else {
-          one.entity.id == entity.id
-        })
-
-        answer = model_answer(cutoff, own, within)
-        if answer is not :reason(_) { written.push((line, entity)) }
-        match answer {
+        person = entity.person(ignores_case)
+        edit set = if person.in_test { tested } else { train }
+        own = all.filter(one => one.entity.person(ignores_case) == person)
+        match model_answer(cutoff, own, within) {
           :label(label) => set.add("{record},{label.cell}\n")
           :defaulted => set.add("{record},nothing\n")
           :reason(reason) => withheld.add("{line},{entity.id},{cutoff.cell},{reason}\n")
@@ -914,11 +892,6 @@ fn expect_model_files(
     write_file("outcomes", "entity,time,label\n" + outcome_lines.join(""))
     flag = if ignores_case { "--ignore-id-case" } else { "" }
     ran = run_command("{within?.command() else command} --date-zone UTC {flag}")
-    if ignores_case and model_overlap(written) is some((train_line, test_line)) {
-      expect ran == overlap_failure(train_line, test_line) and read_file("out/train.csv") is none
-      return
-    }
-
     expect ran.exit_code == 0
     expect read_file("out/train.csv") == train
     expect read_file("out/test.csv") == tested

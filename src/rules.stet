@@ -5,7 +5,6 @@ import ./escrow { Escrow, Outcome }
 import ./inputs { Features, Layout, cell_called, table_in, trimmed }
 import ./join { Dataset, Example, entity_of }
 import ./outputs { example_table, file_of, report_table }
-import ./overlap
 import ./split { Side }
 import ./times { Span }
 import ./window { Window }
@@ -198,8 +197,8 @@ spec fn is_never_next(
 
 spec fn is_all_on(side: Side, set: Table, layout: Layout, seed: u64) -> Bool {
   every row in set.rows {
-    any id: Text {
-      id == set.value(row, layout.entity) and split.side_of(id, seed) == side
+    any key: Text {
+      key == set.entity(row, layout) and split.side_of(key, seed) == side
     }
   }
 }
@@ -216,7 +215,6 @@ pub proof fn follow_from_the_join(
 ) {
   require every example in dataset.train { is_joined(example, :train, input, held, seed, window) }
   require every example in dataset.test { is_joined(example, :test, input, held, seed, window) }
-  require overlap.are_apart(dataset, layout.id_case)
   require dataset.train.size + dataset.test.size + dataset.withheld.size == input.rows.size
   claim every features: Text, outcomes: Text {
     if were_read(features, outcomes, input, held, layout) {
@@ -253,7 +251,7 @@ spec fn is_joined(
 ) -> Bool {
   row = example.row
   (any other in input.rows { other == row })
-    and split.side_of(row.entity, seed) == side
+    and join.side_for(row, held, seed) == side
     and join.is_right_label(row, held, window, example.label)
 }
 

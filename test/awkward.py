@@ -45,10 +45,6 @@ def draw_text():
     return "".join(rng.choices(PIECES, k=rng.randrange(4)))
 
 
-def is_in_test(seed, entity):
-    return siphash(seed, trim(entity).encode()) % 5 == 0
-
-
 def respell(entity):
     return "".join(rng.choice([c.lower(), c.upper()]) if c.isascii() else c for c in entity)
 
@@ -134,7 +130,7 @@ def reason_or_label(cells, cutoff, own, window, date_zone):
 
 def check(seed, date_zone, window=None, ignore_case=False):
     def key(entity):
-        return trim(entity).encode().lower() if ignore_case else trim(entity)  # only A to Z
+        return trim(entity).encode().lower() if ignore_case else trim(entity).encode()  # A to Z
 
     dates = NEARBY_DATES if window else DATES
     ids = [draw_text() for _ in range(300)]
@@ -152,13 +148,10 @@ def check(seed, date_zone, window=None, ignore_case=False):
     expected = {"train": [header + ["label"]], "test": [header + ["label"]],
                 "withheld": [["line", "entity", "cutoff", "reason"]]}
     add_row(features, header)
-    defaulted, first_spellings = 0, {}
+    defaulted = 0
     for entity in rng.choices(ids, k=2000):
         if ignore_case:
-            # Spellings in both sets would refuse the run, which src/main.tests has a model of.
             entity = respell(entity)
-            first = first_spellings.setdefault(key(entity), entity)
-            entity = entity if is_in_test(seed, entity) == is_in_test(seed, first) else first
         is_time = rng.random() < 0.9
         text, _, cutoff = draw_time(dates, date_zone) if is_time else (draw_text(), None, None)
         cells = [draw_text(), entity, text] + ["extra"] * (rng.random() < 0.05)
@@ -169,7 +162,8 @@ def check(seed, date_zone, window=None, ignore_case=False):
         if reason:
             expected["withheld"].append([str(line), trim(entity), trim(text), reason])
         else:
-            expected["test" if is_in_test(seed, entity) else "train"].append(cells + [label])
+            side = "test" if siphash(seed, key(entity)) % 5 == 0 else "train"
+            expected[side].append(cells + [label])
 
     for name, contents in [("features", features), ("outcomes", outcomes)]:
         with open(name, "w", newline="", encoding=rng.choice(["utf-8", "utf-8-sig"])) as file:
