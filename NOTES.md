@@ -1,17 +1,12 @@
 # Notes
 
-## Open questions about the spec
-- With `--ignore-id-case`, what should happen if the features spell one entity in ways that go to
-  different sets, as `ann` and `Ann` do with seed 1? The ticket leaves the split as it was, which
-  would break rule 1. For now such a run is refused. Hashing the id in lowercase would let it
-  through, but the flag would then move about a third of the ids with capitals to the other set.
-
 ## Rules that must always hold
 1. No entity appears in both the training and the test output, under any of its spellings.
 2. A label is only written beside a row of its own entity, whose cutoff is strictly before that
    outcome's time. The default label is the one label that needs no outcome behind it.
 3. Rows written plus rows withheld equals rows read, and each withheld row gives one reason.
-4. An entity's split depends only on its id and the seed, so reruns with the same seed agree.
+4. An entity's split depends only on its id and the seed, so reruns with the same seed agree. With
+   `--ignore-id-case`, it never depends on the case of A to Z in either file.
 5. A row that can safely be labeled is never withheld.
 6. The three output files always come from one run. An old training file beside a new test file
    could share entities.
@@ -30,9 +25,6 @@
   so ids that only look alike are different entities, and can be in different sets: `Ann` and `ann`,
   `7` and `007` or `7.0`, or `zoë` with its accent encoded in two ways. The one exception is
   that with `--ignore-id-case`, ids that differ only in the case of A to Z name the same entity.
-- With `--ignore-id-case`, a row's set still comes from its own spelling of the id. A run that would
-  write one entity to both sets exits with 1, and names the first such training row's line and the
-  line of that entity's first test row. Withheld rows don't count toward that.
 - Whitespace is Unicode's, along with U+200B to U+200D, U+2060 and the byte-order mark U+FEFF. An id
   or a label that has nothing else is blank.
 - The seed is required, and is a whole number from 0 to 2^64 - 1. It and eight zero bytes make the

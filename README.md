@@ -58,9 +58,9 @@ Both inputs are UTF-8 CSV with a header. If your columns have other names, give 
 Ids are compared exactly, apart from the whitespace around them. With `--ignore-id-case`, ids that
 differ only in the case of **the letters A to Z** name the same entity, and a row's outcomes are
 those under all its spellings. So `ZOë` matches `zoë`, but `ZOË` doesn't. Labels, `--final-label`
-and the columns' names keep their case. Each row keeps its own spelling in the output, and that
-spelling still chooses its set. So **spell each id one way in the features:** a run that would put
-`Ann` in one set and `ann` in the other is refused, and the message names their lines.
+and the columns' names keep their case. Each row keeps its own spelling in the output. An entity goes
+to the set that its id, with A to Z in lower case, gets without the flag. So **adding the flag can
+move ids that have capitals** to the other set.
 
 A time is a date, or an RFC 3339 timestamp with an offset. Add `--assume-utc` to accept ones with no
 offset, such as `2026-03-01 09:30:00`, as UTC.
@@ -133,10 +133,9 @@ differently in the two files gets the default label,** unless `--ignore-id-case`
 These rules hold of every successful run, for any two inputs and any options. src/rules.stet states
 them on the files' cells. A cutoff that's a date counts as the end of its day. With
 `--ignore-id-case`, an entity is all the ids that differ only in the case of A to Z.
-- No entity is in both `train.csv` and `test.csv`. With `--ignore-id-case`, that's checked on every
-  run, before anything is saved.
-- Which of the two a row goes to depends only on the seed and its id, as that row spells it. So even
-  with `--ignore-id-case`, an entity can change sets between runs if its spelling changes.
+- No entity is in both `train.csv` and `test.csv`.
+- Which of the two a row goes to depends only on the seed and its id. With `--ignore-id-case`, it's
+  the set of that id with A to Z in lower case.
 - Each row of those two has a feature row's cells, unchanged, and then a label.
 - Unless the row is defaulted, its label is that of its entity's first outcome strictly after the
   cutoff. That's so whatever moment of its day each dated outcome came at, and no outcome with
@@ -169,7 +168,6 @@ These are proved of each step of a run, and so is that each hands its result to 
   - its zone is unknown, or a window's option is missing or wrong
   - an input can't be read, or is refused
   - it mixes dates and timestamps without `--date-zone` or `--assume-utc`
-  - `--ignore-id-case` would put an entity in both sets
   - the save fails
 
 The proofs start at the parsed options and the text that was read, and stop at the lines that are

@@ -131,7 +131,7 @@ pub fn join(rows: [Row], held: Escrow, seed: u64, window: Window? = none) -> Dat
     match fate_of(row, held, window) {
       :labeled(label, is_default) => {
         if is_default { dataset.defaulted += 1 }
-        match split.side_of(row.entity, seed) {
+        match split.side_of(held.id_case.key(row.entity), seed) {
           :train => dataset.train.push(Example { row, label })
           :test => dataset.test.push(Example { row, label })
         }

@@ -12,7 +12,6 @@ import ./inputs { Layout, Row }
 import ./join { Dataset }
 import ./mixing { Mix, Place }
 import ./outputs
-import ./overlap { Overlap }
 import ./rules
 import ./times { Form, Notation }
 import ./whitespace
@@ -37,7 +36,7 @@ data Options {
   cutoff_column: Text = "cutoff",  // the column of cutoffs, in FEATURES
   time_column: Text = "time",      // the column of times, in OUTCOMES
   label_column: Text = "label",    // the column of labels, in OUTCOMES and the output
-  ignore_id_case: Bool,            // find a row's outcomes whatever the case of A to Z in their ids
+  ignore_id_case: Bool,            // match and split ids whatever the case of A to Z in them
   date_zone: Text?,                // the time zone of all dates, such as America/New_York
   assume_utc: Bool,                // use UTC wherever no offset or zone is given
   horizon: Text?,                  // how far each row's window reaches, such as 90d or 36h
@@ -158,13 +157,6 @@ fn Options.describe(self, place: Place) -> Text {
     :outcomes(line) => "{@outcomes.text()}: line {line}"
     :observed_until => "--observed-until"
   }
-}
-
-fn needs_one_spelling(features: cli.File, found: Overlap) -> Failure {
-  :bad_input(
-    "{features.text()}: line {found.train_line} would go to train.csv and line {found.test_line} "
-      + "to test.csv, but --ignore-id-case makes them one entity, so spell each id one way there"
-  )
 }
 
 // The folder appears whole or not at all, and never replaces anything. Saving the files one by one
@@ -311,10 +303,6 @@ fn run(options: Options) {
   }
 
   dataset = join.join(features.rows, held, options.seed, prediction_window)
-  if options.ignore_id_case and overlap.find(dataset, layout.id_case) is some(found) {
-    fail needs_one_spelling(options.features, found)
-  }
-
   proof rules.follow_from_the_join(features, held, layout, options.seed, prediction_window, dataset)
   save(options.out, features.header + [layout.label], dataset)
   print_counts(
