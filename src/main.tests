@@ -624,6 +624,36 @@ test "with --ignore-id-case, all spellings go to one set, and each row keeps its
   })
 }
 
+test "with a window, the outcomes that match no usable row are counted" with scenarios {
+  with_tool(() => {
+    write_inputs(
+      ["7,2026-01-31", "cy,2026-06-15", "dee,soon", "flo,2026-01-31,extra"],
+      [
+        "7.0,2026-02-10,1", "7.0,2026-02-10,1", "", "cy,2026-08-01,", "dee,2026-02-10,1",
+        "flo,2026-02-10,1", "7,2025-01-01,1",
+      ],
+    )
+    expect run_command(window_command("30d", "2026-06-30")) == CommandResult {
+      stdout: "read: 4\ntrain: 0\ntest: 1\nwithheld: 3\n"
+        + "  bad_cutoff: 1\n  window_open: 1\n  wrong_cell_count: 1\n"
+        + "defaulted: 1\noutcomes: 6\n  unmatched: 4\n",
+    }
+  })
+}
+
+test "with --ignore-id-case, an outcome matches a row whatever its case of A to Z" with scenarios {
+  with_tool(() => {
+    write_inputs(
+      ["Ann,2026-01-31", "Eve,2026-01-31", "zoë,2026-01-31"],
+      ["ANN,2026-02-10,1", "eve,2026-05-10,1", "ZOË,2026-02-10,1"],
+    )
+    expect run_command("{window_command("30d", "2026-06-30")} --ignore-id-case") == CommandResult {
+      stdout: "read: 3\ntrain: 1\ntest: 2\nwithheld: 0\n"
+        + "defaulted: 2\noutcomes: 3\n  unmatched: 1\n",
+    }
+  })
+}
+
 fn expect_wrong_command(arguments: Str, message: Str) {
   with_tool(() => {
     write_file("features", each(features, ""))  // The command line is checked first.
