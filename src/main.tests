@@ -886,6 +886,7 @@ fn expect_model_files(
 ) {
   var input = "n,cutoff,entity\n", withheld = "line,entity,cutoff,reason\n"
   var train = "n,cutoff,entity,label\n", tested = "n,cutoff,entity,label\n"
+  var people = List<Entity>()
   for n, row in rows {
     line = n + 2
     match row {
@@ -905,6 +906,7 @@ fn expect_model_files(
         record = "{n},{cutoff.cell},{entity.cell}"
         input.add("{record}\n")
         person = entity.person(ignores_case)
+        people.push(person)
         edit set = if person.in_test { tested } else { train }
         own = all.filter(one => one.entity.person(ignores_case) == person)
         match model_answer(cutoff, own, within) {
@@ -926,6 +928,10 @@ fn expect_model_files(
     expect read_file("out/train.csv") == train
     expect read_file("out/test.csv") == tested
     expect read_file("out/withheld.csv") == withheld
+
+    unmatched = all.count(one => not people.has(one.entity.person(ignores_case)))
+    expect ran.stdout.cut_text("\noutcomes: ").1
+      == if within is none { none } else { some("{all.size}\n  unmatched: {unmatched}\n") }
   })
 }
 

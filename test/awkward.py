@@ -138,8 +138,9 @@ def check(seed, date_zone, window=None, ignore_case=False):
         ids += [entity.upper() for entity in ids if "é" in entity]
     features, outcomes = io.StringIO(newline=""), io.StringIO(newline="")
     known = collections.defaultdict(list)
+    strangers = [f"{entity}.0" for entity in ids[:30]]  # These have no feature rows.
     add_row(outcomes, ["label", "time", "note", "entity"])
-    for entity in rng.choices([entity for entity in ids if trim(entity)], k=600):
+    for entity in rng.choices([entity for entity in ids if trim(entity)] + strangers, k=600):
         (text, first, last), label = draw_time(dates, date_zone), draw_text()
         add_row(outcomes, [label, text, draw_text(), respell(entity) if ignore_case else entity])
         known[key(entity)].append((first, last, label))
@@ -148,7 +149,7 @@ def check(seed, date_zone, window=None, ignore_case=False):
     expected = {"train": [header + ["label"]], "test": [header + ["label"]],
                 "withheld": [["line", "entity", "cutoff", "reason"]]}
     add_row(features, header)
-    defaulted = 0
+    defaulted, matched = 0, set()
     for entity in rng.choices(ids, k=2000):
         if ignore_case:
             entity = respell(entity)
@@ -157,6 +158,8 @@ def check(seed, date_zone, window=None, ignore_case=False):
         cells = [draw_text(), entity, text] + ["extra"] * (rng.random() < 0.05)
         line = add_row(features, cells)
         reason, label = reason_or_label(cells, cutoff, known[key(entity)], window, date_zone)
+        if reason not in ("wrong_cell_count", "blank_entity", "bad_cutoff"):
+            matched.add(key(entity))
         if reason == "defaulted":
             reason, label, defaulted = None, window.default_label, defaulted + 1
         if reason:
@@ -188,11 +191,13 @@ def check(seed, date_zone, window=None, ignore_case=False):
 
     reasons = collections.Counter(row[3] for row in expected["withheld"][1:])
     assert len(reasons) == (8 if window else 7), f"the input gives only {sorted(reasons)}"
+    unmatched = sum(len(own) for entity, own in known.items() if entity not in matched)
+    window_counts = [f"defaulted: {defaulted}", "outcomes: 600", f"  unmatched: {unmatched}"]
     assert printed.splitlines() == (
         ["read: 2000"]
         + [f"{name}: {len(rows) - 1}" for name, rows in expected.items()]
         + [f"  {reason}: {count}" for reason, count in sorted(reasons.items())]
-        + ([f"defaulted: {defaulted}"] if window else [])
+        + (window_counts if window else [])
     ), printed
 
 
