@@ -68,8 +68,8 @@
   which is named only if neither file has a time of its kind. The horizon's unit doesn't count.
 - Any dataset that fits in memory and on the disk is saved.
 - Rows that are withheld take about as long whatever the length of their outcomes' labels.
-- A window doesn't make a run much slower, however many outcomes an entity has. Nor does
-  `--ignore-id-case`, however many spellings it has.
+- A window and its counts don't make a run much slower, however many entities there are or outcomes
+  one has. Nor does `--ignore-id-case`, however many spellings an entity has.
 - `--out` can't be a link, or end in `.`. An empty folder there is replaced by a new one, which has
   its permissions less the umask, but not its group or its access list.
 - A run that's killed while it saves leaves `.partial-tree-of-NAME` beside `--out`, with part of the

@@ -108,6 +108,8 @@ withheld: 2
   already_ended: 1
   window_open: 1
 defaulted: 2
+outcomes: 2
+  unmatched: 0
 entity,cutoff,spend,label
 cy,2026-01-31,15,0
 cy,2026-02-28,10,1
@@ -120,14 +122,17 @@ The first three of these options go together, and the fourth is optional.
 - `--observed-until` says that the outcomes are complete up to and including that time. It's read
   as a cutoff is, and counts toward a mix of dates and timestamps.
 - `--default-label` is written, exactly as given, if no outcome of the row's entity could be in its
-  window, unless the row is withheld as `already_ended` or for a reason above that. The last count,
-  `defaulted`, is of those rows. Any other label is that of the window's first outcome.
+  window, unless the row is withheld as `already_ended` or for a reason above that. The count
+  `defaulted` is of those rows. Any other label is that of the window's first outcome.
 - `--final-label` is the label that ends an entity's story, compared exactly. It keeps customers who
   have already left from being labeled as staying.
 
 A missing outcome looks just like nothing happening. So **the outcomes must reach back to the
 earliest cutoff,** and for `--final-label`, to the endings before it. And **an id that's spelled
-differently in the two files gets the default label,** unless `--ignore-id-case` matches them.
+differently in the two files gets the default label,** unless `--ignore-id-case` matches them. The
+last two counts show that: `outcomes` is how many were read, and `unmatched` is how many of those
+belong to an entity with no feature row. Rows withheld as `wrong_cell_count`, `blank_entity` or
+`bad_cutoff` match nothing. An outcome's time and label don't matter, and repeats each count.
 
 ## What's proved
 These rules hold of every successful run, for any two inputs and any options. src/rules.stet states
@@ -157,8 +162,8 @@ These are proved of each step of a run, and so is that each hands its result to 
 - **Joining.** Each row goes to exactly one file, and each file keeps the rows' order. A row is
   withheld just when a reason in the table above is true of it, and it gets the first such reason.
   `conflicting_labels` and `blank_label` don't apply if the row's window is surely empty of
-  outcomes. Whether a row is `window_open` never depends on the outcomes. The defaulted rows are
-  counted right.
+  outcomes. Whether a row is `window_open` never depends on the outcomes. The defaulted rows and
+  the unmatched outcomes are counted right.
 - **Writing.** Each file gets all of its own rows and no others, whatever commas, quotes or line
   breaks they hold. `withheld.csv` gets only each row's line number, entity, cutoff and reason, and
   never its label. A run writes only the `--out` folder, never asks to replace one that has files in

@@ -100,6 +100,11 @@ pub type Row {
   // A row's only cell gets extra quotes if it's empty or `\.`, but a time is longer than those.
   claim @cutoff is none or any cell in @cells { cell.size > 2 }
 
+// False if the row is withheld for a fault of its own, and so is never compared with an outcome.
+pub fn Row.is_usable(self) -> Bool {
+  @fits_header and not @entity.is_empty() and @cutoff is not none
+}
+
 // A bad row is kept, so that it can be reported. Only broken CSV refuses the file, since then
 // there's no telling where its rows end.
 pub fn read_features(text: Str, layout: Layout) -> Features {

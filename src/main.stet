@@ -304,11 +304,9 @@ fn run(options: Options) {
 
   dataset = join.join(features.rows, held, options.seed, prediction_window)
   proof rules.follow_from_the_join(features, held, layout, options.seed, prediction_window, dataset)
+  counts = outputs.summary(features.rows, held, dataset, prediction_window is not none)
   save(options.out, features.header + [layout.label], dataset)
-  print_counts(
-    options.out,
-    outputs.summary(features.rows.size, dataset, prediction_window is not none),
-  )
+  print_counts(options.out, counts)
 }
 
 // The folder is saved by now, so losing the counts is only worth a warning.

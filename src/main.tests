@@ -347,7 +347,8 @@ test "with a window, a row where nothing happened gets the default label" with s
       ["cy,2026-03-03,1", "zoë,2026-04-12,1"],
     )
     expect run_command(window_command("30d", "2026-04-30")) == CommandResult {
-      stdout: "read: 6\ntrain: 3\ntest: 1\nwithheld: 2\n  window_open: 2\ndefaulted: 3\n",
+      stdout: "read: 6\ntrain: 3\ntest: 1\nwithheld: 2\n  window_open: 2\ndefaulted: 3\n"
+        + "outcomes: 2\n  unmatched: 0\n",
     }
 
     expect read_file("out/train.csv")
@@ -373,6 +374,7 @@ test "a window's days follow the clocks from a date, and are 24 hours from a tim
     )
     expect run_command("{window_command("1d", "2026-11-01")} --date-zone America/New_York").stdout
       == "read: 5\ntrain: 3\ntest: 1\nwithheld: 1\n  window_open: 1\ndefaulted: 2\n"
+        + "outcomes: 3\n  unmatched: 0\n"
     expect read_file("out/train.csv")
       == "entity,cutoff,label\ncy,2026-10-31,1\ncy,2026-10-31,1\nzoë,2026-03-07,0\n"
   })
@@ -394,6 +396,7 @@ test "a window leaves out its cutoff and includes its end, to the nanosecond" wi
     expect run_command(window_command("36h", "2026-03-02T23:00:00+01:00")).stdout
       == "read: 6\ntrain: 2\ntest: 1\nwithheld: 3\n"
         + "  blank_label: 1\n  conflicting_labels: 1\n  window_open: 1\ndefaulted: 2\n"
+        + "outcomes: 6\n  unmatched: 0\n"
     expect read_file("out/train.csv")
       == "entity,cutoff,label\ncy,2026-03-01T10:00:00Z,1\nzoë,2026-02-28T00:00:00Z,0\n"
   })
@@ -405,7 +408,7 @@ test "a row's own faults come before its window, which may run past the calendar
     expect run_command(window_command("99999d", "9999-12-31")).stdout
       == "read: 4\ntrain: 0\ntest: 0\nwithheld: 4\n"
         + "  bad_cutoff: 1\n  blank_entity: 1\n  window_open: 1\n  wrong_cell_count: 1\n"
-        + "defaulted: 0\n"
+        + "defaulted: 0\noutcomes: 0\n  unmatched: 0\n"
   })
 }
 
@@ -423,6 +426,7 @@ test "a row is withheld once its entity has had exactly the final label" with sc
     ).stdout
       == "read: 5\ntrain: 2\ntest: 1\nwithheld: 2\n"
         + "  already_ended: 1\n  window_open: 1\ndefaulted: 2\n"
+        + "outcomes: 4\n  unmatched: 0\n"
     expect read_file("out/train.csv")
       == "entity,cutoff,label\ncy,2026-01-31,stayed\ncy,2026-02-01,churned\n"
     expect read_file("out/withheld.csv")
@@ -458,6 +462,7 @@ test "a date on a window's edge can end a story or conflict, but gives no label"
     ).stdout
       == "read: 8\ntrain: 2\ntest: 1\nwithheld: 5\n"
         + "  already_ended: 1\n  conflicting_labels: 1\n  outcome_on_edge: 3\ndefaulted: 1\n"
+        + "outcomes: 9\n  unmatched: 0\n"
     expect read_file("out/train.csv")
       == "entity,cutoff,label\nzoë,2026-03-01 10:00:00,1\ncy,2026-03-01,1\n"
   })
@@ -503,6 +508,7 @@ test "--observed-until is read with the run's options, and hours don't make a mi
     write_inputs(["cy,2026-03-01", "cy,2026-03-02"], [])
     expect run_command("{window_command("24h", until)} {options}").stdout
       == "read: 2\ntrain: 1\ntest: 0\nwithheld: 1\n  window_open: 1\ndefaulted: 1\n"
+        + "outcomes: 0\n  unmatched: 0\n"
   })
 }
 
@@ -510,20 +516,25 @@ test "a date that the zone skipped counts toward the horizon" with scenarios {
   with_tool(() => {
     write_inputs(["cy,2011-12-29", "ann,2011-12-29"], ["cy,2011-12-31,1", "ann,2012-01-01,1"])
     expect run_command("{window_command("2d", "2012-01-31")} --date-zone Pacific/Apia")
-      == CommandResult { stdout: "read: 2\ntrain: 1\ntest: 1\nwithheld: 0\ndefaulted: 1\n" }
+      == CommandResult {
+        stdout: "read: 2\ntrain: 1\ntest: 1\nwithheld: 0\n"
+          + "defaulted: 1\noutcomes: 2\n  unmatched: 0\n",
+      }
+
     expect read_file("out/train.csv") == "entity,cutoff,label\ncy,2011-12-29,1\n"
   })
 }
 
 test "an outcome whose id has other capitals is only found with --ignore-id-case" with scenarios {
-  (flag, label, defaulted) = each(("--ignore-id-case", 1, 1), ("", 0, 3))
+  (flag, label, defaulted, unmatched) = each(("--ignore-id-case", 1, 1, 0), ("", 0, 3, 2))
   with_tool(() => {
     write_inputs(
       ["cy,2026-01-31", "ann,2026-01-31", "Dee,2026-01-31"],
       ["CY,2026-02-10,1", "Ann,2026-02-20,1"],
     )
     expect run_command("{window_command("30d", "2026-04-30")} {flag}") == CommandResult {
-      stdout: "read: 3\ntrain: 2\ntest: 1\nwithheld: 0\ndefaulted: {defaulted}\n",
+      stdout: "read: 3\ntrain: 2\ntest: 1\nwithheld: 0\ndefaulted: {defaulted}\n"
+        + "outcomes: 2\n  unmatched: {unmatched}\n",
     }
 
     expect read_file("out/train.csv")
@@ -577,7 +588,8 @@ test "a window's reasons see every spelling, but the final label keeps its case"
     expect run_command("{window_command("30d", "2026-04-30", "stayed")} {options}")
       == CommandResult {
         stdout: "read: 4\ntrain: 0\ntest: 1\nwithheld: 3\n"
-          + "  already_ended: 1\n  outcome_on_edge: 1\n  window_open: 1\ndefaulted: 1\n",
+          + "  already_ended: 1\n  outcome_on_edge: 1\n  window_open: 1\ndefaulted: 1\n"
+          + "outcomes: 5\n  unmatched: 0\n",
       }
   })
 }

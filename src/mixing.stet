@@ -24,8 +24,7 @@ fn first_place(form: Form, rows: [Row], outcomes: [Outcome], until: Form?) -> Pl
   claim if result is some(place) { is_at(place, form, rows, outcomes, until) }
 
   for row in rows {
-    is_usable = row.fits_header and not row.entity.is_empty() and row.cutoff is not none
-    if is_usable and times.form_of(row.cutoff_text) == form { return :features(row.line) }
+    if row.is_usable() and times.form_of(row.cutoff_text) == form { return :features(row.line) }
   }
 
   // The outcomes aren't in the file's order.

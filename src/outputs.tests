@@ -1,4 +1,4 @@
-import ./escrow { Escrow, Outcome }
+import ./escrow { Outcome }
 import ./inputs { Layout }
 import ./join
 import ./times
