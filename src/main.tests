@@ -434,15 +434,45 @@ test "a row is withheld once its entity has had exactly the final label" with sc
   })
 }
 
-test "the final label's whitespace counts" with scenarios {
+test "whitespace doesn't hide the final label, in an outcome or in the option" with scenarios {
+  with_tool(() => {
+    write_inputs(["cy,2026-01-31", "ann,2026-01-31", "dee,2026-01-31"], [])
+    write_file(
+      "outcomes",
+      "entity, time, label\ncy, 2026-01-10, 1\nann,2026-01-31,1\ndee, 2026-02-10, 1\n",
+    )
+    ending = "--final-label '{each("1", "1 ", " 1")}'"
+    expect run_command("{window_command("30d", "2026-06-30")} {ending}") == CommandResult {
+      stdout: "read: 3\ntrain: 1\ntest: 0\nwithheld: 2\n  already_ended: 2\n"
+        + "defaulted: 0\noutcomes: 3\n  unmatched: 0\n",
+    }
+
+    expect read_file("out/train.csv") == "entity,cutoff,label\ndee,2026-01-31,1\n"
+  })
+}
+
+test "a label is compared and written without the whitespace around it" with scenarios {
   with_tool(() => {
     write_inputs(
-      ["cy,2026-03-01", "ann,2026-03-01"],
-      ["cy,2026-01-01,gone", "ann,2026-01-01, gone"],
+      ["cy,2026-01-31", "ann,2026-01-31", "dee,2026-01-31", "flo,2026-01-31", "bo,2026-01-31"],
+      [
+        "cy, 2026-02-10, 1",
+        "cy,2026-02-10,1",
+        "ann,2026-02-10,yes\u{a0}",
+        "ann,2026-02-10,\u{200b}yes",
+        "dee,2026-02-10,not now",
+        "dee,2026-02-10,not  now",
+        "flo,2026-02-10, not  now ",
+        "bo,2026-02-10, ",
+      ],
     )
-    expect run_command("{window_command("1d", "2026-03-02")} --final-label ' gone'").exit_code == 0
-    expect read_file("out/withheld.csv")
-      == "line,entity,cutoff,reason\n3,ann,2026-03-01,already_ended\n"
+    expect run_command(command) == CommandResult {
+      stdout: "read: 5\ntrain: 2\ntest: 1\nwithheld: 2\n  blank_label: 1\n  conflicting_labels: 1\n",
+    }
+
+    expect read_file("out/train.csv")
+      == "entity,cutoff,label\ncy,2026-01-31,1\nflo,2026-01-31,not  now\n"
+    expect read_file("out/test.csv") == "entity,cutoff,label\nann,2026-01-31,yes\n"
   })
 }
 
