@@ -291,7 +291,7 @@ pub spec fn is_outcome_of(
     and outcome.entity != ""
     and times.span_of(trimmed(cell_called(layout.time, header, cells)), layout.notation)
       == outcome.time
-    and outcome.has_label(cell_called(layout.label, header, cells))
+    and outcome.has_label(trimmed(cell_called(layout.label, header, cells)))
 }
 
 pub spec fn are_outcomes_of(outcomes: [Outcome], table: [List<List<u8>>], layout: Layout) -> Bool {

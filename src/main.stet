@@ -325,7 +325,7 @@ spec fn Options.is_layout(self, layout: Layout) -> Bool {
     and layout.notation.assume_utc == @assume_utc
     and (layout.final_label is none) == (@final_label is none)
     and (if @final_label is some(typed) and layout.final_label is some(label) {
-      is_typed_as(label, typed)
+      label == inputs.trimmed(system.raw_name_bytes(typed))
     })
     and (layout.notation.date_zone is none) == (@date_zone is none)
     and if @date_zone is some(name) { identical(layout.notation.date_zone, tzdata.load(name)) }

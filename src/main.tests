@@ -858,16 +858,22 @@ table Length | cell: Str | hours: Int {
   one_day    | "1d"      | 24
 }
 
-data ModelWindow { length: Length, observed_until: When, ends_at_yes: Bool }
+data ModelWindow {
+  length: Length,
+  observed_until: When,
+  ends_at_yes: Bool,
+  padding: (Padding, Padding),
+}
 
-table Label | cell: Str {
-  yes       | "yes"
-  quoted    | "\"no, \"\"never\"\"\""
-  blank     | ""
+// `text` is the label as it's written inside a cell's quotes.
+table Label | text: Str           | cell: Str {
+  yes       | "yes"               | "yes"
+  quoted    | "no, \"\"never\"\"" | "\"no, \"\"never\"\"\""
+  blank     | ""                  | ""
 }
 
 type FeatureLine = valid(Entity, When) | extra_cell | no_entity | no_cutoff
-data OutcomeLine { entity: Entity, when: When, label: Label }
+data OutcomeLine { entity: Entity, when: When, label: Label, padding: (Padding, Padding) }
 type Answer = label(Label) | defaulted | reason(Text)
 
 fn model_answer(cutoff: When, own: [OutcomeLine], within: ModelWindow?) -> Answer {
@@ -895,7 +901,7 @@ fn window_answer(given: ModelWindow, cutoff: When, own: [OutcomeLine]) -> Answer
 }
 
 fn ModelWindow.command(self) -> Text {
-  ending = if @ends_at_yes { " --final-label yes" } else { "" }
+  ending = if @ends_at_yes { " --final-label '{padded("yes", @padding)}'" } else { "" }
   window_command(@length.cell, @observed_until.cell, "nothing") + ending
 }
 
@@ -960,7 +966,8 @@ fn expect_model_files(
     }
   }
 
-  outcome_lines = all.map(one => "{one.entity.cell},{one.when.cell},{one.label.cell}\n")
+  outcome_lines =
+    all.map(one => "{one.entity.cell},{one.when.cell},\"{padded(one.label.text, one.padding)}\"\n")
   with_tool(() => {
     write_file("features", input)
     write_file("outcomes", "entity,time,label\n" + outcome_lines.join(""))

@@ -48,7 +48,7 @@ spec fn written_set(header: [Text], examples: [Example]) -> Table {
   table_of(file_of(example_table(header, examples)))
 }
 
-// A row's id or time, in the column with this name.
+// A row's id, time or label, in the column with this name.
 spec fn Table.value(self, row: [List<u8>], column: Str) -> [u8] {
   trimmed(cell_called(column, @header, row))
 }
@@ -102,7 +102,7 @@ spec fn could_have_ended(entity: [u8], cutoff: Int, outcomes: Table, layout: Lay
   layout.final_label is some(label) and any outcome in outcomes.rows {
     outcomes.time_for(entity, outcome, layout) is some(time)
       and time.first <= cutoff
-      and cell_called(layout.label, outcomes.header, outcome) == label
+      and outcomes.value(outcome, layout.label) == label
   }
 }
 
@@ -150,7 +150,7 @@ spec fn is_safely_labeled(
   layout: Layout,
 ) -> Bool {
   row.size == set.header.size and any feature in features.rows, outcome in outcomes.rows {
-    row == feature + [cell_called(layout.label, outcomes.header, outcome)]
+    row == feature + [outcomes.value(outcome, layout.label)]
       and set.entity(row, layout) == outcomes.entity(outcome, layout)
       and times.is_surely_before(
         set.value(row, layout.cutoff),
@@ -175,7 +175,7 @@ spec fn is_only_possible_label(
 ) -> Bool {
   every outcome in outcomes.rows {
     outcomes.entity(outcome, layout) != entity
-      or cell_called(layout.label, outcomes.header, outcome) == label
+      or outcomes.value(outcome, layout.label) == label
       or is_never_next(outcomes.value(outcome, layout.time), entity, cutoff, outcomes, layout)
   }
 }
@@ -394,7 +394,7 @@ proof fn outcome_is_in_file(
   require inputs.are_outcomes_of(held.outcomes, table, layout), has_later_outcome(example, held)
   require example.row.cutoff == times.span_of(example.row.cutoff_text, layout.notation)?.last
   claim any i in 1..table.size {
-    cell_called(layout.label, table[0], table[i]) == example.label
+    trimmed(cell_called(layout.label, table[0], table[i])) == example.label
       and layout.id_case.key_of(trimmed(cell_called(layout.entity, table[0], table[i])))
         == entity_of(example.row, held)
       and times.is_surely_before(
@@ -423,7 +423,7 @@ proof fn file_has_no_rival(example: Example, held: Escrow, outcomes: [u8], layou
   spec cutoff_text = example.row.cutoff_text
   prove every cells in given.rows {
     given.entity(cells, layout) != entity
-      or cell_called(layout.label, given.header, cells) == example.label
+      or given.value(cells, layout.label) == example.label
       or is_never_next(given.value(cells, layout.time), entity, cutoff_text, given, layout)
   } by {
     if held.outcomes.first_where(

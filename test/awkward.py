@@ -99,7 +99,7 @@ def window_verdict(text, cutoff, own, window, date_zone):
         end = cutoff + window.count * {"d": 86_400, "h": 3600}[window.unit] * SECOND
     if end > end_of_day(window.observed_until, 0, date_zone):
         return "window_open"
-    if any(label == window.final_label and not cutoff < first for first, _, label in own):
+    if any(label == trim(window.final_label) and not cutoff < first for first, _, label in own):
         return "already_ended"
     if not any(max(first, cutoff + 1) <= min(last, end) for first, last, _ in own):
         return "defaulted"
@@ -125,7 +125,7 @@ def reason_or_label(cells, cutoff, own, window, date_zone):
     if len(labels) > 1:
         return "conflicting_labels", None
     label = labels.pop()
-    return (None, label) if trim(label) else ("blank_label", None)
+    return (None, label) if label else ("blank_label", None)
 
 
 def check(seed, date_zone, window=None, ignore_case=False):
@@ -143,7 +143,7 @@ def check(seed, date_zone, window=None, ignore_case=False):
     for entity in rng.choices([entity for entity in ids if trim(entity)] + strangers, k=600):
         (text, first, last), label = draw_time(dates, date_zone), draw_text()
         add_row(outcomes, [label, text, draw_text(), respell(entity) if ignore_case else entity])
-        known[key(entity)].append((first, last, label))
+        known[key(entity)].append((first, last, trim(label)))
 
     header = ['a "note",\nhere', " entity", "cutoff"]
     expected = {"train": [header + ["label"]], "test": [header + ["label"]],
