@@ -19,6 +19,8 @@
 10. With `--ignore-id-case`, changing the case of A to Z in the outcomes' ids never changes the
     counts or the files.
 11. No id is rewritten in the output.
+12. A row is never labeled if its entity could have had the final label by its cutoff, whatever
+    whitespace surrounds that label.
 
 ## Other rules
 - Whitespace around an id, a time or a column's name is ignored. Otherwise ids are compared exactly,
@@ -46,9 +48,9 @@
   line that it starts on, counting from 1.
 - Output lines end in LF, and cells are quoted only where they have to be.
 - Of an outcome, only the column that's named as the label is written. The report has no labels.
-- Outcomes that could be a row's next, or tie for next, agree if their labels are exactly the same.
-  One that's dated on the day of a timed cutoff can conflict, but can't give a label by itself. On
-  the day of a dated cutoff, it's past.
+- Outcomes that could be a row's next, or tie for next, agree if their labels are the same once
+  they're trimmed, so all blank labels agree. One that's dated on the day of a timed cutoff can
+  conflict, but can't give a label by itself. On the day of a dated cutoff, it's past.
 - One outcome with the wrong number of cells, a blank entity or a bad time refuses the whole run,
   since skipping it could give rows a later outcome's label.
 - Broken quoting in either file refuses the run, and so does a needed column that's missing or

@@ -62,6 +62,9 @@ and the columns' names keep their case. Each row keeps its own spelling in the o
 to the set that its id, with A to Z in lower case, gets without the flag. So **adding the flag can
 move ids that have capitals** to the other set.
 
+An outcome's label loses the whitespace around it, both for comparing and for writing. Its case and
+any whitespace inside it still count.
+
 A time is a date, or an RFC 3339 timestamp with an offset. Add `--assume-utc` to accept ones with no
 offset, such as `2026-03-01 09:30:00`, as UTC.
 
@@ -124,8 +127,8 @@ The first three of these options go together, and the fourth is optional.
 - `--default-label` is written, exactly as given, if no outcome of the row's entity could be in its
   window, unless the row is withheld as `already_ended` or for a reason above that. The count
   `defaulted` is of those rows. Any other label is that of the window's first outcome.
-- `--final-label` is the label that ends an entity's story, compared exactly. It keeps customers who
-  have already left from being labeled as staying.
+- `--final-label` is the label that ends an entity's story. It loses the whitespace around it, as an
+  outcome's label does. It keeps customers who have already left from being labeled as staying.
 
 A missing outcome looks just like nothing happening. So **the outcomes must reach back to the
 earliest cutoff,** and for `--final-label`, to the endings before it. And **an id that's spelled
@@ -153,8 +156,8 @@ them on the files' cells. A cutoff that's a date counts as the end of its day. W
 These are proved of each step of a run, and so is that each hands its result to the next:
 - **Reading.** An input's text is refused just when it has broken CSV, a header that won't do or a
   bad outcome. Otherwise no row is lost, and each value comes from its own row and named column.
-  An id, a time or a column's name loses the whitespace around it, and nothing else. A label keeps
-  its whitespace.
+  An id, a time, a column's name, an outcome's label or a final label loses the whitespace around
+  it, and nothing else.
 - **Times.** A date runs from its first moment in the run's zone until the next date's, and one that
   the zone skipped is a bad time. A timestamp is the instant that it names, to the nanosecond,
   whatever the zone. Dates are only joined with timestamps if the run has `--date-zone` or

@@ -78,7 +78,8 @@ pub fn read_outcomes(text: Str, layout: Layout) -> Escrow {
     if entity.is_empty() { fail Problem.blank_entity(line) }
     time = times.read_time(trimmed_cell(cells, time_column), layout.notation)
       else fail Problem.bad_time(line)
-    outcomes.push(Outcome(line, layout.id_case.key(entity), time, cells[label_column]))
+    label = trimmed_cell(cells, label_column)
+    outcomes.push(Outcome(line, layout.id_case.key(entity), time, label))
   }
 
   Escrow(outcomes, layout.final_label, layout.id_case)

@@ -2,10 +2,10 @@ fn instant(timestamp: Str) -> Instant {
   times.read_cutoff(timestamp, Notation {}) else panic("a valid timestamp")
 }
 
-test "outcomes are found by their columns' names, with spaces around ids and times ignored" {
+test "outcomes are found by their columns' names, with spaces around their cells ignored" {
   text = "\u{feff}label,note, time ,entity\r\n\r\n\" a,b\",x, 2026-03-01 , ann\u{a0}\r\n"
   held = read_outcomes(text, Layout {})
-  expect held.release("ann", instant("2026-02-28T23:59:59Z")) == :released(" a,b")
+  expect held.release("ann", instant("2026-02-28T23:59:59Z")) == :released("a,b")
   expect held.release("ann", instant("2026-03-01T00:00:00Z")) == :refused(:outcome_not_after_cutoff)
 }
 

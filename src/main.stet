@@ -61,7 +61,7 @@ fn Options.layout(self) -> Layout {
     id_case: if @ignore_id_case { :ignored } else { :exact },
     notation: Notation { assume_utc: @assume_utc, date_zone: @zone() },
     final_label: if @final_label is some(label) {
-      read_label("--final-label", label)
+      whitespace.trim(read_label("--final-label", label))
     } else {
       none
     },

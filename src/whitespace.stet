@@ -1,4 +1,4 @@
-// Removes the whitespace around an id, a time or a column's name.
+// Removes the whitespace around an id, a time, a label or a column's name.
 //
 // Whitespace is what `Str.is_blank` says it is, so it includes byte-order marks and zero-width
 // spaces. Nobody can see those, and they'd make one entity into two.
