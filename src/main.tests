@@ -434,6 +434,38 @@ test "a row is withheld once its entity has had exactly the final label" with sc
   })
 }
 
+test "every --final-label ends a story, and two of them can still conflict" with scenarios {
+  labels = each(["churned", "closed", "closed"], ["closed", "churned", "left,Closed"])
+  endings = labels.map(label => "--final-label {label}").join(" ")
+  with_tool(() => {
+    write_inputs(
+      ["cy,2026-01-31", "ann,2026-01-31", "dee,2026-01-31", "flo,2026-01-31", "eve,2026-01-31"],
+      [
+        "cy,2026-01-10,churned", "ann,2026-01-20,closed", "dee,2026-01-20,Closed",
+        "flo,2026-02-10,churned", "flo,2026-02-10,closed", "eve,2026-02-10,closed",
+      ],
+    )
+    expect run_command("{window_command("30d", "2026-06-30")} {endings}") == CommandResult {
+      stdout: "read: 5\ntrain: 1\ntest: 1\nwithheld: 3\n"
+        + "  already_ended: 2\n  conflicting_labels: 1\n"
+        + "defaulted: 1\noutcomes: 6\n  unmatched: 0\n",
+    }
+
+    expect read_file("out/withheld.csv")
+      == "line,entity,cutoff,reason\n2,cy,2026-01-31,already_ended\n"
+        + "3,ann,2026-01-31,already_ended\n5,flo,2026-01-31,conflicting_labels\n"
+  })
+}
+
+test "any other repeated option keeps its last value" with scenarios {
+  with_tool(() => {
+    write_inputs(["cy,2026-03-01"], [])
+    again = "--horizon 1d --observed-until 2026-03-02 --default-label last"
+    expect run_command("{window_command("90d", "2026-01-01", "first")} {again}").exit_code == 0
+    expect read_file("out/train.csv") == "entity,cutoff,label\ncy,2026-03-01,last\n"
+  })
+}
+
 test "whitespace doesn't hide the final label, in an outcome or in the option" with scenarios {
   with_tool(() => {
     write_inputs(["cy,2026-01-31", "ann,2026-01-31", "dee,2026-01-31"], [])
@@ -738,6 +770,10 @@ test "a blank label in an option is named" with scenarios {
   (arguments, option) = each(
     (window_command("7d", "2026-03-31", blank), "--default-label"),
     ("{window_command("7d", "2026-03-31")} --final-label '{blank}'", "--final-label"),
+    (
+      "{window_command("7d", "2026-03-31")} --final-label '{blank}' --final-label a",
+      "--final-label",
+    ),
   )
   expect_wrong_command(arguments, "{option} can't be blank")
 }

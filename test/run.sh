@@ -45,6 +45,9 @@ expect_exit 0 "$PROGRAM" features.csv outcomes.csv --seed 1 --out exact $window 
 printf 'entity,cutoff,label\ncy,2026-01-31,%s\n' "$label" | diff - exact/train.csv
 expect_exit 2 "$PROGRAM" features.csv outcomes.csv --seed 1 --out third $window "$(printf '\377')"
 expect_text err "--default-label isn't UTF-8"
+expect_exit 2 "$PROGRAM" features.csv outcomes.csv --seed 1 --out third $window 0 \
+  --final-label "$(printf '\377')" --final-label gone
+expect_text err "--final-label isn't UTF-8"
 
 expect_exit 0 "$PROGRAM" --help
 expect_text out usage
