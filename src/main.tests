@@ -894,18 +894,14 @@ table Length | cell: Str | hours: Int {
   one_day    | "1d"      | 24
 }
 
-data ModelWindow {
-  length: Length,
-  observed_until: When,
-  ends_at_yes: Bool,
-  padding: (Padding, Padding),
-}
+data ModelWindow { length: Length, observed_until: When, endings: FewEndings }
+data Ending { label: Label, padding: (Padding, Padding) } where label is not :blank
+type FewEndings = List<Ending> where it.size <= 3
 
-// `text` is the label as it's written inside a cell's quotes.
-table Label | text: Str           | cell: Str {
-  yes       | "yes"               | "yes"
-  quoted    | "no, \"\"never\"\"" | "\"no, \"\"never\"\"\""
-  blank     | ""                  | ""
+table Label | text: Str     | cell: Str {
+  yes       | "yes"         | "yes"
+  quoted    | `no, "never"` | `"no, ""never"""`
+  blank     | ""            | ""
 }
 
 type FeatureLine = valid(Entity, When) | extra_cell | no_entity | no_cutoff
@@ -927,7 +923,8 @@ fn model_answer(cutoff: When, own: [OutcomeLine], within: ModelWindow?) -> Answe
 fn window_answer(given: ModelWindow, cutoff: When, own: [OutcomeLine]) -> Answer? {
   (start, end) = (cutoff.last + 1, cutoff.last + 2 * given.length.hours)
   if end > given.observed_until.last { return :reason("window_open") }
-  if given.ends_at_yes and own.any(one => one.label is :yes and one.when.first < start) {
+  final_labels = given.endings.map(ending => ending.label)
+  if own.any(one => final_labels.has(one.label) and one.when.first < start) {
     return :reason("already_ended")
   }
 
@@ -937,8 +934,13 @@ fn window_answer(given: ModelWindow, cutoff: When, own: [OutcomeLine]) -> Answer
 }
 
 fn ModelWindow.command(self) -> Text {
-  ending = if @ends_at_yes { " --final-label '{padded("yes", @padding)}'" } else { "" }
-  window_command(@length.cell, @observed_until.cell, "nothing") + ending
+  endings = @endings.map(ending => " --final-label '{padded(ending.label.text, ending.padding)}'")
+  window_command(@length.cell, @observed_until.cell, "nothing") + endings.join("")
+}
+
+fn OutcomeLine.text(self) -> Text {
+  label = padded(@label.text, @padding).replace(`"`, `""`)
+  "{@entity.cell},{@when.cell},\"{label}\"\n"
 }
 
 test "all three files match a simple model" (rows: List<FeatureLine>, all: List<OutcomeLine>)
@@ -1002,11 +1004,9 @@ fn expect_model_files(
     }
   }
 
-  outcome_lines =
-    all.map(one => "{one.entity.cell},{one.when.cell},\"{padded(one.label.text, one.padding)}\"\n")
   with_tool(() => {
     write_file("features", input)
-    write_file("outcomes", "entity,time,label\n" + outcome_lines.join(""))
+    write_file("outcomes", "entity,time,label\n" + all.map(one => one.text()).join(""))
     flag = if ignores_case { "--ignore-id-case" } else { "" }
     ran = run_command("{within?.command() else command} --date-zone UTC {flag}")
     expect ran.exit_code == 0

@@ -11,7 +11,8 @@ PIECES = ["a", "A", "7", "0", " ", ",", '"', "\n", "\r\n", "é", "e\u0301", "語
 DATES = ["0001-01-03", "1969-12-31", "1970-01-01", "2024-02-29", "2024-03-01", "9999-12-29",
          "2024-03-10", "2024-11-03"]  # The clocks change on these two in New York and Havana.
 NEARBY_DATES = ["2024-03-09", "2024-03-10", "2024-03-11", "2024-11-02", "2024-11-03", "2024-11-04"]
-Window = collections.namedtuple("Window", "count unit observed_until default_label final_label")
+FINAL_LABELS = ["a", " a\n", "A", "\ufeff7", ",", "語\u00a0"]
+Window = collections.namedtuple("Window", "count unit observed_until default_label final_labels")
 
 
 def siphash(seed, data):
@@ -99,7 +100,8 @@ def window_verdict(text, cutoff, own, window, date_zone):
         end = cutoff + window.count * {"d": 86_400, "h": 3600}[window.unit] * SECOND
     if end > end_of_day(window.observed_until, 0, date_zone):
         return "window_open"
-    if any(label == trim(window.final_label) and not cutoff < first for first, _, label in own):
+    final_labels = [trim(label) for label in window.final_labels]
+    if any(label in final_labels and not cutoff < first for first, _, label in own):
         return "already_ended"
     if not any(max(first, cutoff + 1) <= min(last, end) for first, last, _ in own):
         return "defaulted"
@@ -177,8 +179,8 @@ def check(seed, date_zone, window=None, ignore_case=False):
     command += ["--ignore-id-case"] if ignore_case else []
     if window:
         command += ["--horizon", f"{window.count}{window.unit}", "--observed-until",
-                    window.observed_until, "--default-label", window.default_label,
-                    "--final-label", window.final_label]
+                    window.observed_until, "--default-label", window.default_label]
+        command += [word for label in window.final_labels for word in ["--final-label", label]]
     printed = subprocess.run(command, check=True, timeout=60, capture_output=True, text=True).stdout
 
     for name, rows in expected.items():
@@ -209,6 +211,7 @@ for seed, (date_zone, count, unit) in enumerate([
     (None, 1, "d"), ("America/New_York", 1, "d"), ("America/New_York", 24, "h"),
     ("America/Havana", 1, "d"), ("America/Havana", 238, "d"), ("Asia/Tokyo", 36, "h"),
 ], start=5):
-    check(seed, date_zone, Window(count, unit, "2024-11-04", rng.choice(["0", ' "a",\n']), "a"))
+    default_label, final_labels = rng.choice(["0", ' "a",\n']), rng.choices(FINAL_LABELS, k=3)
+    check(seed, date_zone, Window(count, unit, "2024-11-04", default_label, final_labels))
 check(11, None, ignore_case=True)
-check(12, "America/New_York", Window(1, "d", "2024-11-04", "0", "a"), ignore_case=True)
+check(12, "America/New_York", Window(1, "d", "2024-11-04", "0", ["a"]), ignore_case=True)
