@@ -19,7 +19,7 @@
 10. With `--ignore-id-case`, changing the case of A to Z in the outcomes' ids never changes the
     counts or the files.
 11. No id is rewritten in the output.
-12. A row is never labeled if its entity could have had the final label by its cutoff, whatever
+12. A row is never labeled if its entity could have had any final label by its cutoff, whatever
     whitespace surrounds that label.
 
 ## Other rules
@@ -33,7 +33,7 @@
   SipHash-2-4 key, little-endian. An entity goes to test if its id's hash is a multiple of 5.
 - One entity in five goes to test, and no option changes that.
 - Without a window, a row gets the first outcome after its cutoff, however far ahead. An earlier
-  outcome doesn't disqualify it, unless it has the `--final-label`.
+  outcome doesn't disqualify it, unless it has a `--final-label`.
 - A window's options are checked before either file is read. A missing companion, a bad horizon or
   time, or a label that's blank or isn't UTF-8 exits with 2, and the message names the option.
 - A horizon is digits and then a lowercase `d` or `h`, with no sign or spaces. It may start with 0.
@@ -41,7 +41,7 @@
   ends with 2011-12-31, and `1d` is an empty window, which gets the default label.
 - A window of days that runs past 9999-12-31 is always open.
 - Outcomes after `--observed-until` are still read and checked.
-- The default label may be one that outcomes have too, or the final label. `defaulted` counts only
+- The default label may be one that outcomes have too, or a final label. `defaulted` counts only
   the rows that had no outcome in their window.
 - Rows keep their order and their cells. Repeated rows are all kept, and rows can share an outcome.
 - Empty lines aren't rows, but a line of spaces is a row with one cell. A row's line number is the

@@ -53,7 +53,8 @@ these files, or none:
 | `blank_label` | Its next outcome has a blank label. |
 
 Both inputs are UTF-8 CSV with a header. If your columns have other names, give them with
-`--entity-column`, `--cutoff-column`, `--time-column` and `--label-column`.
+`--entity-column`, `--cutoff-column`, `--time-column` and `--label-column`. If you repeat an option,
+it keeps its last value, except that every `--final-label` counts.
 
 Ids are compared exactly, apart from the whitespace around them. With `--ignore-id-case`, ids that
 differ only in the case of **the letters A to Z** name the same entity, and a row's outcomes are
@@ -127,8 +128,10 @@ The first three of these options go together, and the fourth is optional.
 - `--default-label` is written, exactly as given, if no outcome of the row's entity could be in its
   window, unless the row is withheld as `already_ended` or for a reason above that. The count
   `defaulted` is of those rows. Any other label is that of the window's first outcome.
-- `--final-label` is the label that ends an entity's story. It loses the whitespace around it, as an
-  outcome's label does. It keeps customers who have already left from being labeled as staying.
+- `--final-label` is a label that ends an entity's story. It keeps customers who have already left
+  from being labeled as staying. It loses the whitespace around it, as an outcome's label does. Give
+  it once for each ending, in any order, and repeats do no harm. Final labels that differ can still
+  conflict as a row's next outcome.
 
 A missing outcome looks just like nothing happening. So **the outcomes must reach back to the
 earliest cutoff,** and for `--final-label`, to the endings before it. And **an id that's spelled
@@ -149,7 +152,7 @@ them on the files' cells. A cutoff that's a date counts as the end of its day. W
   cutoff. That's so whatever moment of its day each dated outcome came at, and no outcome with
   another label could tie for first.
 - With a window, a row is only labeled if its whole window was observed, and no outcome of its
-  entity with the final label could have come by the cutoff. It gets the default label if none of
+  entity with any final label could have come by the cutoff. It gets the default label if none of
   the entity's outcomes could be in the window. Otherwise its label's outcome is surely in it.
 - The three files together have as many rows as the features.
 

@@ -27,7 +27,7 @@ fn Outcome.sort_key(self) -> (Str, Instant) { (@entity[..], @time.first) }
 // The other lists have an item for each outcome. With them, a row needs no scan of its entity's.
 pub type Escrow {
   pub readonly outcomes: List<Outcome>,
-  pub readonly final_label: Text?,
+  pub readonly final_labels: Set<Text>,
   pub readonly id_case: IdCase,  // how to get an entity's key from an id
   deadlines: List<Instant>,
   latest: List<Int>,
@@ -40,20 +40,20 @@ pub type Escrow {
   claim every i, deadline in @deadlines { is_deadline(deadline, @outcomes, i) }
   claim every i, position in @latest { is_latest(position, @outcomes, i) }
   claim every i, until in @disputed_until { is_dispute_end(until, @outcomes, i) }
-  claim every i, has_ended in @ended { has_ended == has_final(@final_label, @outcomes, i) }
+  claim every i, has_ended in @ended { has_ended == has_final(@final_labels, @outcomes, i) }
 
 pub fn Escrow.new(
   take outcomes: List<Outcome>,
-  take final_label: Text? = none,
+  take final_labels: Set<Text> = Set(),
   id_case: IdCase = :exact,
 ) -> Escrow {
-  claim is_permutation(result.outcomes, old outcomes) and result.final_label == old final_label
+  claim is_permutation(result.outcomes, old outcomes) and result.final_labels == old final_labels
   claim result.id_case == id_case
 
   outcomes.sort_by(outcome => outcome.sort_key())
   (deadlines, latest) = (deadlines_of(outcomes), latest_of(outcomes))
-  (disputed_until, ended) = (dispute_ends_of(outcomes, latest), endings_of(outcomes, final_label))
-  Escrow { outcomes, final_label, id_case, deadlines, latest, disputed_until, ended }
+  (disputed_until, ended) = (dispute_ends_of(outcomes, latest), endings_of(outcomes, final_labels))
+  Escrow { outcomes, final_labels, id_case, deadlines, latest, disputed_until, ended }
 }
 
 // For each outcome, the time by which it or a later one of its entity has surely come.
@@ -121,17 +121,17 @@ fn dispute_ends_of(outcomes: [Outcome], latest: [Int]) -> List<Instant?> {
   ends
 }
 
-// For each outcome, whether it or an earlier one of its entity has the final label.
-fn endings_of(outcomes: [Outcome], final_label: Text?) -> List<Bool> {
+// For each outcome, whether it or an earlier one of its entity has a final label.
+fn endings_of(outcomes: [Outcome], final_labels: Set<Text>) -> List<Bool> {
   proved require is_sorted(outcomes)
   claim result.size == outcomes.size
-  claim every i, has_ended in result { has_ended == has_final(final_label, outcomes, i) }
+  claim every i, has_ended in result { has_ended == has_final(final_labels, outcomes, i) }
 
   var ended = List.filled(outcomes.size, false)
-  label = final_label else return ended
+  if final_labels.is_empty() { return ended }
   for i, outcome in outcomes {
     had_ended = i > 0 and ended[i - 1] and outcomes[i - 1].entity == outcome.entity
-    ended[i] = had_ended or outcome.opened() == label
+    ended[i] = had_ended or final_labels.has(outcome.opened())
   }
 
   ended
@@ -188,12 +188,12 @@ pub fn Escrow.release(self, entity: Str, cutoff: Instant) -> Verdict {
   :released(@outcomes[next].opened())
 }
 
-// True if the entity has an outcome with the final label that isn't surely after the cutoff.
+// True if the entity has an outcome with a final label that isn't surely after the cutoff.
 pub fn Escrow.has_ended(self, entity: Str, cutoff: Instant) -> Bool {
   claim result == @could_have_ended(entity, cutoff)
   claim Outcome.opened never called
 
-  if @final_label is none { return false }
+  if @final_labels.is_empty() { return false }
   last = @position_after(entity, cutoff) - 1
   @belongs_to(last, entity) and @ended[last]
 }
@@ -278,9 +278,9 @@ spec fn is_latest(latest: Int, outcomes: [Outcome], to: Int) -> Bool {
     }
 }
 
-spec fn has_final(final_label: Text?, outcomes: [Outcome], to: Int) -> Bool {
-  0 <= to < outcomes.size and final_label is some(label) and any i in 0..=to {
-    outcomes[i].entity == outcomes[to].entity and outcomes[i].has_label(label)
+spec fn has_final(final_labels: Set<Text>, outcomes: [Outcome], to: Int) -> Bool {
+  0 <= to < outcomes.size and any i in 0..=to {
+    outcomes[i].entity == outcomes[to].entity and outcomes[i].has_label_in(final_labels)
   }
 }
 
@@ -291,6 +291,10 @@ spec fn disagree(a: Outcome, b: Outcome, entity: [u8]) -> Bool {
 // None of the terms below depends on the outcomes' order.
 
 pub spec fn Outcome.has_label(self, label: [u8]) -> Bool { @opened() == label }
+
+spec fn Outcome.has_label_in(self, labels: Set<Text>) -> Bool {
+  any label in labels { @has_label(label) }
+}
 
 // True if each outcome could have come at its moment, and the one at `position` is then the
 // entity's first after the cutoff, or ties for that.
@@ -334,8 +338,10 @@ pub spec fn Escrow.is_right_label(self, entity: [u8], cutoff: Instant, label: St
 }
 
 pub spec fn Escrow.could_have_ended(self, entity: [u8], cutoff: Int) -> Bool {
-  @final_label is some(label) and any outcome in @outcomes {
-    outcome.entity == entity and outcome.has_label(label) and outcome.time.first <= cutoff
+  any outcome in @outcomes {
+    outcome.entity == entity
+      and outcome.has_label_in(@final_labels)
+      and outcome.time.first <= cutoff
   }
 }
 

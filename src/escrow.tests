@@ -91,13 +91,13 @@ fn verdict_of_every_history(own: [Drawn], cutoff: Int) -> Verdict {
 }
 
 // The outcomes that aren't ann's belong to the neighbor.
-fn escrow_beside(neighbor: Str, drawn: [Drawn], final_label: Text? = none) -> Escrow {
+fn escrow_beside(neighbor: Str, drawn: [Drawn], final_labels: [Text] = []) -> Escrow {
   outcomes = drawn.map(one => {
     (first, last) = one.ticks()
     Outcome(0, if one.is_own { "ann" } else { neighbor }, Span { first, last }, one.label.text)
   })
 
-  Escrow(outcomes, final_label)
+  Escrow(outcomes, Set.of(final_labels))
 }
 
 test "a label is released just when every possible history gives it" (drawn: FewDrawn) {
@@ -130,11 +130,12 @@ test "a date on the cutoff's day could be in the window, though timestamps are s
   expect held.presence_in("ann", 9, 30) == :absent
 }
 
-test "an entity has ended if its final label has come in any possible history" (drawn: FewDrawn) {
-  held = escrow_beside(each("al", "bob"), drawn, "no")
+test "an entity has ended if a final label has come in any possible history" (drawn: FewDrawn) {
+  finals: List<Answer> = each([], [:no], [:no, :yes])
+  held = escrow_beside(each("al", "bob"), drawn, finals.map(label => label.text))
   all = histories(drawn.filter(one => one.is_own))
   for cutoff in -1..9 {
     expect held.has_ended("ann", cutoff)
-      == all.any(history => history.any(((tick, label)) => tick <= cutoff and label is :no))
+      == all.any(history => history.any(((tick, label)) => tick <= cutoff and finals.has(label)))
   }
 }

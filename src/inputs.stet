@@ -5,8 +5,8 @@ import ./ids { IdCase }
 import ./times { Instant, Notation }
 import ./whitespace
 
-// The names of the columns that the join uses, how their ids and times are written, and the label
-// that ends an entity's story.
+// The names of the columns that the join uses, how their ids and times are written, and the labels
+// that end an entity's story.
 pub data Layout {
   entity: Text = "entity",
   cutoff: Text = "cutoff",
@@ -14,7 +14,7 @@ pub data Layout {
   label: Text = "label",
   id_case: IdCase = :exact,
   notation: Notation = Notation {},
-  final_label: Text? = none,
+  final_labels: Set<Text> = Set(),
 }
 
 // Why a whole file is refused. No case holds a cell, so a message can't give away a label.
@@ -55,7 +55,7 @@ pub fn read_outcomes(text: Str, layout: Layout) -> Escrow {
   // Each outcome's entity, time and label are the cells of one row, and each row gives one.
   claim if succeeds { are_outcomes_of(result.outcomes, table_in(text), layout) }
   claim if succeeds {
-    result.final_label == layout.final_label and result.id_case == layout.id_case
+    result.final_labels == layout.final_labels and result.id_case == layout.id_case
   }
 
   var reader = csv.reader(text, ',')
@@ -82,7 +82,7 @@ pub fn read_outcomes(text: Str, layout: Layout) -> Escrow {
     outcomes.push(Outcome(line, layout.id_case.key(entity), time, label))
   }
 
-  Escrow(outcomes, layout.final_label, layout.id_case)
+  Escrow(outcomes, layout.final_labels, layout.id_case)
 }
 
 pub data Features { header: List<Text>, rows: List<Row> }

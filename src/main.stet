@@ -42,14 +42,14 @@ data Options {
   horizon: Text?,                  // how far each row's window reaches, such as 90d or 36h
   observed_until: Text?,           // the outcomes are complete up to and including this time
   default_label: Text?,            // the label for a row with no outcome in its window
-  final_label: Text?,              // with a window, the label that ends an entity's story
+  final_labels: List<Text>,        // with a window, each label that ends an entity's story
 }
 
 Options is cli.Cli {
   features as "FEATURES", outcomes as "OUTCOMES", seed as "--seed N", out as "--out FOLDER"
   date_zone as "--date-zone NAME", horizon as "--horizon LENGTH"
   observed_until as "--observed-until TIME", default_label as "--default-label TEXT"
-  final_label as "--final-label TEXT"
+  final_labels as "--final-label TEXT"
 }
 
 fn Options.layout(self) -> Layout {
@@ -60,11 +60,7 @@ fn Options.layout(self) -> Layout {
     label: whitespace.trim(@label_column),
     id_case: if @ignore_id_case { :ignored } else { :exact },
     notation: Notation { assume_utc: @assume_utc, date_zone: @zone() },
-    final_label: if @final_label is some(label) {
-      whitespace.trim(read_label("--final-label", label))
-    } else {
-      none
-    },
+    final_labels: read_final_labels(@final_labels),
   }
 }
 
@@ -99,7 +95,7 @@ fn Options.wants_window(self) -> Bool {
   @horizon is not none
     or @observed_until is not none
     or @default_label is not none
-    or @final_label is not none
+    or not @final_labels.is_empty()
 }
 
 fn Options.missing_for_window(self) -> List<Str> {
@@ -119,6 +115,20 @@ fn read_label(option: Str, argument: Str) -> Text {
     system.raw_name_bytes(argument).into_text() else fail Failure.bad_option("{option} isn't UTF-8")
   if label.is_blank() { fail Failure.bad_option("{option} can't be blank") }
   label
+}
+
+fn read_final_labels(arguments: [Text]) -> Set<Text> {
+  claim succeeds == every typed in arguments { is_valid_label(typed) }
+  claim if succeeds { are_final_labels(result, arguments) }
+
+  var labels = Set<Text>()
+  for i, typed in arguments {
+    invariant are_final_labels(labels, arguments[..i])
+
+    labels.add(whitespace.trim(read_label("--final-label", typed)))
+  }
+
+  labels
 }
 
 fn Options.observed_form(self) -> Form? { times.form_of(whitespace.trim(try @observed_until)) }
@@ -274,7 +284,7 @@ fn run(options: Options) {
   // file can't be read, is refused by its reader, or can't be saved.
   claim if fails {
     (options.date_zone is some(name) and tzdata.load(name) is none)
-      or (options.final_label is some(label) and not is_valid_label(label))
+      or (any typed in options.final_labels { not is_valid_label(typed) })
       or Options.window failed
       or read_input failed
       or inputs.read_features failed
@@ -323,10 +333,7 @@ spec fn Options.is_layout(self, layout: Layout) -> Bool {
     and layout.label == whitespace.trim(@label_column)
     and (layout.id_case is :ignored) == @ignore_id_case
     and layout.notation.assume_utc == @assume_utc
-    and (layout.final_label is none) == (@final_label is none)
-    and (if @final_label is some(typed) and layout.final_label is some(label) {
-      label == inputs.trimmed(system.raw_name_bytes(typed))
-    })
+    and are_final_labels(layout.final_labels, @final_labels)
     and (layout.notation.date_zone is none) == (@date_zone is none)
     and if @date_zone is some(name) { identical(layout.notation.date_zone, tzdata.load(name)) }
 }
@@ -343,6 +350,20 @@ spec fn is_valid_label(argument: Str) -> Bool {
 }
 
 spec fn is_typed_as(label: Str, argument: Str) -> Bool { label == system.raw_name_bytes(argument) }
+
+// True if each argument gives a label, without the whitespace around it, and there are no others.
+spec fn are_final_labels(labels: Set<Text>, arguments: [Text]) -> Bool {
+  (every typed in arguments {
+    any label in labels { is_trimmed_from(label, typed) }
+  })
+    and every label in labels {
+      any typed in arguments { is_trimmed_from(label, typed) }
+    }
+}
+
+spec fn is_trimmed_from(label: Str, argument: Str) -> Bool {
+  label == inputs.trimmed(system.raw_name_bytes(argument))
+}
 
 spec fn Options.is_window(self, found: Window?, notation: Notation) -> Bool {
   given = found else return not @wants_window()

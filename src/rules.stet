@@ -99,7 +99,7 @@ spec fn is_rightly_labeled(
 }
 
 spec fn could_have_ended(entity: [u8], cutoff: Int, outcomes: Table, layout: Layout) -> Bool {
-  layout.final_label is some(label) and any outcome in outcomes.rows {
+  any outcome in outcomes.rows, label in layout.final_labels {
     outcomes.time_for(entity, outcome, layout) is some(time)
       and time.first <= cutoff
       and outcomes.value(outcome, layout.label) == label
@@ -236,7 +236,7 @@ spec fn were_read(
 ) -> Bool {
   input.is_read_from(table_in(features), layout)
     and inputs.are_outcomes_of(held.outcomes, table_in(outcomes), layout)
-    and held.final_label == layout.final_label
+    and held.final_labels == layout.final_labels
     and held.id_case == layout.id_case
 }
 
@@ -367,7 +367,7 @@ proof fn file_agrees_on_window(
   layout: Layout,
 ) {
   require inputs.are_outcomes_of(held.outcomes, table_in(outcomes), layout)
-  require held.final_label == layout.final_label
+  require held.final_labels == layout.final_labels
 
   spec given = table_of(outcomes)
   claim held.could_have_ended(entity, cutoff) == could_have_ended(entity, cutoff, given, layout)
