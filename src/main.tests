@@ -1,6 +1,7 @@
 // These tests run the real main on a simulated machine.
 import server/scenarios {
-  CommandResult, check_all_or_nothing, check_concurrent, read_file, run_command, write_file,
+  CommandResult, check_all_or_nothing, check_concurrent, move_clock, read_file, run_command,
+  write_file,
 }
 import time
 
@@ -763,6 +764,37 @@ test "a bad --observed-until is named" with scenarios {
     "{window_command("7d", until)} --date-zone Pacific/Apia",
     "--observed-until has to be a time like 2026-03-01 or 2026-03-01T09:30:00Z, not \"{until}\"",
   )
+}
+
+fn set_clock(timestamp: Str) {
+  move_clock((time.parse(timestamp) else panic("a valid timestamp")) - Clock.now())
+}
+
+fn future_failure(until: Str) -> CommandResult {
+  failure(2, "--observed-until {until} ends in the future, so the outcomes can't be complete yet")
+}
+
+test "an --observed-until that ends in the future is refused before either file is read"
+    with scenarios {
+  until = each("2027-12-31", "2926-06-30", "9999-12-31", "2027-01-07", "2027-01-07T12:00:01Z")
+  with_tool(() => {
+    write_inputs(["cy,2027-01-05"], [each("", "cy,soon,1")])
+    set_clock("2027-01-07T12:00:00Z")
+    expect run_command(window_command("90d", until)) == future_failure(until)
+    expect read_file("out/train.csv") is none
+  })
+}
+
+test "yesterday can have been observed, and cutoffs and outcomes can be in the future"
+    with scenarios {
+  with_tool(() => {
+    write_inputs(["cy,2027-01-05", "cy,2926-01-01"], ["cy,2926-06-30,1"])
+    set_clock("2027-01-07T00:00:00Z")
+    expect run_command(window_command("1d", "2027-01-06")).exit_code == 0
+    expect read_file("out/train.csv") == "entity,cutoff,label\ncy,2027-01-05,0\n"
+    expect read_file("out/withheld.csv")
+      == "line,entity,cutoff,reason\n3,cy,2926-01-01,window_open\n"
+  })
 }
 
 test "a blank label in an option is named" with scenarios {
