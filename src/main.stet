@@ -252,6 +252,17 @@ fn run(options: Options) {
     }
   }
 
+  // No row is labeled from a window that hasn't ended yet.
+  claim before save(_, _, saved) {
+    any Options.window returned found {
+      if found is some(given) {
+        any Clock.now returned now {
+          every example in saved.train + saved.test { has_closed(given, example.row, now) }
+        }
+      }
+    }
+  }
+
   // What's saved is the join of the two files that were named, with the options that were given.
   claim before inputs.read_features(text, given) {
     options.is_layout(given) and is_text_of(options.features, text)
@@ -372,6 +383,12 @@ spec fn Options.is_window(self, found: Window?, notation: Notation) -> Bool {
     and (@observed_until is some(until)
       and times.span_of(whitespace.trim(until), notation)?.last == given.observed_until)
     and (@default_label is some(label) and is_typed_as(given.default_label, label))
+}
+
+spec fn has_closed(given: Window, row: Row, now: Moment) -> Bool {
+  row.cutoff is some(cutoff)
+    and given.end_for(row.cutoff_text, cutoff) is some(end)
+    and end <= now.micros() * 1000
 }
 
 spec fn Options.lacks_zone_for(self, rows: [Row], held: Escrow) -> Bool {

@@ -797,6 +797,30 @@ test "yesterday can have been observed, and cutoffs and outcomes can be in the f
   })
 }
 
+type Hour = Int where 0 <= it <= 23
+
+// With no hour, --observed-until is a date.
+test "wherever the user is, --observed-until is accepted just when it's over by their clock" (
+  city: City,
+  today: JulyDay,
+  hour: Hour,
+  until_day: JulyDay,
+  until_hour: Hour?,
+) with scenarios {
+  within_day = until_hour.map(at => "T{at.zero_pad(2)}:00:00{city.offset}") else ""
+  until = "2026-07-0{until_day}{within_day}"
+  with_tool(() => {
+    write_inputs(["cy,2026-06-01"], [])
+    set_clock("2026-07-0{today}T{hour.zero_pad(2)}:{each("00:00", "59:59")}{city.offset}")
+    ran = run_command("{window_command("1d", until)} --date-zone {city.zone}")
+    if (until_day, until_hour else 24) <= (today, hour) {
+      expect ran.exit_code == 0
+    } else {
+      expect ran == future_failure(until) and read_file("out/train.csv") is none
+    }
+  })
+}
+
 test "a blank label in an option is named" with scenarios {
   blank = each("", " ", "\u{a0}\u{200b}")
   (arguments, option) = each(
@@ -917,6 +941,7 @@ table When   | cell: Str                   | first: Int  | last: Int {
   midnight   | "2026-03-01T00:00:00Z"      | 0           | 0
   morning    | "2026-03-01T12:00:00+02:00" | 20          | 20
   noon       | "2026-03-01T07:00:00-05:00" | 24          | 24
+  april      | "2026-04-01"                | 1488        | 1535
   far_future | "9999-12-31"                | 139_794_384 | 139_794_431
 }
 
@@ -1041,6 +1066,11 @@ fn expect_model_files(
     write_file("outcomes", "entity,time,label\n" + all.map(one => one.text()).join(""))
     flag = if ignores_case { "--ignore-id-case" } else { "" }
     ran = run_command("{within?.command() else command} --date-zone UTC {flag}")
+    if within is some(given) and given.observed_until is :far_future {
+      expect ran == future_failure(When.far_future.cell) and read_file("out/train.csv") is none
+      return
+    }
+
     expect ran.exit_code == 0
     expect read_file("out/train.csv") == train
     expect read_file("out/test.csv") == tested
