@@ -21,6 +21,7 @@
 11. No id is rewritten in the output.
 12. A row is never labeled if its entity could have had any final label by its cutoff, whatever
     whitespace surrounds that label.
+13. No row is labeled from a window that hasn't ended yet.
 
 ## Other rules
 - Whitespace around an id, a time or a column's name is ignored. Otherwise ids are compared exactly,
@@ -35,7 +36,8 @@
 - Without a window, a row gets the first outcome after its cutoff, however far ahead. An earlier
   outcome doesn't disqualify it, unless it has a `--final-label`.
 - A window's options are checked before either file is read. A missing companion, a bad horizon or
-  time, or a label that's blank or isn't UTF-8 exits with 2, and the message names the option.
+  time, an `--observed-until` that ends in the future, or any label that's blank or isn't UTF-8
+  exits with 2, and the message names the option.
 - A horizon is digits and then a lowercase `d` or `h`, with no sign or spaces. It may start with 0.
 - A date that the zone skipped counts toward `--horizon`. So `2d` from 2011-12-29 in Pacific/Apia
   ends with 2011-12-31, and `1d` is an empty window, which gets the default label.

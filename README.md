@@ -124,7 +124,9 @@ The first three of these options go together, and the fourth is optional.
   after its cutoff, and includes its own end. From a date, `90d` is the next 90 dates in the run's
   zone. From a timestamp, a day is 24 hours. Hours are always elapsed hours.
 - `--observed-until` says that the outcomes are complete up to and including that time. It's read
-  as a cutoff is, and counts toward a mix of dates and timestamps.
+  as a cutoff is, and counts toward a mix of dates and timestamps. A run is refused if it ends later
+  than the moment of the run, by the computer's clock, so **today's date is refused.** The clock
+  affects nothing else, and cutoffs and outcomes may be in the future.
 - `--default-label` is written, exactly as given, if no outcome of the row's entity could be in its
   window, unless the row is withheld as `already_ended` or for a reason above that. The count
   `defaulted` is of those rows. Any other label is that of the window's first outcome.
@@ -154,6 +156,7 @@ them on the files' cells. A cutoff that's a date counts as the end of its day. W
 - With a window, a row is only labeled if its whole window was observed, and no outcome of its
   entity with any final label could have come by the cutoff. It gets the default label if none of
   the entity's outcomes could be in the window. Otherwise its label's outcome is surely in it.
+- No row is labeled from a window that hadn't ended, by the computer's clock, when the run began.
 - The three files together have as many rows as the features.
 
 These are proved of each step of a run, and so is that each hands its result to the next:
@@ -176,7 +179,8 @@ These are proved of each step of a run, and so is that each hands its result to 
   it, and sets no limit on its size.
 - **Ending.** No input makes a run panic. Once its options parse, it exits with 0 just when the
   folder is saved, and it fails only if:
-  - its zone is unknown, or a window's option is missing or wrong
+  - its zone is unknown, a window's option is missing or wrong, or `--observed-until` ends in the
+    future
   - an input can't be read, or is refused
   - it mixes dates and timestamps without `--date-zone` or `--assume-utc`
   - the save fails
@@ -204,4 +208,5 @@ that it has enough memory.
   a model in Python, and one of 500,000 rows is checked row by row.
 
 Nothing can check that your features were really computed before their cutoffs, that you gave
-the right zone, that the outcomes are complete, or that two different ids aren't the same customer.
+the right zone, that the computer's clock is right, that the outcomes are complete, or that two
+different ids aren't the same customer.

@@ -73,8 +73,8 @@ fn Options.zone(self) -> Zone? {
 }
 
 // Returns none if the run has no window.
-fn Options.window(self, notation: Notation) -> Window? {
-  claim succeeds == (not @wants_window() or @has_valid_window(notation))
+fn Options.window(self, notation: Notation, now: Moment) -> Window? {
+  claim succeeds == (not @wants_window() or @has_valid_window(notation, now))
   claim if succeeds { @is_window(result, notation) }
 
   if not @wants_window() { return none }
@@ -88,6 +88,12 @@ fn Options.window(self, notation: Notation) -> Window? {
     "--observed-until has to be a time like 2026-03-01 or 2026-03-01T09:30:00Z, not \"{until}\""
   )
   default_label = read_label("--default-label", label)
+  if observed_until > times.instant_at(now) {
+    fail Failure.bad_option(
+      "--observed-until {until} ends in the future, so the outcomes can't be complete yet"
+    )
+  }
+
   Window { horizon, date_zone: notation.date_zone, observed_until, default_label }
 }
 
@@ -263,6 +269,10 @@ fn run(options: Options) {
     }
   }
 
+  // The window is checked against the computer's clock, before either file is read.
+  claim before Options.window(_, _, now) { last Clock.now returned moment and now == moment }
+  claim before read_input(_) { Options.window returned _ }
+
   // What's saved is the join of the two files that were named, with the options that were given.
   claim before inputs.read_features(text, given) {
     options.is_layout(given) and is_text_of(options.features, text)
@@ -306,7 +316,7 @@ fn run(options: Options) {
   }
 
   layout = options.layout()
-  prediction_window = options.window(layout.notation)
+  prediction_window = options.window(layout.notation, Clock.now())
   features = inputs.read_features(
     read_input(options.features),
     layout,
@@ -349,10 +359,11 @@ spec fn Options.is_layout(self, layout: Layout) -> Bool {
     and if @date_zone is some(name) { identical(layout.notation.date_zone, tzdata.load(name)) }
 }
 
-spec fn Options.has_valid_window(self, notation: Notation) -> Bool {
+spec fn Options.has_valid_window(self, notation: Notation, now: Moment) -> Bool {
   (@horizon is some(length) and window.read_horizon(length) is not none)
     and (@observed_until is some(until)
-      and times.span_of(whitespace.trim(until), notation) is not none)
+      and times.span_of(whitespace.trim(until), notation) is some(observed)
+      and observed.last <= now.micros() * 1000)
     and (@default_label is some(label) and is_valid_label(label))
 }
 

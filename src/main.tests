@@ -406,7 +406,7 @@ test "a window leaves out its cutoff and includes its end, to the nanosecond" wi
 test "a row's own faults come before its window, which may run past the calendar" with scenarios {
   with_tool(() => {
     write_inputs(["cy,9999-12-01", "cy,2026-01-01,extra", ",9999-12-01", "ann,soon"], [])
-    expect run_command(window_command("99999d", "9999-12-31")).stdout
+    expect run_command(window_command("99999d", "2026-06-30")).stdout
       == "read: 4\ntrain: 0\ntest: 0\nwithheld: 4\n"
         + "  bad_cutoff: 1\n  blank_entity: 1\n  window_open: 1\n  wrong_cell_count: 1\n"
         + "defaulted: 0\noutcomes: 0\n  unmatched: 0\n"
@@ -766,8 +766,10 @@ test "a bad --observed-until is named" with scenarios {
   )
 }
 
+// The clock only moves by whole milliseconds, so this sets it to less than one after the time.
 fn set_clock(timestamp: Str) {
-  move_clock((time.parse(timestamp) else panic("a valid timestamp")) - Clock.now())
+  target = time.parse(timestamp) else panic("a valid timestamp")
+  move_clock(target - Clock.now().round_down(1ms))
 }
 
 fn future_failure(until: Str) -> CommandResult {

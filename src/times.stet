@@ -62,9 +62,10 @@ pub fn end_of(date: Date, date_zone: Zone?) -> Instant {
 }
 
 fn start_of(date: Date, date_zone: Zone?) -> Instant {
-  start = if date_zone is some(local) { local.start_of_day(date) } else { date.start_of_day() }
-  i128(start.micros()) * 1000
+  instant_at(if date_zone is some(local) { local.start_of_day(date) } else { date.start_of_day() })
 }
+
+pub fn instant_at(moment: Moment) -> Instant { i128(moment.micros()) * 1000 }
 
 fn instant_of(time: Timestamp) -> Instant {
   (seconds, nanos) = time.to_parts()
