@@ -377,12 +377,18 @@ proof fn file_agrees_on_window(
     == surely_has_one_in(entity, cutoff, end, given, layout)
 
   prove every outcome in held.outcomes {
-    any cells in given.rows { inputs.is_outcome_of(outcome, given.header, cells, layout) }
+    any cells in given.rows { is_same_outcome(outcome, given, cells, layout) }
   }
 
   prove every cells in given.rows {
-    any outcome in held.outcomes { inputs.is_outcome_of(outcome, given.header, cells, layout) }
+    any outcome in held.outcomes { is_same_outcome(outcome, given, cells, layout) }
   }
+}
+
+spec fn is_same_outcome(outcome: Outcome, given: Table, cells: [List<u8>], layout: Layout) -> Bool {
+  given.entity(cells, layout) == outcome.entity
+    and times.span_of(given.value(cells, layout.time), layout.notation) == outcome.time
+    and outcome.has_label(given.value(cells, layout.label))
 }
 
 proof fn outcome_is_in_file(
