@@ -59,9 +59,9 @@ it keeps its last value, except that every `--final-label` counts.
 Ids are compared exactly, apart from the whitespace around them. With `--ignore-id-case`, ids that
 differ only in the case of **the letters A to Z** name the same entity, and a row's outcomes are
 those under all its spellings. So `ZOë` matches `zoë`, but `ZOË` doesn't. Labels, `--final-label`
-and the columns' names keep their case. Each row keeps its own spelling in the output. An entity goes
-to the set that its id, with A to Z in lower case, gets without the flag. So **adding the flag can
-move ids that have capitals** to the other set.
+and the columns' names keep their case. Each row keeps its own spelling in the output. An entity
+goes to the set that its id, with A to Z in lower case, gets without the flag. So **adding the flag
+can move ids that have capitals** to the other set.
 
 An outcome's label loses the whitespace around it, both for comparing and for writing. Its case and
 any whitespace inside it still count.
@@ -156,7 +156,6 @@ them on the files' cells. A cutoff that's a date counts as the end of its day. W
 - With a window, a row is only labeled if its whole window was observed, and no outcome of its
   entity with any final label could have come by the cutoff. It gets the default label if none of
   the entity's outcomes could be in the window. Otherwise its label's outcome is surely in it.
-- No row is labeled from a window that hadn't ended, by the computer's clock, when the run began.
 - The three files together have as many rows as the features.
 
 These are proved of each step of a run, and so is that each hands its result to the next:
@@ -167,7 +166,8 @@ These are proved of each step of a run, and so is that each hands its result to 
 - **Times.** A date runs from its first moment in the run's zone until the next date's, and one that
   the zone skipped is a bad time. A timestamp is the instant that it names, to the nanosecond,
   whatever the zone. Dates are only joined with timestamps if the run has `--date-zone` or
-  `--assume-utc`. A window ends as described above, and is open if it runs past 9999-12-31.
+  `--assume-utc`. A window ends as described above, and is open if it runs past 9999-12-31. No row
+  is labeled from a window that hasn't ended yet, by the computer's clock.
 - **Joining.** Each row goes to exactly one file, and each file keeps the rows' order. A row is
   withheld just when a reason in the table above is true of it, and it gets the first such reason.
   `conflicting_labels` and `blank_label` don't apply if the row's window is surely empty of
@@ -191,8 +191,9 @@ definitions of CSV, dates, zones, timestamps and whitespace. They don't say that
 that it has enough memory.
 
 ## What's only tested
-- Parsing the command line, and reading the inputs from the disk as UTF-8. That includes reading a
-  horizon, which options ask for a window, and whether `--observed-until` counts as a date in a mix.
+- Parsing the command line, and reading the inputs from the disk as UTF-8. That includes repeated
+  options, reading a horizon, which options ask for a window, and whether `--observed-until` counts
+  as a date in a mix.
 - That those lines, and nothing else, reach their files, which is tried with up to 120 MB.
 - That no zone changes its clocks on 9999-12-31, which is taken to last 24 hours.
 - How long a run takes, with long labels, many outcomes for one entity, a window or

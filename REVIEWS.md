@@ -1,4 +1,5 @@
 # Reviews
+Each describes the program at its own commit. Gaps 1, 2, 3, 7 and 11 have since been mended.
 
 ## 2027-01-07, at 1cd47b6
 **No bug found.** These were tried on the built program:

@@ -500,7 +500,8 @@ test "a label is compared and written without the whitespace around it" with sce
       ],
     )
     expect run_command(command) == CommandResult {
-      stdout: "read: 5\ntrain: 2\ntest: 1\nwithheld: 2\n  blank_label: 1\n  conflicting_labels: 1\n",
+      stdout: "read: 5\ntrain: 2\ntest: 1\nwithheld: 2\n"
+        + "  blank_label: 1\n  conflicting_labels: 1\n",
     }
 
     expect read_file("out/train.csv")
