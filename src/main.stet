@@ -128,9 +128,7 @@ fn read_final_labels(arguments: [Text]) -> Set<Text> {
   claim if succeeds { are_final_labels(result, arguments) }
 
   var labels = Set<Text>()
-  for i, typed in arguments {
-    invariant are_final_labels(labels, arguments[..i])
-
+  for typed in arguments {
     labels.add(whitespace.trim(read_label("--final-label", typed)))
   }
 
