@@ -837,6 +837,104 @@ test "a blank label in an option is named" with scenarios {
   expect_wrong_command(arguments, "{option} can't be blank")
 }
 
+test "a byte-order mark, CR LF, an empty line and a cell of two lines are all read" with scenarios {
+  names = "--entity-column id --cutoff-column as_of --time-column seen --label-column churned"
+  with_tool(() => {
+    write_file(
+      "features",
+      "\u{feff}note,as_of,id\r\n\"two\r\nlines\",2026-01-31,cy\r\n\r\n"
+        + "vip,2026-01-31,ann\r\nnew,2026-01-31,dee\r\n",
+    )
+    write_file("outcomes", "churned,id,seen\n\"left, for good\",cy,2026-02-15\n0,ann,2026-02-01\n")
+    expect run_command("{command} {names}")
+      == CommandResult { stdout: "read: 3\ntrain: 1\ntest: 1\nwithheld: 1\n  no_outcome: 1\n" }
+
+    // A second run leaves the first one's files as they were.
+    expect run_command("features outcomes --seed 2 --out out {names}")
+      == failure(3, "out already exists, so give --out a new or empty folder")
+    expect read_file("out/train.csv")
+      == "note,as_of,id,churned\n\"two\r\nlines\",2026-01-31,cy,\"left, for good\"\n"
+    expect read_file("out/test.csv") == "note,as_of,id,churned\nvip,2026-01-31,ann,0\n"
+    expect read_file("out/withheld.csv")
+      == "line,entity,cutoff,reason\n6,dee,2026-01-31,no_outcome\n"
+  })
+}
+
+test "labels that are blank in different ways agree, and conflict with any other" with scenarios {
+  with_tool(() => {
+    write_inputs(
+      ["cy,2026-01-31", "ann,2026-01-31", "dee,2026-01-31"],
+      [
+        "cy,2026-02-10,",
+        "cy,2026-02-10,\t\u{200b}",
+        "ann,2026-02-10, ",
+        "ann,2026-02-10,1",
+        "dee,2026-02-10,0",
+      ],
+    )
+    expect run_command(window_command("30d", "2026-06-30")) == CommandResult {
+      stdout: "read: 3\ntrain: 1\ntest: 0\nwithheld: 2\n  blank_label: 1\n  conflicting_labels: 1\n"
+        + "defaulted: 0\noutcomes: 5\n  unmatched: 0\n",
+    }
+
+    expect read_file("out/withheld.csv")
+      == "line,entity,cutoff,reason\n2,cy,2026-01-31,blank_label\n"
+        + "3,ann,2026-01-31,conflicting_labels\n"
+  })
+}
+
+test "a value that's replaced by a later one isn't checked" with scenarios {
+  with_tool(() => {
+    write_inputs(["cy,2026-03-01", "ann,2026-03-02"], ["cy,2026-03-03,1"])
+    again = "--horizon 1d --observed-until 2026-03-02 --default-label last"
+    expect run_command("{window_command("90d", "2926-01-01", "first")} {again}") == CommandResult {
+      stdout: "read: 2\ntrain: 1\ntest: 0\nwithheld: 1\n  window_open: 1\n"
+        + "defaulted: 1\noutcomes: 1\n  unmatched: 0\n",
+    }
+
+    expect read_file("out/train.csv") == "entity,cutoff,label\ncy,2026-03-01,last\n"
+  })
+}
+
+test "with both options, a date is in the zone, and a time with no offset is UTC" with scenarios {
+  with_tool(() => {
+    write_inputs(
+      ["cy,2026-01-31", "ann,2026-01-31"],
+      ["cy,2026-01-31 15:00:00,1", "ann,2026-01-31 14:59:59,1"],
+    )
+    expect run_command("{command} --date-zone Asia/Tokyo --assume-utc") == CommandResult {
+      stdout: "read: 2\ntrain: 1\ntest: 0\nwithheld: 1\n  outcome_not_after_cutoff: 1\n",
+    }
+
+    expect read_file("out/train.csv") == "entity,cutoff,label\ncy,2026-01-31,1\n"
+  })
+}
+
+// Each case also has a fault that's checked later than the one that's named.
+test "of several wrong options, the same one is always named" with scenarios {
+  (options, message) = each(
+    (
+      "--final-label '' --date-zone Mars",
+      `--date-zone has to be an IANA name such as America/New_York, not "Mars"`,
+    ),
+    ("--final-label ''", "--final-label can't be blank"),
+    ("--horizon 0d --observed-until soon", "a window also needs --default-label"),
+    (
+      "--horizon 0d --observed-until soon --default-label ''",
+      `--horizon has to be a whole number from 1 to 99999 and then d or h, not "0d"`,
+    ),
+    (
+      "--horizon 1d --observed-until soon --default-label ''",
+      `--observed-until has to be a time like 2026-03-01 or 2026-03-01T09:30:00Z, not "soon"`,
+    ),
+    (
+      "--horizon 1d --observed-until 2926-01-01 --default-label ''",
+      "--default-label can't be blank",
+    ),
+  )
+  expect_wrong_command("{command} {options}", message)
+}
+
 test "with no rows, each file has just its header" with scenarios {
   with_tool(() => {
     write_file("features", "entity,cutoff\n")
@@ -872,7 +970,17 @@ test "each fault in a file has its own message" with scenarios {
       "entity,cutoff,label\n",
       "there's already a column called label, which the join adds",
     ),
+    (
+      "features",
+      "entity,cutoff, label\ncy,2026-01-31,1\n",
+      "there's already a column called label, which the join adds",
+    ),
     ("outcomes", "entity,time,label\n\n,2026-02-15,secret\n", "line 3: the entity is blank"),
+    (
+      "outcomes",
+      "entity,time,label\ncy,2026-02-10,1\n\ndee,2026-02-30,1\n",
+      "line 4: the time isn't like 2026-03-01 or 2026-03-01T09:30:00Z",
+    ),
     (
       "outcomes",
       "entity,time,label\nann,secret\n",
