@@ -8,9 +8,10 @@ import system
 import tzdata
 import zone { Zone }
 import ./escrow { Escrow }
+import ./failures { BadInput, BadOption, NotSaved }
 import ./inputs { Layout, Row }
 import ./join { Dataset }
-import ./mixing { Mix, Place }
+import ./mixing
 import ./outputs
 import ./rules
 import ./times { Form, Notation }
@@ -66,9 +67,7 @@ fn Options.layout(self) -> Layout {
 
 fn Options.zone(self) -> Zone? {
   name = try @date_zone
-  found = tzdata.load(name) else fail Failure.bad_option(
-    "--date-zone has to be an IANA name such as America/New_York, not \"{name}\""
-  )
+  found = tzdata.load(name) else fail BadOption.unknown_zone(name)
   found
 }
 
@@ -79,20 +78,13 @@ fn Options.window(self, notation: Notation, now: Moment) -> Window? {
 
   if not @wants_window() { return none }
   (some(length), some(until), some(label)) = (@horizon, @observed_until, @default_label)
-    else fail Failure.bad_option("a window also needs {@missing_for_window().join(" and ")}")
+    else fail BadOption.incomplete_window(@missing_for_window())
 
-  horizon = window.read_horizon(length) else fail Failure.bad_option(
-    "--horizon has to be a whole number from 1 to 99999 and then d or h, not \"{length}\""
-  )
-  observed_until = times.read_cutoff(whitespace.trim(until), notation) else fail Failure.bad_option(
-    "--observed-until has to be a time like 2026-03-01 or 2026-03-01T09:30:00Z, not \"{until}\""
-  )
+  horizon = window.read_horizon(length) else fail BadOption.bad_horizon(length)
+  observed_until = times.read_cutoff(whitespace.trim(until), notation)
+    else fail BadOption.bad_observed_until(until)
   default_label = read_label("--default-label", label)
-  if observed_until > times.instant_at(now) {
-    fail Failure.bad_option(
-      "--observed-until {until} ends in the future, so the outcomes can't be complete yet"
-    )
-  }
+  if observed_until > times.instant_at(now) { fail BadOption.observed_in_future(until) }
 
   Window { horizon, date_zone: notation.date_zone, observed_until, default_label }
 }
@@ -104,8 +96,8 @@ fn Options.wants_window(self) -> Bool {
     or not @final_labels.is_empty()
 }
 
-fn Options.missing_for_window(self) -> List<Str> {
-  var names = List<Str>()
+fn Options.missing_for_window(self) -> List<Text> {
+  var names = List<Text>()
   if @horizon is none { names.push("--horizon") }
   if @observed_until is none { names.push("--observed-until") }
   if @default_label is none { names.push("--default-label") }
@@ -117,9 +109,8 @@ fn read_label(option: Str, argument: Str) -> Text {
   claim succeeds == is_valid_label(argument)
   claim if succeeds { is_typed_as(result, argument) }
 
-  label =
-    system.raw_name_bytes(argument).into_text() else fail Failure.bad_option("{option} isn't UTF-8")
-  if label.is_blank() { fail Failure.bad_option("{option} can't be blank") }
+  label = system.raw_name_bytes(argument).into_text() else fail BadOption.label_not_utf8(option)
+  if label.is_blank() { fail BadOption.blank_label(option) }
   label
 }
 
@@ -137,8 +128,6 @@ fn read_final_labels(arguments: [Text]) -> Set<Text> {
 
 fn Options.observed_form(self) -> Form? { times.form_of(whitespace.trim(try @observed_until)) }
 
-type Failure = bad_option(Text) | bad_input(Text) | not_saved(Text)
-
 fn read_input(file: cli.File) -> Text {
   claim if succeeds {
     any io.read_text(path) returned text { identical(path, file.path()) and text == result }
@@ -147,31 +136,11 @@ fn read_input(file: cli.File) -> Text {
   claim if fails { io.read_text failed }
   claim before io.read_text(_, max_bytes) { max_bytes == system.no_limit }
 
-  io.read_text(file.path()) catch e { fail Failure.bad_input(e.unquoted()) }
-}
-
-fn invalid(file: cli.File, problem: inputs.Problem) -> Failure {
-  :bad_input("{file.text()}: {problem}")
+  io.read_text(file.path()) catch e { fail BadInput.unreadable(e) }
 }
 
 // Without either option, UTC would only be a guess at the dates' zone.
 fn Options.states_zone(self) -> Bool { @date_zone is not none or @assume_utc }
-
-fn needs_zone(options: Options, mix: Mix) -> Failure {
-  (date, timestamp) = (options.describe(mix.date), options.describe(mix.timestamp))
-  :bad_input(
-    "{date} has a date and {timestamp} has a timestamp, "
-      + "so give the dates' time zone with --date-zone"
-  )
-}
-
-fn Options.describe(self, place: Place) -> Text {
-  match place {
-    :features(line) => "{@features.text()}: line {line}"
-    :outcomes(line) => "{@outcomes.text()}: line {line}"
-    :observed_until => "--observed-until"
-  }
-}
 
 // The folder appears whole or not at all, and never replaces anything. Saving the files one by one
 // could leave a training set beside another seed's test set.
@@ -221,11 +190,8 @@ fn save(folder: cli.File, header: [Text], dataset: Dataset) {
     tree.add_file("test.csv", add => outputs.write_examples(header, dataset.test, add))
     tree.add_file("withheld.csv", add => outputs.write_withheld(dataset.withheld, add))
   }) catch e {
-    if e.code == "exists" {
-      fail Failure.not_saved("{folder.text()} already exists, so give --out a new or empty folder")
-    }
-
-    fail Failure.not_saved("couldn't save {folder.text()}: {e}")
+    if e.code == "exists" { fail NotSaved.exists(folder) }
+    fail NotSaved.failed(folder, "{e}")
   }
 }
 
@@ -319,16 +285,16 @@ fn run(options: Options) {
     read_input(options.features),
     layout,
   ) catch inputs.Problem(problem) {
-    fail invalid(options.features, problem)
+    fail BadInput.refused(options.features, problem)
   }
 
   held = inputs.read_outcomes(read_input(options.outcomes), layout) catch inputs.Problem(problem) {
-    fail invalid(options.outcomes, problem)
+    fail BadInput.refused(options.outcomes, problem)
   }
 
   if not options.states_zone()
       and mixing.find(features.rows, held.outcomes, options.observed_form()) is some(mix) {
-    fail needs_zone(options, mix)
+    fail BadInput.mixed(mix, options.features, options.outcomes)
   }
 
   dataset = join.join(features.rows, held, options.seed, prediction_window)
@@ -426,9 +392,9 @@ fn main() -> u8 {
   options = cli.read<Options>("label-escrow") catch e { return cli.report(e) }
   run(options) catch failure {
     return match failure {
-      :bad_input(message) => report_error(1, message)
-      :bad_option(message) => report_error(2, message)
-      :not_saved(message) => report_error(3, message)
+      BadInput(cause) => report_error(1, cause.message())
+      BadOption(cause) => report_error(2, cause.message())
+      NotSaved(cause) => report_error(3, cause.message())
     }
   }
 
