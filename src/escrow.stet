@@ -1,13 +1,12 @@
 // Holds the outcomes apart from the feature rows. Each label is sealed, and `Escrow.release` is the
 // only way for one to leave this module.
-import ./ids { IdCase }
 import ./times { Instant, Span }
 
 sealed Sealed
 
 pub type Outcome {
   pub readonly line: Size,
-  pub readonly entity: Text,  // the key of its id
+  pub readonly entity: Text,  // the key of its id, as `Row.entity` is
   pub readonly time: Span,
   label: Sealed<Text>,
   is_blank: Bool,
@@ -28,7 +27,6 @@ fn Outcome.sort_key(self) -> (Str, Instant) { (@entity[..], @time.first) }
 pub type Escrow {
   pub readonly outcomes: List<Outcome>,
   pub readonly final_labels: Set<Text>,
-  pub readonly id_case: IdCase,  // how to get an entity's key from an id
   deadlines: List<Instant>,
   latest: List<Int>,
   disputed_until: List<Instant?>,
@@ -42,18 +40,13 @@ pub type Escrow {
   claim every i, until in @disputed_until { is_dispute_end(until, @outcomes, i) }
   claim every i, has_ended in @ended { has_ended == has_final(@final_labels, @outcomes, i) }
 
-pub fn Escrow.new(
-  take outcomes: List<Outcome>,
-  take final_labels: Set<Text> = Set(),
-  id_case: IdCase = :exact,
-) -> Escrow {
+pub fn Escrow.new(take outcomes: List<Outcome>, take final_labels: Set<Text> = Set()) -> Escrow {
   claim is_permutation(result.outcomes, old outcomes) and result.final_labels == old final_labels
-  claim result.id_case == id_case
 
   outcomes.sort_by(outcome => outcome.sort_key())
   (deadlines, latest) = (deadlines_of(outcomes), latest_of(outcomes))
   (disputed_until, ended) = (dispute_ends_of(outcomes, latest), endings_of(outcomes, final_labels))
-  Escrow { outcomes, final_labels, id_case, deadlines, latest, disputed_until, ended }
+  Escrow { outcomes, final_labels, deadlines, latest, disputed_until, ended }
 }
 
 // For each outcome, the time by which it or a later one of its entity has surely come.

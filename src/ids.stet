@@ -1,4 +1,6 @@
 // Says which ids name the same entity.
+//
+// Throughout the program, an `id` is spelled as it is in a file, and an `entity` is an id's key.
 
 pub type IdCase = exact | ignored
 

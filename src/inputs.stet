@@ -54,9 +54,7 @@ pub fn read_outcomes(text: Str, layout: Layout) -> Escrow {
 
   // Each outcome's entity, time and label are the cells of one row, and each row gives one.
   claim if succeeds { are_outcomes_of(result.outcomes, table_in(text), layout) }
-  claim if succeeds {
-    result.final_labels == layout.final_labels and result.id_case == layout.id_case
-  }
+  claim if succeeds { result.final_labels == layout.final_labels }
 
   var reader = csv.reader(text, ',')
   header = read_header(edit reader)
@@ -74,15 +72,15 @@ pub fn read_outcomes(text: Str, layout: Layout) -> Escrow {
 
     (cells, line) = (reader.row[..], reader.line)
     if cells.size != header.size { fail Problem.wrong_cell_count(line) }
-    entity = trimmed_cell(cells, entity_column)
-    if entity.is_empty() { fail Problem.blank_entity(line) }
+    id = trimmed_cell(cells, entity_column)
+    if id.is_empty() { fail Problem.blank_entity(line) }
     time = times.read_time(trimmed_cell(cells, time_column), layout.notation)
       else fail Problem.bad_time(line)
     label = trimmed_cell(cells, label_column)
-    outcomes.push(Outcome(line, layout.id_case.key(entity), time, label))
+    outcomes.push(Outcome(line, layout.id_case.key(id), time, label))
   }
 
-  Escrow(outcomes, layout.final_labels, layout.id_case)
+  Escrow(outcomes, layout.final_labels)
 }
 
 pub data Features { header: List<Text>, rows: List<Row> }
@@ -90,7 +88,8 @@ pub data Features { header: List<Text>, rows: List<Row> }
 pub type Row {
   pub readonly line: Size,
   pub readonly fits_header: Bool,
-  pub readonly entity: Text,
+  pub readonly id: Text,  // as it's spelled, which is only for the report
+  id_case: IdCase,
   pub readonly cutoff_text: Text,
   pub readonly cutoff: Instant?,  // This is none if `cutoff_text` isn't a time.
   // All the cells, as CSV with no line ending. A list of them would take many times the memory.
@@ -101,10 +100,16 @@ pub type Row {
   // A row's only cell gets extra quotes if it's empty or `\.`, but a time is longer than those.
   claim @cutoff is none or any cell in @cells { cell.size > 2 }
 
-// False if the row is withheld for a fault of its own, and so is never compared with an outcome.
-pub fn Row.is_usable(self) -> Bool {
-  @fits_header and not @entity.is_empty() and @cutoff is not none
+// Whose row it is, which can be compared with an outcome's entity. Keeping it beside the id would
+// take a second text for each row.
+pub fn Row.entity(self) -> Text {
+  claim result == entity_of(self)
+
+  @id_case.key(@id)
 }
+
+// False if the row is withheld for a fault of its own, and so is never compared with an outcome.
+pub fn Row.is_usable(self) -> Bool { @fits_header and not @id.is_empty() and @cutoff is not none }
 
 // A bad row is kept, so that it can be reported. Only broken CSV refuses the file, since then
 // there's no telling where its rows end.
@@ -115,7 +120,7 @@ pub fn read_features(text: Str, layout: Layout) -> Features {
   // No row is lost in reading.
   claim if succeeds { result.rows.size == table_in(text).size - 1 }
 
-  // The header and the rows are the file's, and each row's entity and cutoff are its own cells.
+  // The header and the rows are the file's, and each row's id and cutoff are its own cells.
   claim if succeeds { result.is_read_from(table_in(text), layout) }
 
   var reader = csv.reader(text, ',')
@@ -139,7 +144,8 @@ pub fn read_features(text: Str, layout: Layout) -> Features {
     rows.push(Row {
       line: reader.line,
       fits_header: cells.size == header.size,
-      entity: trimmed_cell(cells, entity_column),
+      id: trimmed_cell(cells, entity_column),
+      id_case: layout.id_case,
       cutoff_text,
       cutoff: times.read_cutoff(cutoff_text, layout.notation),
       record: record_of(cells),
@@ -266,10 +272,13 @@ spec fn is_outcomes_table(table: [List<List<u8>>], layout: Layout) -> Bool {
     }
 }
 
+pub spec fn entity_of(row: Row) -> [u8] { row.id_case.key_of(row.id) }
+
 pub spec fn Row.is_read_from(self, header: [List<u8>], cells: [List<u8>], layout: Layout) -> Bool {
   is_same_row(@cells, cells)
     and @fits_header == (cells.size == header.size)
-    and @entity == trimmed(cell_called(layout.entity, header, cells))
+    and @id == trimmed(cell_called(layout.entity, header, cells))
+    and @id_case == layout.id_case
     and @cutoff_text == trimmed(cell_called(layout.cutoff, header, cells))
     and @cutoff == times.span_of(@cutoff_text, layout.notation)?.last
 }

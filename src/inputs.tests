@@ -31,7 +31,7 @@ test "one bad outcome refuses the file" {
 test "a feature row keeps its cells, and the line that it starts on" {
   text = "note,entity,cutoff\r\n\"two\nlines\", ann ,2026-03-01\r\n\r\n\"a\"\"b\",\"bob\",soon"
   [first, second] = read_features(text, Layout {}).rows else panic("two rows")
-  expect first.line == 2 and first.fits_header and first.entity == "ann"
+  expect first.line == 2 and first.fits_header and first.id == "ann"
   expect first.cutoff_text == "2026-03-01"
   expect first.cutoff == instant("2026-03-01T23:59:59.999999999Z")
   expect first.record == "\"two\nlines\", ann ,2026-03-01"

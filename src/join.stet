@@ -1,6 +1,6 @@
 // Decides where each feature row goes: to the training set, the test set or the report.
 import ./escrow { Escrow, Refusal }
-import ./inputs { Row }
+import ./inputs { Row, entity_of }
 import ./split { Side }
 import ./window { Window }
 
@@ -53,10 +53,10 @@ fn fate_of(row: Row, held: Escrow, window: Window?) -> Fate {
   }
 
   if not row.fits_header { return :withheld(:wrong_cell_count) }
-  if row.entity.is_empty() { return :withheld(:blank_entity) }
+  if row.id.is_empty() { return :withheld(:blank_entity) }
   cutoff = row.cutoff else return :withheld(:bad_cutoff)
 
-  entity = held.id_case.key(row.entity)
+  entity = row.entity()
   if window is some(given) {
     end = given.observed_end(row.cutoff_text, cutoff) else return :withheld(:window_open)
     if held.has_ended(entity, cutoff) { return :withheld(:already_ended) }
@@ -77,15 +77,13 @@ pub fn join(rows: [Row], held: Escrow, seed: u64, window: Window? = none) -> Dat
   from rows
 
   // No entity is in both sets, under any of its spellings.
-  claim every a in result.train, b in result.test {
-    entity_of(a.row, held) != entity_of(b.row, held)
-  }
+  claim every a in result.train, b in result.test { entity_of(a.row) != entity_of(b.row) }
 
   // No label but the default comes from another entity, or from at or before its row's cutoff.
   claim every example in result.train + result.test {
     is_defaulted(example.row, held, window)
       or (example.row.cutoff is some(cutoff) and any outcome in held.outcomes {
-        outcome.entity == entity_of(example.row, held)
+        outcome.entity == entity_of(example.row)
           and cutoff < outcome.time.first
           and outcome.has_label(example.label)
       })
@@ -95,9 +93,9 @@ pub fn join(rows: [Row], held: Escrow, seed: u64, window: Window? = none) -> Dat
   claim result.train.size + result.test.size + result.withheld.size == rows.size
   claim every row: Row { result.copies_of(row) == rows.count(other => other == row) }
 
-  // Nothing but its key and the seed chooses an entity's set.
-  claim every example in result.train { side_for(example.row, held, seed) is :train }
-  claim every example in result.test { side_for(example.row, held, seed) is :test }
+  // Nothing but the entity and the seed chooses a row's set.
+  claim every example in result.train { side_for(example.row, seed) is :train }
+  claim every example in result.test { side_for(example.row, seed) is :test }
 
   // Each label is the default or the next outcome's, whichever is due, and a row is only withheld
   // for a reason that's true.
@@ -131,7 +129,7 @@ pub fn join(rows: [Row], held: Escrow, seed: u64, window: Window? = none) -> Dat
     match fate_of(row, held, window) {
       :labeled(label, is_default) => {
         if is_default { dataset.defaulted += 1 }
-        match split.side_of(held.id_case.key(row.entity), seed) {
+        match split.side_of(row.entity(), seed) {
           :train => dataset.train.push(Example { row, label })
           :test => dataset.test.push(Example { row, label })
         }
@@ -149,12 +147,9 @@ pub proof fn open_windows_ignore_outcomes(row: Row, one: Escrow, other: Escrow, 
     == (fate_of(row, other, window) is :withheld(:window_open))
 }
 
-// The key that the row's outcomes are held under.
-pub spec fn entity_of(row: Row, held: Escrow) -> [u8] { held.id_case.key_of(row.entity) }
+// The rest defines the terms that the claims use.
 
-pub spec fn side_for(row: Row, held: Escrow, seed: u64) -> Side {
-  split.side_of(held.id_case.key(row.entity), seed)
-}
+pub spec fn side_for(row: Row, seed: u64) -> Side { split.side_of(row.entity(), seed) }
 
 spec fn Dataset.copies_of(self, row: Row) -> Int {
   @train.count(example => example.row == row)
@@ -164,20 +159,20 @@ spec fn Dataset.copies_of(self, row: Row) -> Int {
 
 pub spec fn is_right_label(row: Row, held: Escrow, window: Window?, label: Str) -> Bool {
   row.fits_header
-    and row.entity != ""
+    and row.id != ""
     and row.cutoff is some(cutoff)
     and if window is some(given) {
       given.end_for(row.cutoff_text, cutoff) is some(end)
         and end <= given.observed_until
-        and not held.could_have_ended(entity_of(row, held), cutoff)
-        and if held.could_have_one_in(entity_of(row, held), cutoff, end) {
-          held.surely_has_one_in(entity_of(row, held), cutoff, end)
-            and held.is_right_label(entity_of(row, held), cutoff, label)
+        and not held.could_have_ended(entity_of(row), cutoff)
+        and if held.could_have_one_in(entity_of(row), cutoff, end) {
+          held.surely_has_one_in(entity_of(row), cutoff, end)
+            and held.is_right_label(entity_of(row), cutoff, label)
         } else {
           label == given.default_label
         }
     } else {
-      held.is_right_label(entity_of(row, held), cutoff, label)
+      held.is_right_label(entity_of(row), cutoff, label)
     }
 }
 
@@ -186,7 +181,7 @@ spec fn is_uneventful(row: Row, held: Escrow, window: Window?) -> Bool {
   window is some(given)
     and row.cutoff is some(cutoff)
     and given.end_for(row.cutoff_text, cutoff) is some(end)
-    and not held.could_have_one_in(entity_of(row, held), cutoff, end)
+    and not held.could_have_one_in(entity_of(row), cutoff, end)
 }
 
 spec fn is_defaulted(row: Row, held: Escrow, window: Window?) -> Bool {
@@ -196,21 +191,21 @@ spec fn is_defaulted(row: Row, held: Escrow, window: Window?) -> Bool {
 spec fn is_true_reason(row: Row, held: Escrow, window: Window?, reason: Reason) -> Bool {
   match reason {
     :wrong_cell_count => not row.fits_header
-    :blank_entity => row.entity == ""
+    :blank_entity => row.id == ""
     :bad_cutoff => row.cutoff is none
     :window_open => window is some(given)
       and row.cutoff is some(cutoff)
       and given.is_open(row.cutoff_text, cutoff)
     :already_ended => window is not none
       and row.cutoff is some(cutoff)
-      and held.could_have_ended(entity_of(row, held), cutoff)
+      and held.could_have_ended(entity_of(row), cutoff)
     :outcome_on_edge => window is some(given)
       and row.cutoff is some(cutoff)
       and given.end_for(row.cutoff_text, cutoff) is some(end)
-      and held.could_have_one_in(entity_of(row, held), cutoff, end)
-      and not held.surely_has_one_in(entity_of(row, held), cutoff, end)
+      and held.could_have_one_in(entity_of(row), cutoff, end)
+      and not held.surely_has_one_in(entity_of(row), cutoff, end)
     :refused(refusal) =>
-      row.cutoff is some(cutoff) and held.justifies(entity_of(row, held), cutoff, refusal)
+      row.cutoff is some(cutoff) and held.justifies(entity_of(row), cutoff, refusal)
   }
 }
 
@@ -223,11 +218,11 @@ spec fn first_reason(row: Row, held: Escrow, window: Window?) -> Reason? {
   if is_true_reason(row, held, window, :already_ended) { return :already_ended }
   if is_uneventful(row, held, window) { return none }
   if is_true_reason(row, held, window, :outcome_on_edge) { return :outcome_on_edge }
-  refusal = try held.first_refusal(entity_of(row, held), cutoff)
+  refusal = try held.first_refusal(entity_of(row), cutoff)
   :refused(refusal)
 }
 
 // The rows that have no fault, and whose entity is on this side.
 spec fn rows_for(side: Side, rows: [Row], held: Escrow, seed: u64, window: Window?) -> [Row] {
-  rows.filter(row => first_reason(row, held, window) is none and side_for(row, held, seed) == side)
+  rows.filter(row => first_reason(row, held, window) is none and side_for(row, seed) == side)
 }

@@ -85,5 +85,6 @@ test "if case is ignored, a row has the outcomes of every spelling, and keeps it
   held = inputs.read_outcomes("entity,time,label\nCy,2026-06-01,late\nCY,2026-03-01,Soon\n", layout)
   dataset = join(features.rows, held, 1)
   expect lines_and_labels(dataset.train) == [(2, "Soon"), (3, "late")]
-  expect dataset.train.map(example => example.row.entity) == ["Cy", "cy"]
+  expect dataset.train.map(example => example.row.id) == ["Cy", "cy"]
+  expect dataset.train.map(example => example.row.entity()) == ["cy", "cy"]
 }

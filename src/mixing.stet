@@ -60,7 +60,7 @@ spec fn is_at(place: Place, form: Form, rows: [Row], outcomes: [Outcome], until:
 // A row that's withheld for a fault of its own is never compared with an outcome.
 spec fn counts_as(form: Form, row: Row) -> Bool {
   row.fits_header
-    and row.entity != ""
+    and row.id != ""
     and row.cutoff is not none
     and times.form_of(row.cutoff_text) == form
 }

@@ -25,7 +25,7 @@ pub fn write_withheld<E>(entries: [Withheld], add: fn([u8]) fails E) fails E {
   add_line(csv_line(["line", "entity", "cutoff", "reason"]), add)
   for entry in entries {
     row = entry.row
-    add_line(csv_line(["{row.line}", row.entity, row.cutoff_text, entry.reason.code()]), add)
+    add_line(csv_line(["{row.line}", row.id, row.cutoff_text, entry.reason.code()]), add)
   }
 }
 
@@ -79,7 +79,7 @@ pub spec fn report_table(entries: [Withheld]) -> List<List<Text>> {
 }
 
 spec fn report_cells(entry: Withheld) -> List<Text> {
-  ["{entry.row.line}", entry.row.entity, entry.row.cutoff_text, entry.reason.code()]
+  ["{entry.row.line}", entry.row.id, entry.row.cutoff_text, entry.reason.code()]
 }
 
 spec fn line_of(cells: [Text]) -> [u8] { csv.format_row(cells, cells.size, ',') + "\n" }

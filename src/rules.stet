@@ -2,8 +2,8 @@
 // the input and output files, as a user would check them. Then it proves that the steps of a run
 // keep them. None of it is built into the program.
 import ./escrow { Escrow, Outcome }
-import ./inputs { Features, Layout, cell_called, table_in, trimmed }
-import ./join { Dataset, Example, entity_of }
+import ./inputs { Features, Layout, cell_called, entity_of, table_in, trimmed }
+import ./join { Dataset, Example }
 import ./outputs { example_table, file_of, report_table }
 import ./split { Side }
 import ./times { Span }
@@ -237,7 +237,6 @@ spec fn were_read(
   input.is_read_from(table_in(features), layout)
     and inputs.are_outcomes_of(held.outcomes, table_in(outcomes), layout)
     and held.final_labels == layout.final_labels
-    and held.id_case == layout.id_case
 }
 
 // What the proof needs from the join's claims.
@@ -251,13 +250,13 @@ spec fn is_joined(
 ) -> Bool {
   row = example.row
   (any other in input.rows { other == row })
-    and join.side_for(row, held, seed) == side
+    and join.side_for(row, seed) == side
     and join.is_right_label(row, held, window, example.label)
 }
 
 spec fn has_later_outcome(example: Example, held: Escrow) -> Bool {
   example.row.cutoff is some(cutoff) and any outcome in held.outcomes {
-    outcome.entity == entity_of(example.row, held)
+    outcome.entity == entity_of(example.row)
       and cutoff < outcome.time.first
       and outcome.has_label(example.label)
   }
@@ -279,13 +278,13 @@ proof fn set_keeps_rules(
 
   spec set = written_set(input.header + [layout.label], examples)
   claim set.rows.size == examples.size
-  claim every i, row in set.rows { set.value(row, layout.entity) == examples[i].row.entity }
+  claim every i, row in set.rows { set.entity(row, layout) == entity_of(examples[i].row) }
   claim is_all_on(side, set, layout, seed)
   claim has_right_labels(set, table_of(features), table_of(outcomes), layout, window)
 
   set_reads_back(input.header + [layout.label], examples)
   prove every i, row in set.rows {
-    set.value(row, layout.entity) == examples[i].row.entity
+    set.entity(row, layout) == entity_of(examples[i].row)
       and is_rightly_labeled(set, row, table_of(features), table_of(outcomes), layout, window)
   } by {
     row_keeps_rules(
@@ -333,7 +332,7 @@ proof fn row_keeps_rules(
     is_joined(example, side, input, held, seed, window)
   require set.header == table_of(features).header + [layout.label.bytes]
   require inputs.is_same_row(example.row.cells + [example.label], row)
-  claim set.value(row, layout.entity) == example.row.entity
+  claim set.entity(row, layout) == entity_of(example.row)
   claim is_rightly_labeled(set, row, table_of(features), table_of(outcomes), layout, window)
 
   spec given = table_of(features)
@@ -342,11 +341,11 @@ proof fn row_keeps_rules(
   prove any other in given.rows { other == feature }
   prove example.row.is_read_from(given.header, feature, layout)
   prove row == feature + [example.label.bytes]
-  prove set.value(row, layout.entity) == example.row.entity
+  prove set.entity(row, layout) == entity_of(example.row)
   prove set.value(row, layout.cutoff) == example.row.cutoff_text
 
   cutoff = example.row.cutoff else return
-  if held.is_right_label(entity_of(example.row, held), cutoff, example.label) {
+  if held.is_right_label(entity_of(example.row), cutoff, example.label) {
     outcome_is_in_file(example, held, table_in(outcomes), layout)
     file_has_no_rival(example, held, outcomes, layout)
     prove is_safely_labeled(set, row, given, table_of(outcomes), layout)
@@ -354,7 +353,7 @@ proof fn row_keeps_rules(
   }
 
   if window?.end_for(example.row.cutoff_text, cutoff) is some(end) {
-    file_agrees_on_window(entity_of(example.row, held), cutoff, end, held, outcomes, layout)
+    file_agrees_on_window(entity_of(example.row), cutoff, end, held, outcomes, layout)
   }
 }
 
@@ -402,7 +401,7 @@ proof fn outcome_is_in_file(
   claim any i in 1..table.size {
     trimmed(cell_called(layout.label, table[0], table[i])) == example.label
       and layout.id_case.key_of(trimmed(cell_called(layout.entity, table[0], table[i])))
-        == entity_of(example.row, held)
+        == entity_of(example.row)
       and times.is_surely_before(
         example.row.cutoff_text,
         trimmed(cell_called(layout.time, table[0], table[i])),
@@ -415,17 +414,17 @@ proof fn file_has_no_rival(example: Example, held: Escrow, outcomes: [u8], layou
   require inputs.are_outcomes_of(held.outcomes, table_in(outcomes), layout)
   require example.row.cutoff == times.span_of(example.row.cutoff_text, layout.notation)?.last
   require example.row.cutoff is some(cutoff)
-    and held.is_right_label(entity_of(example.row, held), cutoff, example.label)
+    and held.is_right_label(entity_of(example.row), cutoff, example.label)
   claim is_only_possible_label(
     example.label,
-    entity_of(example.row, held),
+    entity_of(example.row),
     example.row.cutoff_text,
     table_of(outcomes),
     layout,
   )
 
   spec given = table_of(outcomes)
-  spec entity = entity_of(example.row, held)
+  spec entity = entity_of(example.row)
   spec cutoff_text = example.row.cutoff_text
   prove every cells in given.rows {
     given.entity(cells, layout) != entity
