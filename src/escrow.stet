@@ -1,6 +1,6 @@
 // Holds the outcomes apart from the feature rows. Each label is sealed, and `Escrow.release` is the
 // only way for one to leave this module.
-import ./times { Instant, Span }
+import ./times { Form, Instant, Span }
 
 sealed Sealed
 
@@ -8,15 +8,23 @@ pub type Outcome {
   pub readonly line: Size,
   pub readonly entity: Text,  // the key of its id, as `Row.entity` is
   pub readonly time: Span,
+  pub readonly form: Form,  // how its time was written
   label: Sealed<Text>,
   is_blank: Bool,
 }
   claim @is_blank == @opened().is_blank()
 
-pub fn Outcome.new(line: Size, take entity: Text, time: Span, take label: Text) -> Outcome {
+pub fn Outcome.new(
+  line: Size,
+  take entity: Text,
+  time: Span,
+  form: Form,
+  take label: Text,
+) -> Outcome {
   claim result.entity == old entity and result.time == time and result.has_label(old label)
+  claim result.form == form
 
-  Outcome { line, entity, time, is_blank: label.is_blank(), label: Sealed(label) }
+  Outcome { line, entity, time, form, is_blank: label.is_blank(), label: Sealed(label) }
 }
 
 fn Outcome.opened(self) -> Str { (reveal @label)[..] }

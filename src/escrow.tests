@@ -1,10 +1,10 @@
 // Times in these tests are small numbers.
+fn outcome_within(entity: Str, first: Int, last: Int, label: Str) -> Outcome {
+  Outcome(0, entity, Span { first, last }, if first < last { :date } else { :timestamp }, label)
+}
+
 fn escrow_of(outcomes: [(Str, Int, Str)]) -> Escrow {
-  Escrow(
-    outcomes.map(
-      ((entity, time, label)) => Outcome(0, entity, Span { first: time, last: time }, label)
-    )
-  )
+  Escrow(outcomes.map(((entity, time, label)) => outcome_within(entity, time, time, label)))
 }
 
 test "a row gets its entity's first outcome after the cutoff, whatever their order" {
@@ -94,7 +94,7 @@ fn verdict_of_every_history(own: [Drawn], cutoff: Int) -> Verdict {
 fn escrow_beside(neighbor: Str, drawn: [Drawn], final_labels: [Text] = []) -> Escrow {
   outcomes = drawn.map(one => {
     (first, last) = one.ticks()
-    Outcome(0, if one.is_own { "ann" } else { neighbor }, Span { first, last }, one.label.text)
+    outcome_within(if one.is_own { "ann" } else { neighbor }, first, last, one.label.text)
   })
 
   Escrow(outcomes, Set.of(final_labels))
@@ -122,9 +122,9 @@ test "a window has an outcome in every possible history, in some or in none" (dr
 
 test "a date on the cutoff's day could be in the window, though timestamps are sorted after it" {
   held = Escrow([
-    Outcome(0, "ann", Span { first: 0, last: 9 }, "dated"),
-    Outcome(0, "ann", Span { first: 1, last: 1 }, "timed"),
-    Outcome(0, "ann", Span { first: 2, last: 2 }, "timed"),
+    outcome_within("ann", 0, 9, "dated"),
+    outcome_within("ann", 1, 1, "timed"),
+    outcome_within("ann", 2, 2, "timed"),
   ])
   expect held.presence_in("ann", 8, 30) == :possible
   expect held.presence_in("ann", 9, 30) == :absent

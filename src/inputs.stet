@@ -2,7 +2,7 @@
 import csv
 import ./escrow { Escrow, Outcome }
 import ./ids { IdCase }
-import ./times { Instant, Notation }
+import ./times { Cutoff, Notation }
 import ./whitespace
 
 // The names of the columns that the join uses, how their ids and times are written, and the labels
@@ -77,7 +77,7 @@ pub fn read_outcomes(text: Str, layout: Layout) -> Escrow {
     time = times.read_time(trimmed_cell(cells, time_column), layout.notation)
       else fail Problem.bad_time(line)
     label = trimmed_cell(cells, label_column)
-    outcomes.push(Outcome(line, layout.id_case.key(id), time, label))
+    outcomes.push(Outcome(line, layout.id_case.key(id), time.span, time.form(), label))
   }
 
   Escrow(outcomes, layout.final_labels)
@@ -91,7 +91,7 @@ pub type Row {
   pub readonly id: Text,  // as it's spelled, which is only for the report
   id_case: IdCase,
   pub readonly cutoff_text: Text,
-  pub readonly cutoff: Instant?,  // This is none if `cutoff_text` isn't a time.
+  pub readonly cutoff: Cutoff?,  // This is none if `cutoff_text` isn't a time.
   // All the cells, as CSV with no line ending. A list of them would take many times the memory.
   pub readonly record: Text,
   pub readonly cells: ProofOnly<List<Text>>,
@@ -280,7 +280,7 @@ pub spec fn Row.is_read_from(self, header: [List<u8>], cells: [List<u8>], layout
     and @id == trimmed(cell_called(layout.entity, header, cells))
     and @id_case == layout.id_case
     and @cutoff_text == trimmed(cell_called(layout.cutoff, header, cells))
-    and @cutoff == times.span_of(@cutoff_text, layout.notation)?.last
+    and @cutoff == times.cutoff_of(@cutoff_text, layout.notation)
 }
 
 pub spec fn Features.is_read_from(self, table: [List<List<u8>>], layout: Layout) -> Bool {
@@ -301,6 +301,7 @@ pub spec fn is_outcome_of(
     and outcome.entity != ""
     and times.span_of(trimmed(cell_called(layout.time, header, cells)), layout.notation)
       == outcome.time
+    and times.form_of(trimmed(cell_called(layout.time, header, cells))) == outcome.form
     and outcome.has_label(trimmed(cell_called(layout.label, header, cells)))
 }
 

@@ -1,5 +1,7 @@
+import ./times { Instant }
+
 fn instant(timestamp: Str) -> Instant {
-  times.read_cutoff(timestamp, Notation {}) else panic("a valid timestamp")
+  times.read_cutoff(timestamp, Notation {})?.instant else panic("a valid timestamp")
 }
 
 test "outcomes are found by their columns' names, with spaces around their cells ignored" {
@@ -33,7 +35,7 @@ test "a feature row keeps its cells, and the line that it starts on" {
   [first, second] = read_features(text, Layout {}).rows else panic("two rows")
   expect first.line == 2 and first.fits_header and first.id == "ann"
   expect first.cutoff_text == "2026-03-01"
-  expect first.cutoff == instant("2026-03-01T23:59:59.999999999Z")
+  expect first.cutoff?.instant == instant("2026-03-01T23:59:59.999999999Z")
   expect first.record == "\"two\nlines\", ann ,2026-03-01"
   expect second.line == 5 and second.cutoff is none and second.record == `"a""b",bob,soon`
 }

@@ -58,16 +58,16 @@ fn fate_of(row: Row, held: Escrow, window: Window?) -> Fate {
 
   entity = row.entity()
   if window is some(given) {
-    end = given.observed_end(row.cutoff_text, cutoff) else return :withheld(:window_open)
-    if held.has_ended(entity, cutoff) { return :withheld(:already_ended) }
-    match held.presence_in(entity, cutoff, end) {
+    end = given.observed_end(cutoff) else return :withheld(:window_open)
+    if held.has_ended(entity, cutoff.instant) { return :withheld(:already_ended) }
+    match held.presence_in(entity, cutoff.instant, end) {
       :absent => return :labeled(given.default_label, is_default: true)
       :possible => return :withheld(:outcome_on_edge)
       :certain => {}  // So the next outcome, whichever that is, is in the window.
     }
   }
 
-  match held.release(entity, cutoff) {
+  match held.release(entity, cutoff.instant) {
     :released(label) => :labeled(label, is_default: false)
     :refused(refusal) => :withheld(:refused(refusal))
   }
@@ -84,7 +84,7 @@ pub fn join(rows: [Row], held: Escrow, seed: u64, window: Window? = none) -> Dat
     is_defaulted(example.row, held, window)
       or (example.row.cutoff is some(cutoff) and any outcome in held.outcomes {
         outcome.entity == entity_of(example.row)
-          and cutoff < outcome.time.first
+          and cutoff.instant < outcome.time.first
           and outcome.has_label(example.label)
       })
   }
@@ -162,17 +162,17 @@ pub spec fn is_right_label(row: Row, held: Escrow, window: Window?, label: Str) 
     and row.id != ""
     and row.cutoff is some(cutoff)
     and if window is some(given) {
-      given.end_for(row.cutoff_text, cutoff) is some(end)
-        and end <= given.observed_until
-        and not held.could_have_ended(entity_of(row), cutoff)
-        and if held.could_have_one_in(entity_of(row), cutoff, end) {
-          held.surely_has_one_in(entity_of(row), cutoff, end)
-            and held.is_right_label(entity_of(row), cutoff, label)
+      given.end_for(cutoff) is some(end)
+        and end <= given.observed_until.instant
+        and not held.could_have_ended(entity_of(row), cutoff.instant)
+        and if held.could_have_one_in(entity_of(row), cutoff.instant, end) {
+          held.surely_has_one_in(entity_of(row), cutoff.instant, end)
+            and held.is_right_label(entity_of(row), cutoff.instant, label)
         } else {
           label == given.default_label
         }
     } else {
-      held.is_right_label(entity_of(row), cutoff, label)
+      held.is_right_label(entity_of(row), cutoff.instant, label)
     }
 }
 
@@ -180,8 +180,8 @@ pub spec fn is_right_label(row: Row, held: Escrow, window: Window?, label: Str) 
 spec fn is_uneventful(row: Row, held: Escrow, window: Window?) -> Bool {
   window is some(given)
     and row.cutoff is some(cutoff)
-    and given.end_for(row.cutoff_text, cutoff) is some(end)
-    and not held.could_have_one_in(entity_of(row), cutoff, end)
+    and given.end_for(cutoff) is some(end)
+    and not held.could_have_one_in(entity_of(row), cutoff.instant, end)
 }
 
 spec fn is_defaulted(row: Row, held: Escrow, window: Window?) -> Bool {
@@ -193,19 +193,17 @@ spec fn is_true_reason(row: Row, held: Escrow, window: Window?, reason: Reason) 
     :wrong_cell_count => not row.fits_header
     :blank_entity => row.id == ""
     :bad_cutoff => row.cutoff is none
-    :window_open => window is some(given)
-      and row.cutoff is some(cutoff)
-      and given.is_open(row.cutoff_text, cutoff)
+    :window_open => window is some(given) and row.cutoff is some(cutoff) and given.is_open(cutoff)
     :already_ended => window is not none
       and row.cutoff is some(cutoff)
-      and held.could_have_ended(entity_of(row), cutoff)
+      and held.could_have_ended(entity_of(row), cutoff.instant)
     :outcome_on_edge => window is some(given)
       and row.cutoff is some(cutoff)
-      and given.end_for(row.cutoff_text, cutoff) is some(end)
-      and held.could_have_one_in(entity_of(row), cutoff, end)
-      and not held.surely_has_one_in(entity_of(row), cutoff, end)
+      and given.end_for(cutoff) is some(end)
+      and held.could_have_one_in(entity_of(row), cutoff.instant, end)
+      and not held.surely_has_one_in(entity_of(row), cutoff.instant, end)
     :refused(refusal) =>
-      row.cutoff is some(cutoff) and held.justifies(entity_of(row), cutoff, refusal)
+      row.cutoff is some(cutoff) and held.justifies(entity_of(row), cutoff.instant, refusal)
   }
 }
 
@@ -218,7 +216,7 @@ spec fn first_reason(row: Row, held: Escrow, window: Window?) -> Reason? {
   if is_true_reason(row, held, window, :already_ended) { return :already_ended }
   if is_uneventful(row, held, window) { return none }
   if is_true_reason(row, held, window, :outcome_on_edge) { return :outcome_on_edge }
-  refusal = try held.first_refusal(entity_of(row), cutoff)
+  refusal = try held.first_refusal(entity_of(row), cutoff.instant)
   :refused(refusal)
 }
 

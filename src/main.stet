@@ -15,6 +15,8 @@ import ./options { Options, is_valid_label }
 import ./outputs
 import ./rules
 import ./saving { save }
+import ./times
+import ./whitespace
 import ./window { Window }
 
 // A run writes nothing but the one folder, so its files can't come from different joins.
@@ -130,7 +132,8 @@ fn run(options: Options) {
   }
 
   if not options.states_zone()
-      and mixing.find(features.rows, held.outcomes, options.observed_form()) is some(mix) {
+      and mixing.find(features.rows, held.outcomes, prediction_window?.observed_until.form())
+        is some(mix) {
     fail BadInput.mixed(mix, options.features, options.outcomes)
   }
 
@@ -149,15 +152,17 @@ fn print_counts(folder: cli.File, counts: Str) {
 }
 
 spec fn has_closed(given: Window, row: Row, now: Moment) -> Bool {
-  row.cutoff is some(cutoff)
-    and given.end_for(row.cutoff_text, cutoff) is some(end)
-    and end <= now.micros() * 1000
+  row.cutoff is some(cutoff) and given.end_for(cutoff) is some(end) and end <= now.micros() * 1000
 }
 
 spec fn lacks_zone(options: Options, rows: [Row], held: Escrow) -> Bool {
   options.date_zone is none
     and not options.assume_utc
-    and mixing.is_mixed(rows, held.outcomes, options.observed_form())
+    and mixing.is_mixed(
+      rows,
+      held.outcomes,
+      options.observed_until.map(until => times.form_of(whitespace.trim(until))),
+    )
 }
 
 spec fn is_text_of(file: cli.File, text: Str) -> Bool {

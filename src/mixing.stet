@@ -24,13 +24,12 @@ fn first_place(form: Form, rows: [Row], outcomes: [Outcome], until: Form?) -> Pl
   claim if result is some(place) { is_at(place, form, rows, outcomes, until) }
 
   for row in rows {
-    if row.is_usable() and times.form_of(row.cutoff_text) == form { return :features(row.line) }
+    if row.is_usable() and row.cutoff?.form() == form { return :features(row.line) }
   }
 
   // The outcomes aren't in the file's order.
-  first_line = outcomes
-    .filter_map(outcome => if outcome.time.form() == form { outcome.line } else { none })
-    .min()
+  first_line =
+    outcomes.filter_map(outcome => if outcome.form == form { outcome.line } else { none }).min()
   if first_line is some(line) { return :outcomes(line) }
   if until == form { :observed_until } else { none }
 }
@@ -43,16 +42,14 @@ pub spec fn is_mixed(rows: [Row], outcomes: [Outcome], until: Form?) -> Bool {
 
 spec fn has(form: Form, rows: [Row], outcomes: [Outcome], until: Form?) -> Bool {
   (any row in rows { counts_as(form, row) })
-    or (any outcome in outcomes { outcome.time.form() == form })
+    or (any outcome in outcomes { outcome.form == form })
     or until == form
 }
 
 spec fn is_at(place: Place, form: Form, rows: [Row], outcomes: [Outcome], until: Form?) -> Bool {
   match place {
     :features(line) => any row in rows { row.line == line and counts_as(form, row) }
-    :outcomes(line) => any outcome in outcomes {
-      outcome.line == line and outcome.time.form() == form
-    }
+    :outcomes(line) => any outcome in outcomes { outcome.line == line and outcome.form == form }
     :observed_until => until == form
   }
 }
@@ -61,6 +58,6 @@ spec fn is_at(place: Place, form: Form, rows: [Row], outcomes: [Outcome], until:
 spec fn counts_as(form: Form, row: Row) -> Bool {
   row.fits_header
     and row.id != ""
-    and row.cutoff is not none
-    and times.form_of(row.cutoff_text) == form
+    and row.cutoff is some(cutoff)
+    and (cutoff.date is not none) == (form is :date)
 }

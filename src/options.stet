@@ -5,7 +5,7 @@ import tzdata
 import zone { Zone }
 import ./failures { BadOption }
 import ./inputs { Layout }
-import ./times { Form, Notation }
+import ./times { Notation }
 import ./whitespace
 import ./window { Window }
 
@@ -83,7 +83,9 @@ pub fn Options.checked_window(self, notation: Notation, now: Moment) -> Window? 
   observed_until = times.read_cutoff(whitespace.trim(until), notation)
     else fail BadOption.bad_observed_until(until)
   default_label = read_label("--default-label", label)
-  if observed_until > times.instant_at(now) { fail BadOption.observed_in_future(until) }
+  if observed_until.instant > times.instant_of_moment(now) {
+    fail BadOption.observed_in_future(until)
+  }
 
   Window { horizon, date_zone: notation.date_zone, observed_until, default_label }
 }
@@ -101,7 +103,7 @@ pub spec fn Options.is_window(self, found: Window?, notation: Notation) -> Bool 
   (@horizon is some(length) and window.read_horizon(length) == given.horizon)
     and identical(given.date_zone, notation.date_zone)
     and (@observed_until is some(until)
-      and times.span_of(whitespace.trim(until), notation)?.last == given.observed_until)
+      and times.cutoff_of(whitespace.trim(until), notation) == given.observed_until)
     and (@default_label is some(label) and is_typed_as(given.default_label, label))
 }
 
@@ -119,8 +121,6 @@ fn Options.missing_for_window(self) -> List<Text> {
   if @default_label is none { names.push("--default-label") }
   names
 }
-
-pub fn Options.observed_form(self) -> Form? { times.form_of(whitespace.trim(try @observed_until)) }
 
 // An argument arrives with some bytes escaped, and a label has to be just what was typed.
 fn read_label(option: Str, argument: Str) -> Text {

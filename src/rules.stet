@@ -86,13 +86,13 @@ spec fn is_rightly_labeled(
     and is_unguessed(set, row, outcomes, layout)
   given = window else return has_next_label
 
-  (entity, cutoff_text) = (set.entity(row, layout), set.value(row, layout.cutoff))
-  times.span_of(cutoff_text, layout.notation)?.last is some(cutoff)
-    and given.end_for(cutoff_text, cutoff) is some(end)
-    and end <= given.observed_until
-    and not could_have_ended(entity, cutoff, outcomes, layout)
-    and if could_have_one_in(entity, cutoff, end, outcomes, layout) {
-      has_next_label and surely_has_one_in(entity, cutoff, end, outcomes, layout)
+  entity = set.entity(row, layout)
+  times.cutoff_of(set.value(row, layout.cutoff), layout.notation) is some(cutoff)
+    and given.end_for(cutoff) is some(end)
+    and end <= given.observed_until.instant
+    and not could_have_ended(entity, cutoff.instant, outcomes, layout)
+    and if could_have_one_in(entity, cutoff.instant, end, outcomes, layout) {
+      has_next_label and surely_has_one_in(entity, cutoff.instant, end, outcomes, layout)
     } else {
       any feature in features.rows { row == feature + [given.default_label.bytes] }
     }
@@ -257,7 +257,7 @@ spec fn is_joined(
 spec fn has_later_outcome(example: Example, held: Escrow) -> Bool {
   example.row.cutoff is some(cutoff) and any outcome in held.outcomes {
     outcome.entity == entity_of(example.row)
-      and cutoff < outcome.time.first
+      and cutoff.instant < outcome.time.first
       and outcome.has_label(example.label)
   }
 }
@@ -345,15 +345,15 @@ proof fn row_keeps_rules(
   prove set.value(row, layout.cutoff) == example.row.cutoff_text
 
   cutoff = example.row.cutoff else return
-  if held.is_right_label(entity_of(example.row), cutoff, example.label) {
+  if held.is_right_label(entity_of(example.row), cutoff.instant, example.label) {
     outcome_is_in_file(example, held, table_in(outcomes), layout)
     file_has_no_rival(example, held, outcomes, layout)
     prove is_safely_labeled(set, row, given, table_of(outcomes), layout)
     prove is_unguessed(set, row, table_of(outcomes), layout)
   }
 
-  if window?.end_for(example.row.cutoff_text, cutoff) is some(end) {
-    file_agrees_on_window(entity_of(example.row), cutoff, end, held, outcomes, layout)
+  if window?.end_for(cutoff) is some(end) {
+    file_agrees_on_window(entity_of(example.row), cutoff.instant, end, held, outcomes, layout)
   }
 }
 
@@ -397,7 +397,7 @@ proof fn outcome_is_in_file(
   layout: Layout,
 ) {
   require inputs.are_outcomes_of(held.outcomes, table, layout), has_later_outcome(example, held)
-  require example.row.cutoff == times.span_of(example.row.cutoff_text, layout.notation)?.last
+  require example.row.cutoff == times.cutoff_of(example.row.cutoff_text, layout.notation)
   claim any i in 1..table.size {
     trimmed(cell_called(layout.label, table[0], table[i])) == example.label
       and layout.id_case.key_of(trimmed(cell_called(layout.entity, table[0], table[i])))
@@ -412,9 +412,9 @@ proof fn outcome_is_in_file(
 
 proof fn file_has_no_rival(example: Example, held: Escrow, outcomes: [u8], layout: Layout) {
   require inputs.are_outcomes_of(held.outcomes, table_in(outcomes), layout)
-  require example.row.cutoff == times.span_of(example.row.cutoff_text, layout.notation)?.last
+  require example.row.cutoff == times.cutoff_of(example.row.cutoff_text, layout.notation)
   require example.row.cutoff is some(cutoff)
-    and held.is_right_label(entity_of(example.row), cutoff, example.label)
+    and held.is_right_label(entity_of(example.row), cutoff.instant, example.label)
   claim is_only_possible_label(
     example.label,
     entity_of(example.row),

@@ -16,34 +16,45 @@ pub data Span { first: Instant, last: Instant } where first <= last
 
 pub type Form = date | timestamp
 
-pub fn Span.form(self) -> Form {
-  if @first < @last { :date } else { :timestamp }
+// A time as it was read. `date` is none for a timestamp. Only `read_time` decides which it is.
+pub data Time { span: Span, date: Date? }
+
+// A cutoff or --observed-until. A date means the end of its day, as the data may cover all of it.
+pub data Cutoff { instant: Instant, date: Date? }
+
+pub fn Time.form(self) -> Form {
+  if @date is none { :timestamp } else { :date }
 }
 
-// How a valid time is written.
-pub fn form_of(text: Str) -> Form {
-  if Date.parse(text) is not none { :date } else { :timestamp }
+pub fn Cutoff.form(self) -> Form {
+  if @date is none { :timestamp } else { :date }
 }
 
 // How a run's times are written. With no zone, a date is a day in UTC.
 pub data Notation { assume_utc: Bool = false, date_zone: Zone? = none }
 
-// A date means the end of that day, since the features may cover all of it.
-pub fn read_cutoff(text: Str, notation: Notation) -> Instant? {
-  claim result == span_of(text, notation)?.last
+pub fn read_cutoff(text: Str, notation: Notation) -> Cutoff? {
+  claim result == cutoff_of(text, notation)
+  claim if result is some(cutoff) { cutoff.form() == form_of(text) }
 
-  read_time(text, notation)?.last
+  found = try read_time(text, notation)
+  Cutoff { instant: found.span.last, date: found.date }
 }
 
 // A time with no offset could be hours from UTC either way, so only the user can say that it's UTC.
-pub fn read_time(text: Str, notation: Notation) -> Span? {
-  claim result == span_of(text, notation)
-  claim if result is some(span) { span.form() == form_of(text) }
+pub fn read_time(text: Str, notation: Notation) -> Time? {
+  claim result?.span == span_of(text, notation)
+  claim if result is some(found) { found.date == time.parsed_date(text) }
+  claim if result is some(found) { found.form() == form_of(text) }
 
-  if Date.parse(text) is some(date) { return day_of(date, notation.date_zone) }
-  time = try (read_timestamp(text)
+  if Date.parse(text) is some(date) {
+    return Time { span: try day_of(date, notation.date_zone), date }
+  }
+
+  timestamp = try (read_timestamp(text)
     else if notation.assume_utc { read_timestamp("{text}Z") } else { none })
-  Span { first: instant_of(time), last: instant_of(time) }
+  instant = instant_of_timestamp(timestamp)
+  Time { span: Span { first: instant, last: instant }, date: none }
 }
 
 // Returns none if the zone skipped that date.
@@ -62,12 +73,13 @@ pub fn end_of(date: Date, date_zone: Zone?) -> Instant {
 }
 
 fn start_of(date: Date, date_zone: Zone?) -> Instant {
-  instant_at(if date_zone is some(local) { local.start_of_day(date) } else { date.start_of_day() })
+  start = if date_zone is some(local) { local.start_of_day(date) } else { date.start_of_day() }
+  instant_of_moment(start)
 }
 
-pub fn instant_at(moment: Moment) -> Instant { i128(moment.micros()) * 1000 }
+pub fn instant_of_moment(moment: Moment) -> Instant { i128(moment.micros()) * 1000 }
 
-fn instant_of(time: Timestamp) -> Instant {
+fn instant_of_timestamp(time: Timestamp) -> Instant {
   (seconds, nanos) = time.to_parts()
   i128(seconds) * nanos_per_second + nanos
 }
@@ -91,6 +103,16 @@ pub spec fn span_of(text: [u8], notation: Notation) -> Span? {
   }
 
   timestamp_span(text) else if notation.assume_utc { timestamp_span(text + "Z") } else { none }
+}
+
+pub spec fn cutoff_of(text: [u8], notation: Notation) -> Cutoff? {
+  span = try span_of(text, notation)
+  Cutoff { instant: span.last, date: time.parsed_date(text) }
+}
+
+// How a valid time is written.
+pub spec fn form_of(text: [u8]) -> Form {
+  if time.parsed_date(text) is none { :timestamp } else { :date }
 }
 
 // From the date's first moment in the zone until the next date's, or none if they're the same.
@@ -129,7 +151,7 @@ pub proof fn order_is_never_guessed(cutoff_text: Str, time_text: Str, notation: 
   claim is_surely_before(cutoff_text, time_text, notation)
     == (read_cutoff(cutoff_text, notation) is some(cutoff)
       and read_time(time_text, notation) is some(time)
-      and cutoff < time.first)
+      and cutoff.instant < time.span.first)
 }
 
 // With no zone, if either time is a date, the cutoff comes first just when it's on an earlier UTC
@@ -139,7 +161,8 @@ pub proof fn dates_need_a_later_day(cutoff_text: Str, time_text: Str, notation: 
       and read_cutoff(cutoff_text, notation) is some(cutoff)
       and read_time(time_text, notation) is some(time)
       and (Date.parse(cutoff_text) is not none or Date.parse(time_text) is not none) {
-    (cutoff < time.first) == (cutoff.floor_div(nanos_per_day) < time.first.floor_div(nanos_per_day))
+    (cutoff.instant < time.span.first)
+      == (cutoff.instant.floor_div(nanos_per_day) < time.span.first.floor_div(nanos_per_day))
   }
 }
 

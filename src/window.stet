@@ -1,7 +1,6 @@
 // A row's prediction window starts just after its cutoff, and includes its own end.
-import time { Date }
 import zone { Zone }
-import ./times { Instant }
+import ./times { Cutoff, Instant }
 
 pub type Count = Int where 1 <= it <= 99_999
 pub type Horizon = days(Count) | hours(Count)
@@ -19,42 +18,42 @@ fn read_count(digits: Str) -> Count? { Count.of(try digits.parse_digits(10)) }
 pub data Window {
   horizon: Horizon,
   date_zone: Zone? = none,
-  observed_until: Instant,
+  observed_until: Cutoff,
   default_label: Text,
 }
 
 // The last instant of a row's window, or none if that's after what was observed. So is any end
 // that's too late to write down.
-pub fn Window.observed_end(self, cutoff_text: Str, cutoff: Instant) -> Instant? {
-  claim (result is none) == @is_open(cutoff_text, cutoff)
-  claim if result is some(end) { @end_for(cutoff_text, cutoff) == end }
+pub fn Window.observed_end(self, cutoff: Cutoff) -> Instant? {
+  claim (result is none) == @is_open(cutoff)
+  claim if result is some(end) { @end_for(cutoff) == end }
 
   end = match @horizon {
-    :days(count) => if Date.parse(cutoff_text) is some(date) {
+    :days(count) => if cutoff.date is some(date) {
       times.end_of(try date.plus_days(count), @date_zone)
     } else {
-      try cutoff.checked_add(i128(count) * 24 * nanos_per_hour)
+      try cutoff.instant.checked_add(i128(count) * 24 * nanos_per_hour)
     }
-    :hours(count) => try cutoff.checked_add(i128(count) * nanos_per_hour)
+    :hours(count) => try cutoff.instant.checked_add(i128(count) * nanos_per_hour)
   }
 
-  if end <= @observed_until { end } else { none }
+  if end <= @observed_until.instant { end } else { none }
 }
 
 // The rest defines the terms that the claims use.
 
 // The last instant of a row's window, or none if it's on a date after 9999-12-31.
-pub spec fn Window.end_for(self, cutoff_text: [u8], cutoff: Int) -> Int? {
+pub spec fn Window.end_for(self, cutoff: Cutoff) -> Int? {
   match @horizon {
-    :days(count) => if time.parsed_date(cutoff_text) is some(date) {
+    :days(count) => if cutoff.date is some(date) {
       times.last_instant_of(try date.plus_days(count), @date_zone)
     } else {
-      cutoff + count * 86_400 * 1_000_000_000
+      cutoff.instant + count * 86_400 * 1_000_000_000
     }
-    :hours(count) => cutoff + count * 3600 * 1_000_000_000
+    :hours(count) => cutoff.instant + count * 3600 * 1_000_000_000
   }
 }
 
-pub spec fn Window.is_open(self, cutoff_text: [u8], cutoff: Int) -> Bool {
-  not (@end_for(cutoff_text, cutoff) is some(end) and end <= @observed_until)
+pub spec fn Window.is_open(self, cutoff: Cutoff) -> Bool {
+  not (@end_for(cutoff) is some(end) and end <= @observed_until.instant)
 }

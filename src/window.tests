@@ -20,7 +20,7 @@ fn notation_in(zone_name: Str) -> Notation {
   Notation { date_zone: tzdata.load(zone_name) else panic("a known zone") }
 }
 
-fn instant(text: Str, notation: Notation) -> Instant {
+fn cutoff_at(text: Str, notation: Notation) -> Cutoff {
   times.read_cutoff(text, notation) else panic("a valid time")
 }
 
@@ -33,11 +33,11 @@ fn end_of_window(
   window = Window {
     horizon: read_horizon(horizon) else panic("a valid horizon"),
     date_zone: notation.date_zone,
-    observed_until,
+    observed_until: Cutoff { instant: observed_until, date: none },
     default_label: "0",
   }
 
-  window.observed_end(cutoff, instant(cutoff, notation))
+  window.observed_end(cutoff_at(cutoff, notation))
 }
 
 test "a window is open until its own last nanosecond has been observed" {
@@ -64,7 +64,7 @@ test "a window is open until its own last nanosecond has been observed" {
     ("Pacific/Apia", "2011-12-29", "2d", "2011-12-31"),
   )
   notation = notation_in(zone_name)
-  end = instant(last, notation)
+  end = cutoff_at(last, notation).instant
   expect end_of_window(cutoff, horizon, end, notation) == end
   expect end_of_window(cutoff, horizon, end + 1, notation) == end
   expect end_of_window(cutoff, horizon, end - 1, notation) is none
@@ -72,7 +72,7 @@ test "a window is open until its own last nanosecond has been observed" {
 
 test "a window that runs past the calendar's last date is open" {
   notation = notation_in(each("UTC", "Pacific/Kiritimati", "Pacific/Pago_Pago"))
-  until = instant(each("9999-12-31", "9999-12-31T23:59:59.999999999Z"), notation)
+  until = cutoff_at(each("9999-12-31", "9999-12-31T23:59:59.999999999Z"), notation).instant
   (cutoff, horizon) = each(
     ("9999-12-31", "1d"),
     ("9999-12-01", "99999d"),
