@@ -5,8 +5,7 @@ import ./ids { IdCase }
 import ./times { Cutoff, Notation }
 import ./whitespace
 
-// The names of the columns that the join uses, how their ids and times are written, and the labels
-// that end an entity's story.
+// The names of the columns that the join uses, and how their ids and times are written.
 pub data Layout {
   entity: Text = "entity",
   cutoff: Text = "cutoff",
@@ -14,7 +13,6 @@ pub data Layout {
   label: Text = "label",
   id_case: IdCase = :exact,
   notation: Notation = Notation {},
-  final_labels: Set<Text> = Set(),
 }
 
 // Why a whole file is refused. No case holds a cell, so a message can't give away a label.
@@ -45,7 +43,7 @@ pub Problem is Shown {
 
 // One bad outcome refuses the file. If it were skipped, the rows that it belongs to would get a
 // later outcome's label.
-pub fn read_outcomes(text: Str, layout: Layout) -> Escrow {
+pub fn read_outcomes(text: Str, layout: Layout, final_labels: Set<Text> = Set()) -> Escrow {
   // A file is refused only for its quoting, its header or a bad outcome.
   claim succeeds == (is_csv(text) and is_outcomes_table(table_in(text), layout))
 
@@ -54,7 +52,7 @@ pub fn read_outcomes(text: Str, layout: Layout) -> Escrow {
 
   // Each outcome's entity, time and label are the cells of one row, and each row gives one.
   claim if succeeds { are_outcomes_of(result.outcomes, table_in(text), layout) }
-  claim if succeeds { result.final_labels == layout.final_labels }
+  claim if succeeds { result.final_labels == final_labels }
 
   var reader = csv.reader(text, ',')
   header = read_header(edit reader)
@@ -80,7 +78,7 @@ pub fn read_outcomes(text: Str, layout: Layout) -> Escrow {
     outcomes.push(Outcome(line, layout.id_case.key(id), time.span, time.form(), label))
   }
 
-  Escrow(outcomes, layout.final_labels)
+  Escrow(outcomes, final_labels)
 }
 
 pub data Features { header: List<Text>, rows: List<Row> }

@@ -1,5 +1,8 @@
 import ./inputs { Layout }
 import ./times { Notation }
+import ./window { Window }
+
+const plain = Config { layout: Layout {}, seed: 1 }
 
 const outcomes = """
   entity,time,label
@@ -16,7 +19,7 @@ fn lines_and_labels(examples: [Example]) -> List<(Int, Text)> {
 test "all of an entity's rows go to one set, in order, with repeats kept" {
   text = "entity,cutoff\ncy,2026-04-01\nann,2026-01-01\ncy,2026-01-01\nann,2026-01-01\n"
   features = inputs.read_features(text, Layout {})
-  dataset = join(features.rows, inputs.read_outcomes(outcomes, Layout {}), 1)
+  dataset = join(features.rows, inputs.read_outcomes(outcomes, Layout {}), plain)
   expect lines_and_labels(dataset.train) == [(2, "yes"), (4, "no")]
   expect lines_and_labels(dataset.test) == [(3, "yes"), (5, "yes")]
   expect dataset.withheld.is_empty()
@@ -25,7 +28,7 @@ test "all of an entity's rows go to one set, in order, with repeats kept" {
 test "a row with several faults gets just the first" {
   text = "entity,cutoff\n,soon,extra\n,soon\nbob,soon\nbob,2026-01-01\nann,2026-03-01\n"
   features = inputs.read_features(text, Layout {})
-  dataset = join(features.rows, inputs.read_outcomes(outcomes, Layout {}), 1)
+  dataset = join(features.rows, inputs.read_outcomes(outcomes, Layout {}), plain)
   expect dataset.withheld.map(entry => entry.reason) == [
     :wrong_cell_count,
     :blank_entity,
@@ -43,7 +46,7 @@ fn join_within_30_days(rows: [Row], outcomes_file: Str) -> Dataset {
     default_label: "no",
   }
 
-  join(rows, inputs.read_outcomes(outcomes_file, Layout {}), 1, window)
+  join(rows, inputs.read_outcomes(outcomes_file, Layout {}), Config { ..plain, window })
 }
 
 test "a row gets the default label unless its entity has an outcome in its window" {
@@ -83,7 +86,7 @@ test "if case is ignored, a row has the outcomes of every spelling, and keeps it
   layout = Layout { id_case: :ignored }
   features = inputs.read_features("entity,cutoff\nCy,2026-01-01\ncy,2026-04-01\n", layout)
   held = inputs.read_outcomes("entity,time,label\nCy,2026-06-01,late\nCY,2026-03-01,Soon\n", layout)
-  dataset = join(features.rows, held, 1)
+  dataset = join(features.rows, held, Config { ..plain, layout })
   expect lines_and_labels(dataset.train) == [(2, "Soon"), (3, "late")]
   expect dataset.train.map(example => example.row.id) == ["Cy", "cy"]
   expect dataset.train.map(example => example.row.entity()) == ["cy", "cy"]

@@ -1,4 +1,5 @@
 // Finds a date beside a timestamp. Which of them came first depends on the date's zone.
+import ./config { Config }
 import ./escrow { Outcome }
 import ./inputs { Row }
 import ./times { Form }
@@ -6,8 +7,14 @@ import ./times { Form }
 pub type Place = features(line: Size) | outcomes(line: Size) | observed_until
 pub data Mix { date: Place, timestamp: Place }
 
+// Returns none if the run states its dates' zone, since a mix does no harm then.
+pub fn find_unzoned(rows: [Row], outcomes: [Outcome], config: Config) -> Mix? {
+  if config.layout.notation.states_zone() { return none }
+  find(rows, outcomes, config.window?.observed_until.form())
+}
+
 // `until` is how --observed-until is written, if it was given.
-pub fn find(rows: [Row], outcomes: [Outcome], until: Form?) -> Mix? {
+fn find(rows: [Row], outcomes: [Outcome], until: Form?) -> Mix? {
   claim (result is not none) == is_mixed(rows, outcomes, until)
   claim if result is some(mix) {
     is_at(mix.date, :date, rows, outcomes, until)

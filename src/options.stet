@@ -3,6 +3,7 @@ import cli
 import system
 import tzdata
 import zone { Zone }
+import ./config { Config }
 import ./failures { BadOption }
 import ./inputs { Layout }
 import ./times { Notation }
@@ -36,46 +37,65 @@ pub Options is cli.Cli {
   final_labels as "--final-label TEXT"
 }
 
-// Refuses an unknown zone, or a final label that won't do.
-pub fn Options.checked_layout(self) -> Layout {
-  Layout {
+// Refuses an unknown zone, and then a window's options if they won't do at this moment.
+pub fn Options.check(self, now: Moment) -> Config {
+  claim succeeds
+    == (@has_valid_zone() and (not @wants_window() or @has_valid_window(@given_notation(), now)))
+  claim if succeeds { @is_config(result) }
+
+  notation = Notation { assume_utc: @assume_utc, date_zone: @checked_zone() }
+  layout = Layout {
     entity: whitespace.trim(@entity_column),
     cutoff: whitespace.trim(@cutoff_column),
     time: whitespace.trim(@time_column),
     label: whitespace.trim(@label_column),
     id_case: if @ignore_id_case { :ignored } else { :exact },
-    notation: Notation { assume_utc: @assume_utc, date_zone: @zone() },
-    final_labels: read_final_labels(@final_labels),
+    notation,
   }
+
+  Config { layout, seed: @seed, window: @checked_window(notation, now) }
 }
 
-pub spec fn Options.is_layout(self, layout: Layout) -> Bool {
+pub spec fn Options.is_config(self, config: Config) -> Bool {
+  config.seed == @seed
+    and @is_layout(config.layout)
+    and @is_window(config.window, config.layout.notation)
+}
+
+spec fn Options.is_layout(self, layout: Layout) -> Bool {
   layout.entity == whitespace.trim(@entity_column)
     and layout.cutoff == whitespace.trim(@cutoff_column)
     and layout.time == whitespace.trim(@time_column)
     and layout.label == whitespace.trim(@label_column)
     and (layout.id_case is :ignored) == @ignore_id_case
-    and layout.notation.assume_utc == @assume_utc
-    and are_final_labels(layout.final_labels, @final_labels)
     and (layout.notation.date_zone is none) == (@date_zone is none)
-    and if @date_zone is some(name) { identical(layout.notation.date_zone, tzdata.load(name)) }
+    and identical(layout.notation, @given_notation())
 }
 
-fn Options.zone(self) -> Zone? {
+spec fn Options.given_notation(self) -> Notation {
+  date_zone = if @date_zone is some(name) { tzdata.load(name) } else { none }
+  Notation { assume_utc: @assume_utc, date_zone }
+}
+
+fn Options.checked_zone(self) -> Zone? {
+  claim succeeds == @has_valid_zone()
+
   name = try @date_zone
   found = tzdata.load(name) else fail BadOption.unknown_zone(name)
   found
 }
 
-// Without either option, UTC would only be a guess at the dates' zone.
-pub fn Options.states_zone(self) -> Bool { @date_zone is not none or @assume_utc }
+spec fn Options.has_valid_zone(self) -> Bool {
+  if @date_zone is some(name) { tzdata.load(name) is not none }
+}
 
 // Returns none if the run has no window.
-pub fn Options.checked_window(self, notation: Notation, now: Moment) -> Window? {
+fn Options.checked_window(self, notation: Notation, now: Moment) -> Window? {
   claim succeeds == (not @wants_window() or @has_valid_window(notation, now))
   claim if succeeds { @is_window(result, notation) }
 
   if not @wants_window() { return none }
+  final_labels = read_final_labels(@final_labels)
   (some(length), some(until), some(label)) = (@horizon, @observed_until, @default_label)
     else fail BadOption.incomplete_window(@missing_for_window())
 
@@ -87,7 +107,7 @@ pub fn Options.checked_window(self, notation: Notation, now: Moment) -> Window? 
     fail BadOption.observed_in_future(until)
   }
 
-  Window { horizon, date_zone: notation.date_zone, observed_until, default_label }
+  Window { horizon, observed_until, default_label, final_labels }
 }
 
 spec fn Options.has_valid_window(self, notation: Notation, now: Moment) -> Bool {
@@ -96,15 +116,16 @@ spec fn Options.has_valid_window(self, notation: Notation, now: Moment) -> Bool 
       and times.span_of(whitespace.trim(until), notation) is some(observed)
       and observed.last <= now.micros() * 1000)
     and (@default_label is some(label) and is_valid_label(label))
+    and every typed in @final_labels { is_valid_label(typed) }
 }
 
-pub spec fn Options.is_window(self, found: Window?, notation: Notation) -> Bool {
+spec fn Options.is_window(self, found: Window?, notation: Notation) -> Bool {
   given = found else return not @wants_window()
   (@horizon is some(length) and window.read_horizon(length) == given.horizon)
-    and identical(given.date_zone, notation.date_zone)
     and (@observed_until is some(until)
       and times.cutoff_of(whitespace.trim(until), notation) == given.observed_until)
     and (@default_label is some(label) and is_typed_as(given.default_label, label))
+    and are_final_labels(given.final_labels, @final_labels)
 }
 
 fn Options.wants_window(self) -> Bool {
@@ -132,7 +153,7 @@ fn read_label(option: Str, argument: Str) -> Text {
   label
 }
 
-pub spec fn is_valid_label(argument: Str) -> Bool {
+spec fn is_valid_label(argument: Str) -> Bool {
   any label: Text { is_typed_as(label, argument) and not label.is_blank() }
 }
 

@@ -1,3 +1,4 @@
+import ./config { Config }
 import ./escrow { Outcome }
 import ./inputs { Layout }
 import ./join
@@ -8,7 +9,7 @@ fn written(features: Str, label: Str, layout: Layout = Layout {}) -> List<u8> {
   input = inputs.read_features(features, layout)
   time = times.read_time("2027-01-01T00:00:00Z", layout.notation) else panic("a valid time")
   held = Escrow([Outcome(2, input.rows[0].entity(), time.span, time.form(), label)])
-  dataset = join.join(input.rows, held, 1)
+  dataset = join.join(input.rows, held, Config { layout, seed: 1 })
   var file = List<u8>()
   write_examples(input.header + ["label"], dataset.train + dataset.test, line => file.extend(line))
   file

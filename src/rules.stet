@@ -1,6 +1,7 @@
 // States the spec's four rules, that no label is a guess, and what a window allows, on the cells of
 // the input and output files, as a user would check them. Then it proves that the steps of a run
 // keep them. None of it is built into the program.
+import ./config { Config }
 import ./escrow { Escrow, Outcome }
 import ./inputs { Features, Layout, cell_called, entity_of, table_in, trimmed }
 import ./join { Dataset, Example }
@@ -13,12 +14,11 @@ import ./window { Window }
 pub spec fn are_kept(
   features_file: [u8],
   outcomes_file: [u8],
-  layout: Layout,
-  seed: u64,
-  window: Window?,
+  config: Config,
   header: [Text],
   dataset: Dataset,
 ) -> Bool {
+  (layout, seed, window) = (config.layout, config.seed, config.window)
   (features, outcomes) = (table_of(features_file), table_of(outcomes_file))
   train = written_set(header, dataset.train)
   tested = written_set(header, dataset.test)
@@ -88,9 +88,9 @@ spec fn is_rightly_labeled(
 
   entity = set.entity(row, layout)
   times.cutoff_of(set.value(row, layout.cutoff), layout.notation) is some(cutoff)
-    and given.end_for(cutoff) is some(end)
+    and given.end_for(cutoff, layout.notation) is some(end)
     and end <= given.observed_until.instant
-    and not could_have_ended(entity, cutoff.instant, outcomes, layout)
+    and not could_have_ended(entity, cutoff.instant, given.final_labels, outcomes, layout)
     and if could_have_one_in(entity, cutoff.instant, end, outcomes, layout) {
       has_next_label and surely_has_one_in(entity, cutoff.instant, end, outcomes, layout)
     } else {
@@ -98,8 +98,14 @@ spec fn is_rightly_labeled(
     }
 }
 
-spec fn could_have_ended(entity: [u8], cutoff: Int, outcomes: Table, layout: Layout) -> Bool {
-  any outcome in outcomes.rows, label in layout.final_labels {
+spec fn could_have_ended(
+  entity: [u8],
+  cutoff: Int,
+  final_labels: Set<Text>,
+  outcomes: Table,
+  layout: Layout,
+) -> Bool {
+  any outcome in outcomes.rows, label in final_labels {
     outcomes.time_for(entity, outcome, layout) is some(time)
       and time.first <= cutoff
       and outcomes.value(outcome, layout.label) == label
@@ -205,24 +211,17 @@ spec fn is_all_on(side: Side, set: Table, layout: Layout, seed: u64) -> Bool {
 
 // The rest is the proof.
 
-pub proof fn follow_from_the_join(
-  input: Features,
-  held: Escrow,
-  layout: Layout,
-  seed: u64,
-  window: Window?,
-  dataset: Dataset,
-) {
-  require every example in dataset.train { is_joined(example, :train, input, held, seed, window) }
-  require every example in dataset.test { is_joined(example, :test, input, held, seed, window) }
+pub proof fn follow_from_the_join(input: Features, held: Escrow, config: Config, dataset: Dataset) {
+  require every example in dataset.train { is_joined(example, :train, input, held, config) }
+  require every example in dataset.test { is_joined(example, :test, input, held, config) }
   require dataset.train.size + dataset.test.size + dataset.withheld.size == input.rows.size
   claim every features: Text, outcomes: Text {
-    if were_read(features, outcomes, input, held, layout) {
-      are_kept(features, outcomes, layout, seed, window, input.header + [layout.label], dataset)
+    if were_read(features, outcomes, input, held, config) {
+      are_kept(features, outcomes, config, input.header + [config.layout.label], dataset)
     }
   } by {
-    set_keeps_rules(features, outcomes, input, held, layout, seed, window, :train, dataset.train)
-    set_keeps_rules(features, outcomes, input, held, layout, seed, window, :test, dataset.test)
+    set_keeps_rules(features, outcomes, input, held, config, :train, dataset.train)
+    set_keeps_rules(features, outcomes, input, held, config, :test, dataset.test)
     outputs.file_reads_back(report_table(dataset.withheld))
   }
 }
@@ -232,11 +231,11 @@ spec fn were_read(
   outcomes: [u8],
   input: Features,
   held: Escrow,
-  layout: Layout,
+  config: Config,
 ) -> Bool {
-  input.is_read_from(table_in(features), layout)
-    and inputs.are_outcomes_of(held.outcomes, table_in(outcomes), layout)
-    and held.final_labels == layout.final_labels
+  input.is_read_from(table_in(features), config.layout)
+    and inputs.are_outcomes_of(held.outcomes, table_in(outcomes), config.layout)
+    and held.final_labels == config.final_labels()
 }
 
 // What the proof needs from the join's claims.
@@ -245,13 +244,12 @@ spec fn is_joined(
   side: Side,
   input: Features,
   held: Escrow,
-  seed: u64,
-  window: Window?,
+  config: Config,
 ) -> Bool {
   row = example.row
   (any other in input.rows { other == row })
-    and join.side_for(row, seed) == side
-    and join.is_right_label(row, held, window, example.label)
+    and join.side_for(row, config.seed) == side
+    and join.is_right_label(row, held, config, example.label)
 }
 
 spec fn has_later_outcome(example: Example, held: Escrow) -> Bool {
@@ -267,39 +265,33 @@ proof fn set_keeps_rules(
   outcomes: [u8],
   input: Features,
   held: Escrow,
-  layout: Layout,
-  seed: u64,
-  window: Window?,
+  config: Config,
   side: Side,
   examples: [Example],
 ) {
-  require were_read(features, outcomes, input, held, layout)
-  require every example in examples { is_joined(example, side, input, held, seed, window) }
+  require were_read(features, outcomes, input, held, config)
+  require every example in examples { is_joined(example, side, input, held, config) }
 
+  spec layout = config.layout
   spec set = written_set(input.header + [layout.label], examples)
   claim set.rows.size == examples.size
   claim every i, row in set.rows { set.entity(row, layout) == entity_of(examples[i].row) }
-  claim is_all_on(side, set, layout, seed)
-  claim has_right_labels(set, table_of(features), table_of(outcomes), layout, window)
+  claim is_all_on(side, set, layout, config.seed)
+  claim has_right_labels(set, table_of(features), table_of(outcomes), layout, config.window)
 
   set_reads_back(input.header + [layout.label], examples)
   prove every i, row in set.rows {
     set.entity(row, layout) == entity_of(examples[i].row)
-      and is_rightly_labeled(set, row, table_of(features), table_of(outcomes), layout, window)
+      and is_rightly_labeled(
+        set,
+        row,
+        table_of(features),
+        table_of(outcomes),
+        layout,
+        config.window,
+      )
   } by {
-    row_keeps_rules(
-      features,
-      outcomes,
-      input,
-      held,
-      layout,
-      seed,
-      window,
-      side,
-      examples[i],
-      set,
-      row,
-    )
+    row_keeps_rules(features, outcomes, input, held, config, side, examples[i], set, row)
   }
 }
 
@@ -320,20 +312,20 @@ proof fn row_keeps_rules(
   outcomes: [u8],
   input: Features,
   held: Escrow,
-  layout: Layout,
-  seed: u64,
-  window: Window?,
+  config: Config,
   side: Side,
   example: Example,
   set: Table,
   row: [List<u8>],
 ) {
-  require were_read(features, outcomes, input, held, layout),
-    is_joined(example, side, input, held, seed, window)
-  require set.header == table_of(features).header + [layout.label.bytes]
+  require were_read(features, outcomes, input, held, config),
+    is_joined(example, side, input, held, config)
+  require set.header == table_of(features).header + [config.layout.label.bytes]
   require inputs.is_same_row(example.row.cells + [example.label], row)
+
+  spec layout = config.layout
   claim set.entity(row, layout) == entity_of(example.row)
-  claim is_rightly_labeled(set, row, table_of(features), table_of(outcomes), layout, window)
+  claim is_rightly_labeled(set, row, table_of(features), table_of(outcomes), layout, config.window)
 
   spec given = table_of(features)
   spec feature = row[..row.size - 1]
@@ -352,7 +344,7 @@ proof fn row_keeps_rules(
     prove is_unguessed(set, row, table_of(outcomes), layout)
   }
 
-  if window?.end_for(cutoff) is some(end) {
+  if config.window?.end_for(cutoff, layout.notation) is some(end) {
     file_agrees_on_window(entity_of(example.row), cutoff.instant, end, held, outcomes, layout)
   }
 }
@@ -366,10 +358,10 @@ proof fn file_agrees_on_window(
   layout: Layout,
 ) {
   require inputs.are_outcomes_of(held.outcomes, table_in(outcomes), layout)
-  require held.final_labels == layout.final_labels
 
   spec given = table_of(outcomes)
-  claim held.could_have_ended(entity, cutoff) == could_have_ended(entity, cutoff, given, layout)
+  claim held.could_have_ended(entity, cutoff)
+    == could_have_ended(entity, cutoff, held.final_labels, given, layout)
   claim held.could_have_one_in(entity, cutoff, end)
     == could_have_one_in(entity, cutoff, end, given, layout)
   claim held.surely_has_one_in(entity, cutoff, end)

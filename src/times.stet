@@ -33,6 +33,9 @@ pub fn Cutoff.form(self) -> Form {
 // How a run's times are written. With no zone, a date is a day in UTC.
 pub data Notation { assume_utc: Bool = false, date_zone: Zone? = none }
 
+// Without either option, UTC would only be a guess at the dates' zone.
+pub fn Notation.states_zone(self) -> Bool { @date_zone is not none or @assume_utc }
+
 pub fn read_cutoff(text: Str, notation: Notation) -> Cutoff? {
   claim result == cutoff_of(text, notation)
   claim if result is some(cutoff) { cutoff.form() == form_of(text) }

@@ -1,5 +1,4 @@
 import tzdata
-import ./times { Notation }
 
 test "a horizon is a whole number from 1 to 99999, and then d or h" {
   expect read_horizon("1d") == :days(1) and read_horizon("99999d") == :days(99_999)
@@ -32,12 +31,11 @@ fn end_of_window(
 ) -> Instant? {
   window = Window {
     horizon: read_horizon(horizon) else panic("a valid horizon"),
-    date_zone: notation.date_zone,
     observed_until: Cutoff { instant: observed_until, date: none },
     default_label: "0",
   }
 
-  window.observed_end(cutoff_at(cutoff, notation))
+  window.observed_end(cutoff_at(cutoff, notation), notation)
 }
 
 test "a window is open until its own last nanosecond has been observed" {
