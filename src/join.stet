@@ -26,17 +26,16 @@ pub fn Reason.code(self) -> Str {
   }
 }
 
-pub type Example { pub readonly row: read Row, pub readonly label: Text }
+pub type Example {
+  pub readonly row: read Row,
+  pub readonly label: Text,
+  pub readonly is_default: Bool,  // true if the row had no outcome in its window
+}
   claim @row.cutoff is not none
 
 pub data Withheld { row: read Row, reason: Reason }
 
-pub data Dataset {
-  train: List<Example>,
-  test: List<Example>,
-  withheld: List<Withheld>,
-  defaulted: Size,  // how many of the examples had no outcome in their windows
-}
+pub data Dataset { train: List<Example>, test: List<Example>, withheld: List<Withheld> }
 
 type Fate = labeled(Text, is_default: Bool) | withheld(Reason)
 
@@ -122,17 +121,14 @@ pub fn join(rows: [Row], held: Escrow, config: Config) -> Dataset {
     == rows.filter(row => first_reason(row, held, config) is not none)
 
   // An outcome's label isn't counted as the default, even if it's spelled the same.
-  claim result.defaulted == rows.count(row => is_defaulted(row, held, config))
+  claim result.defaulted_count() == rows.count(row => is_defaulted(row, held, config))
 
-  var dataset = Dataset { train: [], test: [], withheld: [], defaulted: 0 }
+  var dataset = Dataset { train: [], test: [], withheld: [] }
   for row in rows {
     match fate_of(row, held, config) {
-      :labeled(label, is_default) => {
-        if is_default { dataset.defaulted += 1 }
-        match split.side_of(row.entity(), config.seed) {
-          :train => dataset.train.push(Example { row, label })
-          :test => dataset.test.push(Example { row, label })
-        }
+      :labeled(label, is_default) => match split.side_of(row.entity(), config.seed) {
+        :train => dataset.train.push(Example { row, label, is_default })
+        :test => dataset.test.push(Example { row, label, is_default })
       }
       :withheld(reason) => dataset.withheld.push(Withheld { row, reason })
     }
@@ -150,6 +146,10 @@ pub proof fn open_windows_ignore_outcomes(row: Row, one: Escrow, other: Escrow, 
 // The rest defines the terms that the claims use.
 
 pub spec fn side_for(row: Row, seed: u64) -> Side { split.side_of(row.entity(), seed) }
+
+pub spec fn Dataset.defaulted_count(self) -> Int {
+  @train.count(example => example.is_default) + @test.count(example => example.is_default)
+}
 
 spec fn Dataset.copies_of(self, row: Row) -> Int {
   @train.count(example => example.row == row)

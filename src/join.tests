@@ -15,6 +15,11 @@ fn lines_and_labels(examples: [Example]) -> List<(Int, Text)> {
   examples.map(example => (Int(example.row.line), example.label))
 }
 
+fn defaulted_lines(dataset: Dataset) -> List<Int> {
+  examples = dataset.train + dataset.test
+  examples.filter(example => example.is_default).map(example => Int(example.row.line))
+}
+
 // Seed 1 puts ann in the test set, and cy in the training set.
 test "all of an entity's rows go to one set, in order, with repeats kept" {
   text = "entity,cutoff\ncy,2026-04-01\nann,2026-01-01\ncy,2026-01-01\nann,2026-01-01\n"
@@ -64,7 +69,9 @@ test "a row gets the default label unless its entity has an outcome in its windo
   expect lines_and_labels(dataset.train) == [(2, "no"), (3, "no"), (4, "no"), (5, "yes"), (7, "no")]
   expect lines_and_labels(dataset.test) == [(6, "no")]
   expect dataset.withheld.is_empty()
-  expect dataset.defaulted == 4  // Line 3's label is its outcome's.
+
+  // Line 3's label is its outcome's.
+  expect defaulted_lines(dataset) == [2, 4, 7, 6]
 }
 
 test "an open window withholds its row, whether or not an outcome has come in it" {
@@ -72,7 +79,8 @@ test "an open window withholds its row, whether or not an outcome has come in it
   outcome =
     each("", "cy,2026-05-01,yes", "cy,2026-06-02,yes", "cy,2026-07-01,yes", "cy,2026-06-02,")
   dataset = join_within_30_days(features.rows, "entity,time,label\n{outcome}")
-  expect dataset.withheld.map(entry => entry.reason) == [:window_open] and dataset.defaulted == 0
+  expect dataset.withheld.map(entry => entry.reason) == [:window_open]
+    and defaulted_lines(dataset).is_empty()
 }
 
 test "a date on either edge of a window withholds its row, whatever the labels" {

@@ -6,13 +6,13 @@ import file_trees { TreeWriter }
 import io
 import system
 import ./config { Config }
+import ./counts { Counts }
 import ./escrow { Escrow }
 import ./failures { BadInput, BadOption, NotSaved }
 import ./inputs { Row }
 import ./join
 import ./mixing
 import ./options { Options }
-import ./outputs
 import ./rules
 import ./saving { save }
 import ./times
@@ -139,7 +139,7 @@ fn run(options: Options) {
 
   dataset = join.join(features.rows, held, config)
   proof rules.follow_from_the_join(features, held, config, dataset)
-  counts = outputs.summary(features.rows, held, dataset, config.window is not none)
+  counts = Counts(features.rows, held, dataset, config)
   save(options.out, features.header + [config.layout.label], dataset)
   print_counts(options.out, counts)
 }
@@ -156,8 +156,8 @@ fn read_input(file: cli.File) -> Text {
 }
 
 // The folder is saved by now, so losing the counts is only worth a warning.
-fn print_counts(folder: cli.File, counts: Str) {
-  io.write_stdout("{counts}\n") catch e {
+fn print_counts(folder: cli.File, counts: Counts) {
+  io.write_stdout("{counts.summary()}\n") catch e {
     print_message("saved {folder.text()}, but couldn't print the counts: {e.unquoted()}")
   }
 }

@@ -1,11 +1,9 @@
-// Writes a dataset as CSV, and sums it up for the terminal.
+// Writes a dataset as CSV.
 //
 // The writers declare that they fail only as `add` does, so none can refuse a file for its size.
 import csv
-import ./escrow { Escrow }
-import ./inputs { Row }
-import ./join { Dataset, Example, Withheld }
-import ./matching
+import ./inputs
+import ./join { Example, Withheld }
 
 // The outcome's time is left out, since a model could learn the future from it.
 pub fn write_examples<E>(header: [Text], examples: [Example], add: fn([u8]) fails E) fails E {
@@ -45,26 +43,6 @@ fn csv_line(cells: [Text]) -> Text {
   var line = ""
   csv.add_exact_row(edit line, cells, ',', line_ending: :lf)
   line
-}
-
-pub fn summary(rows: [Row], held: Escrow, dataset: Dataset, has_window: Bool) -> Text {
-  var by_reason = Map<Text, Int>()
-  for entry in dataset.withheld { by_reason.increment(entry.reason.code()) }
-
-  var lines: List<Text> = [
-    "read: {rows.size}",
-    "train: {dataset.train.size}",
-    "test: {dataset.test.size}",
-    "withheld: {dataset.withheld.size}",
-  ]
-  for code in by_reason.keys().sorted() { lines.push("  {code}: {by_reason[code]}") }
-  if has_window {
-    lines.push("defaulted: {dataset.defaulted}")
-    lines.push("outcomes: {held.outcomes.size}")
-    lines.push("  unmatched: {matching.count_unmatched(rows, held)}")
-  }
-
-  lines.join("\n")
 }
 
 // The rest defines the terms that the claims use, and proves that what's written reads back.

@@ -1,5 +1,5 @@
 import ./config { Config }
-import ./escrow { Outcome }
+import ./escrow { Escrow, Outcome }
 import ./inputs { Layout }
 import ./join
 import ./times
