@@ -31,33 +31,40 @@ fn Outcome.opened(self) -> Str { (reveal @label)[..] }
 
 fn Outcome.sort_key(self) -> (Str, Instant) { (@entity[..], @time.first) }
 
-// The other lists have an item for each outcome. With them, a row needs no scan of its entity's.
+// The outcomes are sorted by entity, and then by the first instant that they could have come at.
+// Each of the four private lists has an item for each outcome, so a row needs no scan of its
+// entity's. In their comments, "so far" is the outcome and the earlier ones of its entity.
 pub type Escrow {
   pub readonly outcomes: List<Outcome>,
-  pub readonly final_labels: Set<Text>,
+  pub readonly final_labels: Set<Text>,  // the window's, which `had_final` was worked out from
+  // The time by which the outcome, or a later one of its entity, has surely come.
   deadlines: List<Instant>,
+  // The position of the outcome so far that could come last.
   latest: List<Int>,
+  // The last time at which two outcomes so far with different labels could both still come, or none
+  // if they all agree.
   disputed_until: List<Instant?>,
-  ended: List<Bool>,
+  // Whether an outcome so far has a final label.
+  had_final: List<Bool>,
 }
   claim is_sorted(@outcomes)
   claim @deadlines.size == @outcomes.size and @disputed_until.size == @outcomes.size
-  claim @latest.size == @outcomes.size and @ended.size == @outcomes.size
+  claim @latest.size == @outcomes.size and @had_final.size == @outcomes.size
   claim every i, deadline in @deadlines { is_deadline(deadline, @outcomes, i) }
   claim every i, position in @latest { is_latest(position, @outcomes, i) }
-  claim every i, until in @disputed_until { is_dispute_end(until, @outcomes, i) }
-  claim every i, has_ended in @ended { has_ended == has_final(@final_labels, @outcomes, i) }
+  claim every i, until in @disputed_until { is_disputed_until(until, @outcomes, i) }
+  claim every i, had in @had_final { had == has_final(@final_labels, @outcomes, i) }
 
 pub fn Escrow.new(take outcomes: List<Outcome>, take final_labels: Set<Text> = Set()) -> Escrow {
   claim is_permutation(result.outcomes, old outcomes) and result.final_labels == old final_labels
 
   outcomes.sort_by(outcome => outcome.sort_key())
   (deadlines, latest) = (deadlines_of(outcomes), latest_of(outcomes))
-  (disputed_until, ended) = (dispute_ends_of(outcomes, latest), endings_of(outcomes, final_labels))
-  Escrow { outcomes, final_labels, deadlines, latest, disputed_until, ended }
+  (disputed_until, had_final) =
+    (disputed_until_of(outcomes, latest), had_final_of(outcomes, final_labels))
+  Escrow { outcomes, final_labels, deadlines, latest, disputed_until, had_final }
 }
 
-// For each outcome, the time by which it or a later one of its entity has surely come.
 fn deadlines_of(outcomes: [Outcome]) -> List<Instant> {
   proved require is_sorted(outcomes)
   claim result.size == outcomes.size
@@ -76,8 +83,6 @@ fn deadlines_of(outcomes: [Outcome]) -> List<Instant> {
   deadlines
 }
 
-// For each outcome, the position of the one that could come last, among it and the earlier ones of
-// its entity.
 fn latest_of(outcomes: [Outcome]) -> List<Int> {
   proved require is_sorted(outcomes)
   claim result.size == outcomes.size
@@ -95,47 +100,45 @@ fn latest_of(outcomes: [Outcome]) -> List<Int> {
   positions
 }
 
-// For each outcome, the last time at which two with different labels could both still come, among
-// it and the earlier ones of its entity. That's none if they all agree.
-fn dispute_ends_of(outcomes: [Outcome], latest: [Int]) -> List<Instant?> {
+fn disputed_until_of(outcomes: [Outcome], latest: [Int]) -> List<Instant?> {
   proved require is_sorted(outcomes) and latest.size == outcomes.size
   proved require every i, position in latest { is_latest(position, outcomes, i) }
   claim result.size == outcomes.size
-  claim every i, until in result { is_dispute_end(until, outcomes, i) }
+  claim every i, until in result { is_disputed_until(until, outcomes, i) }
 
-  var ends = List<Instant?>(), until: Instant? = none
+  var untils = List<Instant?>(), until: Instant? = none
   for i, outcome in outcomes {
-    invariant ends.size == i and every j, end in ends { is_dispute_end(end, outcomes, j) }
-    invariant if i == 0 { until is none } else { until == ends[i - 1] }
+    invariant untils.size == i
+      and every j, earlier in untils { is_disputed_until(earlier, outcomes, j) }
+    invariant if i == 0 { until is none } else { until == untils[i - 1] }
 
     rival = if i == 0 { outcome } else { outcomes[latest[i - 1]] }
     if outcome.entity != rival.entity {
       until = none
     } else if outcome.opened() != rival.opened() {
-      overlap_end = min(outcome.time.last, rival.time.last)
-      until = max(until else overlap_end, overlap_end)
+      overlap_last = min(outcome.time.last, rival.time.last)
+      until = max(until else overlap_last, overlap_last)
     }
 
-    ends.push(until)
+    untils.push(until)
   }
 
-  ends
+  untils
 }
 
-// For each outcome, whether it or an earlier one of its entity has a final label.
-fn endings_of(outcomes: [Outcome], final_labels: Set<Text>) -> List<Bool> {
+fn had_final_of(outcomes: [Outcome], final_labels: Set<Text>) -> List<Bool> {
   proved require is_sorted(outcomes)
   claim result.size == outcomes.size
-  claim every i, has_ended in result { has_ended == has_final(final_labels, outcomes, i) }
+  claim every i, had in result { had == has_final(final_labels, outcomes, i) }
 
-  var ended = List.filled(outcomes.size, false)
-  if final_labels.is_empty() { return ended }
+  var had_final = List.filled(outcomes.size, false)
+  if final_labels.is_empty() { return had_final }
   for i, outcome in outcomes {
-    had_ended = i > 0 and ended[i - 1] and outcomes[i - 1].entity == outcome.entity
-    ended[i] = had_ended or final_labels.has(outcome.opened())
+    had_before = i > 0 and had_final[i - 1] and outcomes[i - 1].entity == outcome.entity
+    had_final[i] = had_before or final_labels.has(outcome.opened())
   }
 
-  ended
+  had_final
 }
 
 pub type Refusal = no_outcome | outcome_not_after_cutoff | conflicting_labels | blank_label
@@ -196,7 +199,7 @@ pub fn Escrow.has_ended(self, entity: Str, cutoff: Instant) -> Bool {
 
   if @final_labels.is_empty() { return false }
   last = @position_after(entity, cutoff) - 1
-  @belongs_to(last, entity) and @ended[last]
+  @belongs_to(last, entity) and @had_final[last]
 }
 
 // Whether an entity has an outcome in a window, which a date can leave in doubt.
@@ -254,17 +257,17 @@ spec fn is_deadline(deadline: Instant, outcomes: [Outcome], from: Int) -> Bool {
     }
 }
 
-spec fn is_dispute_end(until: Instant?, outcomes: [Outcome], to: Int) -> Bool {
+spec fn is_disputed_until(until: Instant?, outcomes: [Outcome], to: Int) -> Bool {
   0 <= to < outcomes.size
-    and (if until is some(end) {
+    and (if until is some(time) {
       any i in 0..=to, j in 0..=to {
         disagree(outcomes[i], outcomes[j], outcomes[to].entity)
-          and end == min(outcomes[i].time.last, outcomes[j].time.last)
+          and time == min(outcomes[i].time.last, outcomes[j].time.last)
       }
     })
     and every i in 0..=to, j in 0..=to {
       if disagree(outcomes[i], outcomes[j], outcomes[to].entity) {
-        until is some(end) and min(outcomes[i].time.last, outcomes[j].time.last) <= end
+        until is some(time) and min(outcomes[i].time.last, outcomes[j].time.last) <= time
       }
     }
 }
