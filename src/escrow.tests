@@ -39,9 +39,14 @@ test "a blank label isn't passed over for a later one" {
   expect held.release("ann", 0) == :refused(:blank_label)
 }
 
-test "a blank label beside a different one is a conflict" {
-  held = escrow_of([("ann", 10, each("", " ")), ("ann", 10, each("\t", "yes"))])
-  expect held.release("ann", 0) == :refused(:conflicting_labels)
+test "a blank label conflicts with one that isn't blank, and agrees with another blank" {
+  (first, second, refusal) = each(
+    ("", "yes", Refusal.conflicting_labels),
+    ("yes", "", Refusal.conflicting_labels),
+    ("", "", Refusal.blank_label),
+  )
+  held = escrow_of([("ann", 10, first), ("ann", 10, second)])
+  expect held.release("ann", 0) == :refused(refusal)
 }
 
 // A world of three days, each three ticks long.
