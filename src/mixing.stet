@@ -66,5 +66,5 @@ spec fn counts_as(form: Form, row: Row) -> Bool {
   row.fits_header
     and row.id != ""
     and row.cutoff is some(cutoff)
-    and (cutoff.date is not none) == (form is :date)
+    and (cutoff.day is not none) == (form is :date)
 }

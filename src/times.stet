@@ -20,14 +20,20 @@ pub type Form = date | timestamp
 pub data Time { span: Span, date: Date? }
 
 // A cutoff or --observed-until. A date means the end of its day, as the data may cover all of it.
-pub data Cutoff { instant: Instant, date: Date? }
+pub data Cutoff { instant: Instant, day: Day? }
+
+// A date's `day_number`, in the years 0 to 9999. Every row has one, and a Date is much larger.
+pub type Day = i32 where -719_528 <= it <= 2_932_896
+
+// Returns none for a timestamp.
+pub fn Cutoff.date(self) -> Date? { Date.from_day_number(try @day) }
 
 pub fn Time.form(self) -> Form {
   if @date is none { :timestamp } else { :date }
 }
 
 pub fn Cutoff.form(self) -> Form {
-  if @date is none { :timestamp } else { :date }
+  if @day is none { :timestamp } else { :date }
 }
 
 // How a run's times are written. With no zone, a date is a day in UTC.
@@ -38,10 +44,11 @@ pub fn Notation.states_zone(self) -> Bool { @date_zone is not none or @assume_ut
 
 pub fn read_cutoff(text: Str, notation: Notation) -> Cutoff? {
   claim result == cutoff_of(text, notation)
+  claim if result is some(cutoff) { cutoff.date() == time.parsed_date(text) }
   claim if result is some(cutoff) { cutoff.form() == form_of(text) }
 
   found = try read_time(text, notation)
-  Cutoff { instant: found.span.last, date: found.date }
+  Cutoff { instant: found.span.last, day: found.date.map(date => Day(date.day_number())) }
 }
 
 // A time with no offset could be hours from UTC either way, so only the user can say that it's UTC.
@@ -110,7 +117,7 @@ pub spec fn span_of(text: [u8], notation: Notation) -> Span? {
 
 pub spec fn cutoff_of(text: [u8], notation: Notation) -> Cutoff? {
   span = try span_of(text, notation)
-  Cutoff { instant: span.last, date: time.parsed_date(text) }
+  Cutoff { instant: span.last, day: time.parsed_date(text).map(date => Day(time.epoch_day(date))) }
 }
 
 // How a valid time is written.

@@ -33,7 +33,7 @@ test "a time keeps whether it was written as a date" {
     ("2026-03-01 00:00:00", Form.timestamp),
   )
   expect read_time(text, lenient)?.form() == form and read_cutoff(text, lenient)?.form() == form
-  expect read_cutoff(text, lenient)?.date == if form is :date { Date.parse(text) } else { none }
+  expect read_cutoff(text, lenient)?.date() == if form is :date { Date.parse(text) } else { none }
 }
 
 test "a date is never ordered against a time within that day" {

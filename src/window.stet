@@ -29,7 +29,7 @@ pub fn Window.observed_end(self, cutoff: Cutoff, notation: Notation) -> Instant?
   claim if result is some(end) { @end_for(cutoff, notation) == end }
 
   end = match @horizon {
-    :days(count) => if cutoff.date is some(date) {
+    :days(count) => if cutoff.date() is some(date) {
       times.end_of(try date.plus_days(count), notation.date_zone)
     } else {
       try cutoff.instant.checked_add(i128(count) * 24 * nanos_per_hour)
@@ -45,7 +45,7 @@ pub fn Window.observed_end(self, cutoff: Cutoff, notation: Notation) -> Instant?
 // The last instant of a row's window, or none if it's on a date after 9999-12-31.
 pub spec fn Window.end_for(self, cutoff: Cutoff, notation: Notation) -> Int? {
   match @horizon {
-    :days(count) => if cutoff.date is some(date) {
+    :days(count) => if cutoff.date() is some(date) {
       times.last_instant_of(try date.plus_days(count), notation.date_zone)
     } else {
       cutoff.instant + count * 86_400 * 1_000_000_000

@@ -31,7 +31,7 @@ fn end_of_window(
 ) -> Instant? {
   window = Window {
     horizon: read_horizon(horizon) else panic("a valid horizon"),
-    observed_until: Cutoff { instant: observed_until, date: none },
+    observed_until: Cutoff { instant: observed_until, day: none },
     default_label: "0",
   }
 
