@@ -29,6 +29,42 @@ fn with_tool(scene: fn()) {
   scenarios.run(main, autostart: false, files: files, scene)
 }
 
+fn window_command(horizon: Str, observed_until: Str, default_label: Str = "0") -> Text {
+  "{command} --horizon '{horizon}' --observed-until '{observed_until}' "
+    + "--default-label '{default_label}'"
+}
+
+fn write_features(rows: [Str]) { write_file("features", "entity,cutoff\n{rows.join("\n")}\n") }
+
+fn write_outcomes(known: [Str]) {
+  write_file("outcomes", "entity,time,label\n{known.join("\n")}\n")
+}
+
+fn write_inputs(rows: [Str], known: [Str]) {
+  write_features(rows)
+  write_outcomes(known)
+}
+
+// How a run with no window ends. `withheld` has each reason and its count, in the printed order.
+fn success(train: Int = 0, test: Int = 0, withheld: [(Str, Int)] = []) -> CommandResult {
+  total = withheld.sum(((_, count)) => count)
+  var stdout = "read: {train + test + total}\ntrain: {train}\ntest: {test}\nwithheld: {total}\n"
+  for (reason, count) in withheld { stdout.add("  {reason}: {count}\n") }
+  CommandResult { stdout }
+}
+
+fn window_success(
+  train: Int = 0,
+  test: Int = 0,
+  withheld: [(Str, Int)] = [],
+  defaulted: Int = 0,
+  outcome_count: Int = 0,
+  unmatched: Int = 0,
+) -> CommandResult {
+  more = "defaulted: {defaulted}\noutcomes: {outcome_count}\n  unmatched: {unmatched}\n"
+  CommandResult { stdout: success(train, test, withheld).stdout + more }
+}
+
 fn failure(exit_code: u8, message: Str) -> CommandResult {
   CommandResult { exit_code, stderr: "label-escrow: {message}\n" }
 }
@@ -63,8 +99,7 @@ test "the columns can have other names" with scenarios {
 test "a column can be named just as its header spells it" with scenarios {
   with_tool(() => {
     write_file("features", "entity, as_of\ncy, 2026-01-31\n")
-    expect run_command("{command} --cutoff-column ' as_of'")
-      == CommandResult { stdout: "read: 1\ntrain: 1\ntest: 0\nwithheld: 0\n" }
+    expect run_command("{command} --cutoff-column ' as_of'") == success(train: 1)
   })
 }
 
@@ -103,8 +138,10 @@ test "whitespace around a name never matters, in a header or in an option" (
 // Joining exported files end to end leaves their byte-order marks at the start of rows.
 test "a byte-order mark before an id doesn't make it another entity" with scenarios {
   with_tool(() => {
-    write_file("features", "entity,cutoff\nann,2026-01-01\n\u{feff}ann,2026-01-02\n")
-    write_file("outcomes", "entity,time,label\n\u{feff}ann,2026-02-01,next\nann,2026-03-01,later\n")
+    write_inputs(
+      ["ann,2026-01-01", "\u{feff}ann,2026-01-02"],
+      ["\u{feff}ann,2026-02-01,next", "ann,2026-03-01,later"],
+    )
     expect run_command(command).exit_code == 0
     expect read_file("out/train.csv") == "entity,cutoff,label\n"
     expect read_file("out/test.csv")
@@ -114,10 +151,10 @@ test "a byte-order mark before an id doesn't make it another entity" with scenar
 
 test "times with no offset are only read with --assume-utc" with scenarios {
   with_tool(() => {
-    write_file("features", "entity,cutoff\ncy,2026-01-31 09:00:00\n")
+    write_features(["cy,2026-01-31 09:00:00"])
     expect run_command("features outcomes --seed 1 --out strict").stdout.contains("bad_cutoff: 1")
 
-    write_file("outcomes", "entity,time,label\ncy,2026-01-31 09:00:01,1\n")
+    write_outcomes(["cy,2026-01-31 09:00:01,1"])
     expect run_command(command).exit_code == 1
     expect run_command("{command} --assume-utc").exit_code == 0
     expect read_file("out/train.csv") == "entity,cutoff,label\ncy,2026-01-31 09:00:00,1\n"
@@ -126,52 +163,41 @@ test "times with no offset are only read with --assume-utc" with scenarios {
 
 test "a row dated in local days doesn't get the label of that same evening" with scenarios {
   with_tool(() => {
-    write_file("features", "entity,cutoff\ncy,2026-03-01\n")
-    write_file("outcomes", "entity,time,label\ncy,2026-03-01T19:00:00-05:00,churned\n")
+    write_inputs(["cy,2026-03-01"], ["cy,2026-03-01T19:00:00-05:00,churned"])
     unzoned = run_command(command)
     expect read_file("out/train.csv") is none
     expect unzoned.exit_code == 1
       and unzoned.stdout == ""
       and unzoned.stderr.contains("--date-zone")
 
-    expect run_command("{command} --date-zone America/New_York").stdout
-      == "read: 1\ntrain: 0\ntest: 0\nwithheld: 1\n  outcome_not_after_cutoff: 1\n"
+    expect run_command("{command} --date-zone America/New_York")
+      == success(withheld: [("outcome_not_after_cutoff", 1)])
   })
 }
 
 test "a dated cutoff ends at its zone's midnight, with daylight saving" with scenarios {
   with_tool(() => {
-    write_file("features", "entity,cutoff\ncy,2026-03-01\nann,2026-03-08\nann,2026-11-01\n")
-    write_file(
-      "outcomes",
-      """
-        entity,time,label
-        cy,2026-03-01T19:00:00-05:00,churned
-        ann,2026-03-09T03:59:59Z,churned
-        ann,2026-03-09T04:00:00Z,renewed
-        ann,2026-11-02T04:30:00Z,churned
-        """,
+    write_inputs(
+      ["cy,2026-03-01", "ann,2026-03-08", "ann,2026-11-01"],
+      [
+        "cy,2026-03-01T19:00:00-05:00,churned", "ann,2026-03-09T03:59:59Z,churned",
+        "ann,2026-03-09T04:00:00Z,renewed", "ann,2026-11-02T04:30:00Z,churned",
+      ],
     )
-    expect run_command("{command} --date-zone America/New_York").stdout
-      == "read: 3\ntrain: 0\ntest: 1\nwithheld: 2\n  outcome_not_after_cutoff: 2\n"
+    expect run_command("{command} --date-zone America/New_York")
+      == success(test: 1, withheld: [("outcome_not_after_cutoff", 2)])
     expect read_file("out/test.csv") == "entity,cutoff,label\nann,2026-03-08,renewed\n"
   })
 }
 
 test "a dated outcome starts at its zone's midnight" with scenarios {
   with_tool(() => {
-    write_file(
-      "features",
-      """
-        entity,cutoff
-        cy,2026-03-02T08:00:00+09:00
-        ann,2026-03-01T23:59:59+09:00
-        ann,2026-03-01 12:00:00
-        """,
+    write_inputs(
+      ["cy,2026-03-02T08:00:00+09:00", "ann,2026-03-01T23:59:59+09:00", "ann,2026-03-01 12:00:00"],
+      ["cy,2026-03-02,churned", "ann,2026-03-02,renewed"],
     )
-    write_file("outcomes", "entity,time,label\ncy,2026-03-02,churned\nann,2026-03-02,renewed\n")
-    expect run_command("{command} --date-zone Asia/Tokyo").stdout
-      == "read: 3\ntrain: 0\ntest: 1\nwithheld: 2\n  bad_cutoff: 1\n  outcome_not_after_cutoff: 1\n"
+    expect run_command("{command} --date-zone Asia/Tokyo")
+      == success(test: 1, withheld: [("bad_cutoff", 1), ("outcome_not_after_cutoff", 1)])
     expect read_file("out/test.csv")
       == "entity,cutoff,label\nann,2026-03-01T23:59:59+09:00,renewed\n"
   })
@@ -179,13 +205,13 @@ test "a dated outcome starts at its zone's midnight" with scenarios {
 
 test "a skipped date withholds a feature row, and refuses the outcomes" with scenarios {
   with_tool(() => {
-    write_file("features", "entity,cutoff\ncy,2011-12-30\n")
+    write_features(["cy,2011-12-30"])
     expect run_command("features outcomes --seed 1 --out kept --date-zone Pacific/Apia").exit_code
       == 0
     expect read_file("kept/withheld.csv")
       == "line,entity,cutoff,reason\n2,cy,2011-12-30,bad_cutoff\n"
 
-    write_file("outcomes", "entity,time,label\ncy,2011-12-30,1\n")
+    write_outcomes(["cy,2011-12-30,1"])
     expect run_command("{command} --date-zone Pacific/Apia")
       == failure(1, "outcomes: line 2: the time isn't like 2026-03-01 or 2026-03-01T09:30:00Z")
   })
@@ -210,14 +236,13 @@ test "a mix is refused in either file or across them, unless an option gives the
     with scenarios {
   (day, noon) = ("2026-03-01", "2026-03-01T12:00:00Z")
   (rows, known, date, timestamp) = each(
-    ("cy,{day}\n", "cy,{noon},1\n", "features: line 2", "outcomes: line 2"),
-    ("\ncy,{noon}\n", "cy,{day},1\n", "outcomes: line 2", "features: line 3"),
-    ("cy,{noon}\nann, {day}\n", "", "features: line 3", "features: line 2"),
-    ("", "dee,{day},\"1\n2\"\ncy,{noon},1\nann,{day},1\n", "outcomes: line 2", "outcomes: line 4"),
+    ("cy,{day}", "cy,{noon},1", "features: line 2", "outcomes: line 2"),
+    ("\ncy,{noon}", "cy,{day},1", "outcomes: line 2", "features: line 3"),
+    ("cy,{noon}\nann, {day}", "", "features: line 3", "features: line 2"),
+    ("", "dee,{day},\"1\n2\"\ncy,{noon},1\nann,{day},1", "outcomes: line 2", "outcomes: line 4"),
   )
   with_tool(() => {
-    write_file("features", "entity,cutoff\n{rows}")
-    write_file("outcomes", "entity,time,label\n{known}")
+    write_inputs([rows], [known])
     expect run_command(command) == mix_failure(date, timestamp)
     expect read_file("out/train.csv") is none
     expect run_command("{command} {each("--assume-utc", "--date-zone UTC")}").exit_code == 0
@@ -226,20 +251,20 @@ test "a mix is refused in either file or across them, unless an option gives the
 
 test "a row that's withheld for its own fault doesn't make a mix" with scenarios {
   with_tool(() => {
-    write_file(
-      "features",
-      """
-        entity,cutoff
-        cy,2026-03-01
-        ,2026-03-01T10:00:00Z
-        ann,2026-03-01T10:00:00Z,extra
-        ann,2026-03-01 10:00:00
-        """,
+    write_inputs(
+      [
+        "cy,2026-03-01",
+        ",2026-03-01T10:00:00Z",
+        "ann,2026-03-01T10:00:00Z,extra",
+        "ann,2026-03-01 10:00:00",
+      ],
+      ["cy,2026-03-01,churned", "cy,2026-03-02,renewed"],
     )
-    write_file("outcomes", "entity,time,label\ncy,2026-03-01,churned\ncy,2026-03-02,renewed\n")
-    expect run_command(command).stdout
-      == "read: 4\ntrain: 1\ntest: 0\nwithheld: 3\n"
-        + "  bad_cutoff: 1\n  blank_entity: 1\n  wrong_cell_count: 1\n"
+    expect run_command(command) == success(train: 1, withheld: [
+      ("bad_cutoff", 1),
+      ("blank_entity", 1),
+      ("wrong_cell_count", 1),
+    ])
     expect read_file("out/train.csv") == "entity,cutoff,label\ncy,2026-03-01,renewed\n"
   })
 }
@@ -268,8 +293,7 @@ test "wherever the user is, a date and a timestamp give a label only across a lo
   cutoff = "2026-07-0{cutoff_day}{if cutoff_is_date { "" } else { within_day }}"
   outcome = "2026-07-0{outcome_day}{if cutoff_is_date { within_day } else { "" }}"
   with_tool(() => {
-    write_file("features", "entity,cutoff\ncy,{cutoff}\n")
-    write_file("outcomes", "entity,time,label\ncy,{outcome},1\n")
+    write_inputs(["cy,{cutoff}"], ["cy,{outcome},1"])
 
     // Until it's told the zone, no answer is right for every place.
     expect run_command(command).exit_code == 1 and read_file("out/train.csv") is none
@@ -282,27 +306,15 @@ test "wherever the user is, a date and a timestamp give a label only across a lo
 
 test "an outcome dated on the cutoff's own day may still be the next one" with scenarios {
   with_tool(() => {
-    write_file(
-      "features",
-      """
-        entity,cutoff
-        cy,2026-03-01 10:00:00
-        cy,2026-03-01
-        ann,2026-03-01 10:00:00
-        """,
+    write_inputs(
+      ["cy,2026-03-01 10:00:00", "cy,2026-03-01", "ann,2026-03-01 10:00:00"],
+      [
+        "cy,2026-03-01,churned", "cy,2026-09-01,renewed", "ann,2026-03-01,renewed",
+        "ann,2026-09-01,renewed",
+      ],
     )
-    write_file(
-      "outcomes",
-      """
-        entity,time,label
-        cy,2026-03-01,churned
-        cy,2026-09-01,renewed
-        ann,2026-03-01,renewed
-        ann,2026-09-01,renewed
-        """,
-    )
-    expect run_command("{command} --assume-utc").stdout
-      == "read: 3\ntrain: 1\ntest: 1\nwithheld: 1\n  conflicting_labels: 1\n"
+    expect run_command("{command} --assume-utc")
+      == success(train: 1, test: 1, withheld: [("conflicting_labels", 1)])
     expect read_file("out/train.csv") == "entity,cutoff,label\ncy,2026-03-01,renewed\n"
     expect read_file("out/test.csv") == "entity,cutoff,label\nann,2026-03-01 10:00:00,renewed\n"
   })
@@ -310,32 +322,17 @@ test "an outcome dated on the cutoff's own day may still be the next one" with s
 
 test "a dated outcome may come before or after a timed one on the same day" with scenarios {
   with_tool(() => {
-    write_file("features", "entity,cutoff\ncy,2026-02-01\nann,2026-02-01\n")
-    write_file(
-      "outcomes",
-      """
-        entity,time,label
-        cy,2026-03-01,churned
-        cy,2026-03-01T09:00:00Z,renewed
-        ann,2026-03-01,renewed
-        ann,2026-03-01T09:00:00Z,renewed
-        ann,2026-03-01T14:00:00Z,churned
-        """,
+    write_inputs(
+      ["cy,2026-02-01", "ann,2026-02-01"],
+      [
+        "cy,2026-03-01,churned", "cy,2026-03-01T09:00:00Z,renewed", "ann,2026-03-01,renewed",
+        "ann,2026-03-01T09:00:00Z,renewed", "ann,2026-03-01T14:00:00Z,churned",
+      ],
     )
-    expect run_command("{command} --date-zone UTC").stdout
-      == "read: 2\ntrain: 0\ntest: 1\nwithheld: 1\n  conflicting_labels: 1\n"
+    expect run_command("{command} --date-zone UTC")
+      == success(test: 1, withheld: [("conflicting_labels", 1)])
     expect read_file("out/test.csv") == "entity,cutoff,label\nann,2026-02-01,renewed\n"
   })
-}
-
-fn window_command(horizon: Str, observed_until: Str, default_label: Str = "0") -> Text {
-  "{command} --horizon '{horizon}' --observed-until '{observed_until}' "
-    + "--default-label '{default_label}'"
-}
-
-fn write_inputs(rows: [Str], known: [Str]) {
-  write_file("features", "entity,cutoff\n{rows.join("\n")}\n")
-  write_file("outcomes", "entity,time,label\n{known.join("\n")}\n")
 }
 
 test "with a window, a row where nothing happened gets the default label" with scenarios {
@@ -373,9 +370,14 @@ test "a window's days follow the clocks from a date, and are 24 hours from a tim
         "zoë,2026-03-09T00:00:00-04:00,1",
       ],
     )
-    expect run_command("{window_command("1d", "2026-11-01")} --date-zone America/New_York").stdout
-      == "read: 5\ntrain: 3\ntest: 1\nwithheld: 1\n  window_open: 1\ndefaulted: 2\n"
-        + "outcomes: 3\n  unmatched: 0\n"
+    expect run_command("{window_command("1d", "2026-11-01")} --date-zone America/New_York")
+      == window_success(
+        train: 3,
+        test: 1,
+        withheld: [("window_open", 1)],
+        defaulted: 2,
+        outcome_count: 3,
+      )
     expect read_file("out/train.csv")
       == "entity,cutoff,label\ncy,2026-10-31,1\ncy,2026-10-31,1\nzoë,2026-03-07,0\n"
   })
@@ -394,10 +396,13 @@ test "a window leaves out its cutoff and includes its end, to the nanosecond" wi
         "zoë,2026-03-02T09:00:00Z,2", "dee,2026-03-02T09:00:00Z,",
       ],
     )
-    expect run_command(window_command("36h", "2026-03-02T23:00:00+01:00")).stdout
-      == "read: 6\ntrain: 2\ntest: 1\nwithheld: 3\n"
-        + "  blank_label: 1\n  conflicting_labels: 1\n  window_open: 1\ndefaulted: 2\n"
-        + "outcomes: 6\n  unmatched: 0\n"
+    expect run_command(window_command("36h", "2026-03-02T23:00:00+01:00")) == window_success(
+      train: 2,
+      test: 1,
+      withheld: [("blank_label", 1), ("conflicting_labels", 1), ("window_open", 1)],
+      defaulted: 2,
+      outcome_count: 6,
+    )
     expect read_file("out/train.csv")
       == "entity,cutoff,label\ncy,2026-03-01T10:00:00Z,1\nzoë,2026-02-28T00:00:00Z,0\n"
   })
@@ -406,10 +411,12 @@ test "a window leaves out its cutoff and includes its end, to the nanosecond" wi
 test "a row's own faults come before its window, which may run past the calendar" with scenarios {
   with_tool(() => {
     write_inputs(["cy,9999-12-01", "cy,2026-01-01,extra", ",9999-12-01", "ann,soon"], [])
-    expect run_command(window_command("99999d", "2026-06-30")).stdout
-      == "read: 4\ntrain: 0\ntest: 0\nwithheld: 4\n"
-        + "  bad_cutoff: 1\n  blank_entity: 1\n  window_open: 1\n  wrong_cell_count: 1\n"
-        + "defaulted: 0\noutcomes: 0\n  unmatched: 0\n"
+    expect run_command(window_command("99999d", "2026-06-30")) == window_success(withheld: [
+      ("bad_cutoff", 1),
+      ("blank_entity", 1),
+      ("window_open", 1),
+      ("wrong_cell_count", 1),
+    ])
   })
 }
 
@@ -422,12 +429,14 @@ test "a row is withheld once its entity has had exactly the final label" with sc
         "ann,2026-01-05,Churned",
       ],
     )
-    expect run_command(
-      "{window_command("30d", "2026-04-30", "stayed")} --final-label churned"
-    ).stdout
-      == "read: 5\ntrain: 2\ntest: 1\nwithheld: 2\n"
-        + "  already_ended: 1\n  window_open: 1\ndefaulted: 2\n"
-        + "outcomes: 4\n  unmatched: 0\n"
+    expect run_command("{window_command("30d", "2026-04-30", "stayed")} --final-label churned")
+      == window_success(
+        train: 2,
+        test: 1,
+        withheld: [("already_ended", 1), ("window_open", 1)],
+        defaulted: 2,
+        outcome_count: 4,
+      )
     expect read_file("out/train.csv")
       == "entity,cutoff,label\ncy,2026-01-31,stayed\ncy,2026-02-01,churned\n"
     expect read_file("out/withheld.csv")
@@ -446,12 +455,13 @@ test "every --final-label ends a story, and two of them can still conflict" with
         "flo,2026-02-10,churned", "flo,2026-02-10,closed", "eve,2026-02-10,closed",
       ],
     )
-    expect run_command("{window_command("30d", "2026-06-30")} {endings}") == CommandResult {
-      stdout: "read: 5\ntrain: 1\ntest: 1\nwithheld: 3\n"
-        + "  already_ended: 2\n  conflicting_labels: 1\n"
-        + "defaulted: 1\noutcomes: 6\n  unmatched: 0\n",
-    }
-
+    expect run_command("{window_command("30d", "2026-06-30")} {endings}") == window_success(
+      train: 1,
+      test: 1,
+      withheld: [("already_ended", 2), ("conflicting_labels", 1)],
+      defaulted: 1,
+      outcome_count: 6,
+    )
     expect read_file("out/withheld.csv")
       == "line,entity,cutoff,reason\n2,cy,2026-01-31,already_ended\n"
         + "3,ann,2026-01-31,already_ended\n5,flo,2026-01-31,conflicting_labels\n"
@@ -469,17 +479,14 @@ test "any other repeated option keeps its last value" with scenarios {
 
 test "whitespace doesn't hide the final label, in an outcome or in the option" with scenarios {
   with_tool(() => {
-    write_inputs(["cy,2026-01-31", "ann,2026-01-31", "dee,2026-01-31"], [])
+    write_features(["cy,2026-01-31", "ann,2026-01-31", "dee,2026-01-31"])
     write_file(
       "outcomes",
       "entity, time, label\ncy, 2026-01-10, 1\nann,2026-01-31,1\ndee, 2026-02-10, 1\n",
     )
     ending = "--final-label '{each("1", "1 ", " 1")}'"
-    expect run_command("{window_command("30d", "2026-06-30")} {ending}") == CommandResult {
-      stdout: "read: 3\ntrain: 1\ntest: 0\nwithheld: 2\n  already_ended: 2\n"
-        + "defaulted: 0\noutcomes: 3\n  unmatched: 0\n",
-    }
-
+    expect run_command("{window_command("30d", "2026-06-30")} {ending}")
+      == window_success(train: 1, withheld: [("already_ended", 2)], outcome_count: 3)
     expect read_file("out/train.csv") == "entity,cutoff,label\ndee,2026-01-31,1\n"
   })
 }
@@ -499,11 +506,8 @@ test "a label is compared and written without the whitespace around it" with sce
         "bo,2026-02-10, ",
       ],
     )
-    expect run_command(command) == CommandResult {
-      stdout: "read: 5\ntrain: 2\ntest: 1\nwithheld: 2\n"
-        + "  blank_label: 1\n  conflicting_labels: 1\n",
-    }
-
+    expect run_command(command)
+      == success(train: 2, test: 1, withheld: [("blank_label", 1), ("conflicting_labels", 1)])
     expect read_file("out/train.csv")
       == "entity,cutoff,label\ncy,2026-01-31,1\nflo,2026-01-31,not  now\n"
     expect read_file("out/test.csv") == "entity,cutoff,label\nann,2026-01-31,yes\n"
@@ -521,12 +525,14 @@ test "a date on a window's edge can end a story or conflict, but gives no label"
         "flo,2026-03-01,gone",
       ],
     )
-    expect run_command(
-      "{window_command("7d", "2026-03-31")} --final-label gone --assume-utc"
-    ).stdout
-      == "read: 8\ntrain: 2\ntest: 1\nwithheld: 5\n"
-        + "  already_ended: 1\n  conflicting_labels: 1\n  outcome_on_edge: 3\ndefaulted: 1\n"
-        + "outcomes: 9\n  unmatched: 0\n"
+    expect run_command("{window_command("7d", "2026-03-31")} --final-label gone --assume-utc")
+      == window_success(
+        train: 2,
+        test: 1,
+        withheld: [("already_ended", 1), ("conflicting_labels", 1), ("outcome_on_edge", 3)],
+        defaulted: 1,
+        outcome_count: 9,
+      )
     expect read_file("out/train.csv")
       == "entity,cutoff,label\nzoë,2026-03-01 10:00:00,1\ncy,2026-03-01,1\n"
   })
@@ -570,9 +576,8 @@ test "--observed-until is read with the run's options, and hours don't make a mi
   (until, options) = each(("2026-03-02", ""), ("2026-03-03 00:00:00", "--assume-utc"))
   with_tool(() => {
     write_inputs(["cy,2026-03-01", "cy,2026-03-02"], [])
-    expect run_command("{window_command("24h", until)} {options}").stdout
-      == "read: 2\ntrain: 1\ntest: 0\nwithheld: 1\n  window_open: 1\ndefaulted: 1\n"
-        + "outcomes: 0\n  unmatched: 0\n"
+    expect run_command("{window_command("24h", until)} {options}")
+      == window_success(train: 1, withheld: [("window_open", 1)], defaulted: 1)
   })
 }
 
@@ -580,11 +585,7 @@ test "a date that the zone skipped counts toward the horizon" with scenarios {
   with_tool(() => {
     write_inputs(["cy,2011-12-29", "ann,2011-12-29"], ["cy,2011-12-31,1", "ann,2012-01-01,1"])
     expect run_command("{window_command("2d", "2012-01-31")} --date-zone Pacific/Apia")
-      == CommandResult {
-        stdout: "read: 2\ntrain: 1\ntest: 1\nwithheld: 0\n"
-          + "defaulted: 1\noutcomes: 2\n  unmatched: 0\n",
-      }
-
+      == window_success(train: 1, test: 1, defaulted: 1, outcome_count: 2)
     expect read_file("out/train.csv") == "entity,cutoff,label\ncy,2011-12-29,1\n"
   })
 }
@@ -596,11 +597,13 @@ test "an outcome whose id has other capitals is only found with --ignore-id-case
       ["cy,2026-01-31", "ann,2026-01-31", "Dee,2026-01-31"],
       ["CY,2026-02-10,1", "Ann,2026-02-20,1"],
     )
-    expect run_command("{window_command("30d", "2026-04-30")} {flag}") == CommandResult {
-      stdout: "read: 3\ntrain: 2\ntest: 1\nwithheld: 0\ndefaulted: {defaulted}\n"
-        + "outcomes: 2\n  unmatched: {unmatched}\n",
-    }
-
+    expect run_command("{window_command("30d", "2026-04-30")} {flag}") == window_success(
+      train: 2,
+      test: 1,
+      defaulted: defaulted,
+      outcome_count: 2,
+      unmatched: unmatched,
+    )
     expect read_file("out/train.csv")
       == "entity,cutoff,label\ncy,2026-01-31,{label}\nDee,2026-01-31,0\n"
     expect read_file("out/test.csv") == "entity,cutoff,label\nann,2026-01-31,{label}\n"
@@ -625,11 +628,12 @@ test "the outcomes of all spellings are taken together, and no id is rewritten" 
         "zoë,2026-02-10,yes",
       ],
     )
-    expect run_command("{command} --ignore-id-case") == CommandResult {
-      stdout: "read: 6\ntrain: 1\ntest: 1\nwithheld: 4\n  blank_label: 1\n"
-        + "  conflicting_labels: 1\n  no_outcome: 1\n  outcome_not_after_cutoff: 1\n",
-    }
-
+    expect run_command("{command} --ignore-id-case") == success(train: 1, test: 1, withheld: [
+      ("blank_label", 1),
+      ("conflicting_labels", 1),
+      ("no_outcome", 1),
+      ("outcome_not_after_cutoff", 1),
+    ])
     expect read_file("out/train.csv") == "entity,cutoff,label\nZOë,2026-01-31,yes\n"
     expect read_file("out/test.csv") == "entity,cutoff,label\nann,2026-01-31,first\n"
     expect read_file("out/withheld.csv")
@@ -650,11 +654,12 @@ test "a window's reasons see every spelling, but the final label keeps its case"
       ],
     )
     expect run_command("{window_command("30d", "2026-04-30", "stayed")} {options}")
-      == CommandResult {
-        stdout: "read: 4\ntrain: 0\ntest: 1\nwithheld: 3\n"
-          + "  already_ended: 1\n  outcome_on_edge: 1\n  window_open: 1\ndefaulted: 1\n"
-          + "outcomes: 5\n  unmatched: 0\n",
-      }
+      == window_success(
+        test: 1,
+        withheld: [("already_ended", 1), ("outcome_on_edge", 1), ("window_open", 1)],
+        defaulted: 1,
+        outcome_count: 5,
+      )
   })
 }
 
@@ -668,8 +673,7 @@ test "--ignore-id-case ignores no other difference, nor the case of a column" wi
       ["a@b,2026-01-31", "x[1],2026-01-31", "7,2026-01-31"],
       ["A`B,2026-02-10,1", `X{1},2026-02-10,1`, "007,2026-02-10,1"],
     )
-    expect run_command("{command} --ignore-id-case")
-      == CommandResult { stdout: "read: 3\ntrain: 0\ntest: 0\nwithheld: 3\n  no_outcome: 3\n" }
+    expect run_command("{command} --ignore-id-case") == success(withheld: [("no_outcome", 3)])
   })
 }
 
@@ -692,8 +696,7 @@ test "with --ignore-id-case, all spellings go to one set, and each row keeps its
       ["ann,2026-01-01", "Ann,2026-02-01", "Bo,2026-01-01", "ANN,2026-02-15", "bo,2026-02-01"],
       ["aNN,2026-03-01,1", "BO,2026-03-01,0"],
     )
-    expect run_command("{command} --ignore-id-case")
-      == CommandResult { stdout: "read: 5\ntrain: 2\ntest: 3\nwithheld: 0\n" }
+    expect run_command("{command} --ignore-id-case") == success(train: 2, test: 3)
     expect read_file("out/train.csv") == "entity,cutoff,label\nBo,2026-01-01,0\nbo,2026-02-01,0\n"
     expect read_file("out/test.csv")
       == "entity,cutoff,label\nann,2026-01-01,1\nAnn,2026-02-01,1\nANN,2026-02-15,1\n"
@@ -709,11 +712,13 @@ test "with a window, the outcomes that match no usable row are counted" with sce
         "flo,2026-02-10,1", "7,2025-01-01,1",
       ],
     )
-    expect run_command(window_command("30d", "2026-06-30")) == CommandResult {
-      stdout: "read: 4\ntrain: 0\ntest: 1\nwithheld: 3\n"
-        + "  bad_cutoff: 1\n  window_open: 1\n  wrong_cell_count: 1\n"
-        + "defaulted: 1\noutcomes: 6\n  unmatched: 4\n",
-    }
+    expect run_command(window_command("30d", "2026-06-30")) == window_success(
+      test: 1,
+      withheld: [("bad_cutoff", 1), ("window_open", 1), ("wrong_cell_count", 1)],
+      defaulted: 1,
+      outcome_count: 6,
+      unmatched: 4,
+    )
   })
 }
 
@@ -723,10 +728,8 @@ test "with --ignore-id-case, an outcome matches a row whatever its case of A to 
       ["Ann,2026-01-31", "Eve,2026-01-31", "zoë,2026-01-31"],
       ["ANN,2026-02-10,1", "eve,2026-05-10,1", "ZOË,2026-02-10,1"],
     )
-    expect run_command("{window_command("30d", "2026-06-30")} --ignore-id-case") == CommandResult {
-      stdout: "read: 3\ntrain: 1\ntest: 2\nwithheld: 0\n"
-        + "defaulted: 2\noutcomes: 3\n  unmatched: 1\n",
-    }
+    expect run_command("{window_command("30d", "2026-06-30")} --ignore-id-case")
+      == window_success(train: 1, test: 2, defaulted: 2, outcome_count: 3, unmatched: 1)
   })
 }
 
@@ -847,7 +850,7 @@ test "a byte-order mark, CR LF, an empty line and a cell of two lines are all re
     )
     write_file("outcomes", "churned,id,seen\n\"left, for good\",cy,2026-02-15\n0,ann,2026-02-01\n")
     expect run_command("{command} {names}")
-      == CommandResult { stdout: "read: 3\ntrain: 1\ntest: 1\nwithheld: 1\n  no_outcome: 1\n" }
+      == success(train: 1, test: 1, withheld: [("no_outcome", 1)])
 
     // A second run leaves the first one's files as they were.
     expect run_command("features outcomes --seed 2 --out out {names}")
@@ -872,11 +875,11 @@ test "labels that are blank in different ways agree, and conflict with any other
         "dee,2026-02-10,0",
       ],
     )
-    expect run_command(window_command("30d", "2026-06-30")) == CommandResult {
-      stdout: "read: 3\ntrain: 1\ntest: 0\nwithheld: 2\n  blank_label: 1\n  conflicting_labels: 1\n"
-        + "defaulted: 0\noutcomes: 5\n  unmatched: 0\n",
-    }
-
+    expect run_command(window_command("30d", "2026-06-30")) == window_success(
+      train: 1,
+      withheld: [("blank_label", 1), ("conflicting_labels", 1)],
+      outcome_count: 5,
+    )
     expect read_file("out/withheld.csv")
       == "line,entity,cutoff,reason\n2,cy,2026-01-31,blank_label\n"
         + "3,ann,2026-01-31,conflicting_labels\n"
@@ -887,11 +890,8 @@ test "a value that's replaced by a later one isn't checked" with scenarios {
   with_tool(() => {
     write_inputs(["cy,2026-03-01", "ann,2026-03-02"], ["cy,2026-03-03,1"])
     again = "--horizon 1d --observed-until 2026-03-02 --default-label last"
-    expect run_command("{window_command("90d", "2926-01-01", "first")} {again}") == CommandResult {
-      stdout: "read: 2\ntrain: 1\ntest: 0\nwithheld: 1\n  window_open: 1\n"
-        + "defaulted: 1\noutcomes: 1\n  unmatched: 0\n",
-    }
-
+    expect run_command("{window_command("90d", "2926-01-01", "first")} {again}")
+      == window_success(train: 1, withheld: [("window_open", 1)], defaulted: 1, outcome_count: 1)
     expect read_file("out/train.csv") == "entity,cutoff,label\ncy,2026-03-01,last\n"
   })
 }
@@ -902,10 +902,8 @@ test "with both options, a date is in the zone, and a time with no offset is UTC
       ["cy,2026-01-31", "ann,2026-01-31"],
       ["cy,2026-01-31 15:00:00,1", "ann,2026-01-31 14:59:59,1"],
     )
-    expect run_command("{command} --date-zone Asia/Tokyo --assume-utc") == CommandResult {
-      stdout: "read: 2\ntrain: 1\ntest: 0\nwithheld: 1\n  outcome_not_after_cutoff: 1\n",
-    }
-
+    expect run_command("{command} --date-zone Asia/Tokyo --assume-utc")
+      == success(train: 1, withheld: [("outcome_not_after_cutoff", 1)])
     expect read_file("out/train.csv") == "entity,cutoff,label\ncy,2026-01-31,1\n"
   })
 }
@@ -938,7 +936,7 @@ test "of several wrong options, the same one is always named" with scenarios {
 test "with no rows, each file has just its header" with scenarios {
   with_tool(() => {
     write_file("features", "entity,cutoff\n")
-    expect run_command(command).stdout == "read: 0\ntrain: 0\ntest: 0\nwithheld: 0\n"
+    expect run_command(command) == success()
     expect read_file("out/train.csv") == "entity,cutoff,label\n"
     expect read_file("out/test.csv") == "entity,cutoff,label\n"
     expect read_file("out/withheld.csv") == "line,entity,cutoff,reason\n"
@@ -951,7 +949,7 @@ test "bad input is named, and nothing is written" with scenarios {
     expect run_command("outcomes features --seed 1 --out out")
       == failure(1, "outcomes: there's no column called cutoff")
 
-    write_file("outcomes", "entity,time,label\nann,secret,2026-02-15\n")
+    write_outcomes(["ann,secret,2026-02-15"])
     expect run_command(command)
       == failure(1, "outcomes: line 2: the time isn't like 2026-03-01 or 2026-03-01T09:30:00Z")
 
