@@ -22,14 +22,14 @@ const outcomes = """
   dee,2026-02-01,churned
   """
 
-const command = "features outcomes --seed 1 --out out"
+pub const command = "features outcomes --seed 1 --out out"
 
-fn with_tool(scene: fn()) {
+pub fn with_tool(scene: fn()) {
   files = [("features", features.bytes), ("outcomes", outcomes.bytes)]
   scenarios.run(main, autostart: false, files: files, scene)
 }
 
-fn window_command(horizon: Str, observed_until: Str, default_label: Str = "0") -> Text {
+pub fn window_command(horizon: Str, observed_until: Str, default_label: Str = "0") -> Text {
   "{command} --horizon '{horizon}' --observed-until '{observed_until}' "
     + "--default-label '{default_label}'"
 }
@@ -46,14 +46,14 @@ fn write_inputs(rows: [Str], known: [Str]) {
 }
 
 // How a run with no window ends. `withheld` has each reason and its count, in the printed order.
-fn success(train: Int = 0, test: Int = 0, withheld: [(Str, Int)] = []) -> CommandResult {
+pub fn success(train: Int = 0, test: Int = 0, withheld: [(Str, Int)] = []) -> CommandResult {
   total = withheld.sum(((_, count)) => count)
   var stdout = "read: {train + test + total}\ntrain: {train}\ntest: {test}\nwithheld: {total}\n"
   for (reason, count) in withheld { stdout.add("  {reason}: {count}\n") }
   CommandResult { stdout }
 }
 
-fn window_success(
+pub fn window_success(
   train: Int = 0,
   test: Int = 0,
   withheld: [(Str, Int)] = [],
@@ -67,6 +67,28 @@ fn window_success(
 
 fn failure(exit_code: u8, message: Str) -> CommandResult {
   CommandResult { exit_code, stderr: "label-escrow: {message}\n" }
+}
+
+pub table Padding | text: Str {
+  nothing         | ""
+  spaces          | "  "
+  tab             | "\t"
+  no_break        | "\u{a0}"
+  zero_width      | "\u{200b}"
+}
+
+pub fn padded(name: Str, padding: (Padding, Padding)) -> Text {
+  "{padding.0.text}{name}{padding.1.text}"
+}
+
+// The clock only moves by whole milliseconds, so this sets it to less than one after the time.
+pub fn set_clock(timestamp: Str) {
+  target = time.parse(timestamp) else panic("a valid timestamp")
+  move_clock(target - Clock.now().round_down(1ms))
+}
+
+pub fn future_failure(until: Str) -> CommandResult {
+  failure(2, "--observed-until {until} ends in the future, so the outcomes can't be complete yet")
 }
 
 test "a run writes both sets and the report, and prints the counts" with scenarios {
@@ -101,18 +123,6 @@ test "a column can be named just as its header spells it" with scenarios {
     write_file("features", "entity, as_of\ncy, 2026-01-31\n")
     expect run_command("{command} --cutoff-column ' as_of'") == success(train: 1)
   })
-}
-
-table Padding | text: Str {
-  nothing     | ""
-  spaces      | "  "
-  tab         | "\t"
-  no_break    | "\u{a0}"
-  zero_width  | "\u{200b}"
-}
-
-fn padded(name: Str, padding: (Padding, Padding)) -> Text {
-  "{padding.0.text}{name}{padding.1.text}"
 }
 
 test "whitespace around a name never matters, in a header or in an option" (
@@ -770,16 +780,6 @@ test "a bad --observed-until is named" with scenarios {
   )
 }
 
-// The clock only moves by whole milliseconds, so this sets it to less than one after the time.
-fn set_clock(timestamp: Str) {
-  target = time.parse(timestamp) else panic("a valid timestamp")
-  move_clock(target - Clock.now().round_down(1ms))
-}
-
-fn future_failure(until: Str) -> CommandResult {
-  failure(2, "--observed-until {until} ends in the future, so the outcomes can't be complete yet")
-}
-
 test "an --observed-until that ends in the future is refused before either file is read"
     with scenarios {
   until = each("2027-12-31", "2926-06-30", "9999-12-31", "2027-01-07", "2027-01-07T12:00:01Z")
@@ -1023,172 +1023,6 @@ test "two runs with different seeds never mix their files" with scenarios {
   with_tool(() => check_concurrent(command, "features outcomes --seed 2 --out out", busy: [
     "in progress",
   ]))
-}
-
-// The model's world is small, so that entities and times often collide. `in_test` is for seed 1.
-// `lowercase` is who the id names with --ignore-id-case.
-table Entity  | cell: Str | id: Str | lowercase: Str | in_test: Bool {
-  ann         | "ann"     | "ann"   | "ann"          | true
-  padded_ann  | " ann "   | "ann"   | "ann"          | true
-  capital_ann | "Ann"     | "Ann"   | "ann"          | false
-  cy          | "cy"      | "cy"    | "cy"           | false
-  capital_cy  | "CY"      | "CY"    | "cy"           | false
-  zoe         | "zoë"     | "zoë"   | "zoë"          | false
-}
-
-// Who the id names in a run.
-fn Entity.person(self, ignores_case: Bool) -> Entity {
-  id = if ignores_case { @lowercase } else { @id }
-  Entity.all.first_where(other => other.id == id) else panic("a listed id")
-}
-
-// `first` and `last` are the earliest and the latest instant that the cell could mean. They count
-// two for each hour since March began, and an odd number is an hour's last nanosecond.
-table When   | cell: Str                   | first: Int  | last: Int {
-  eve        | "2026-02-28"                | -48         | -1
-  day        | "2026-03-01"                | 0           | 47
-  midnight   | "2026-03-01T00:00:00Z"      | 0           | 0
-  morning    | "2026-03-01T12:00:00+02:00" | 20          | 20
-  noon       | "2026-03-01T07:00:00-05:00" | 24          | 24
-  april      | "2026-04-01"                | 1488        | 1535
-  far_future | "9999-12-31"                | 139_794_384 | 139_794_431
-}
-
-table Length | cell: Str | hours: Int {
-  two_hours  | "2h"      | 2
-  ten_hours  | "10h"     | 10
-  one_day    | "1d"      | 24
-}
-
-data ModelWindow { length: Length, observed_until: When, endings: FewEndings }
-data Ending { label: Label, padding: (Padding, Padding) } where label is not :blank
-type FewEndings = List<Ending> where it.size <= 3
-
-table Label | text: Str     | cell: Str {
-  yes       | "yes"         | "yes"
-  quoted    | `no, "never"` | `"no, ""never"""`
-  blank     | ""            | ""
-}
-
-type FeatureLine = valid(Entity, When) | extra_cell | no_entity | no_cutoff
-data OutcomeLine { entity: Entity, when: When, label: Label, padding: (Padding, Padding) }
-type Answer = label(Label) | defaulted | reason(Text)
-
-fn model_answer(cutoff: When, own: [OutcomeLine], within: ModelWindow?) -> Answer {
-  if within is some(given) and window_answer(given, cutoff, own) is some(answer) { return answer }
-  if own.is_empty() { return :reason("no_outcome") }
-  later = own.filter(outcome => cutoff.last < outcome.when.first)
-  next = later.min_by(outcome => outcome.when.last) else return :reason("outcome_not_after_cutoff")
-  rivals = own.filter(other => cutoff.last < other.when.last and other.when.first <= next.when.last)
-  if rivals.any(other => other.label != next.label) { return :reason("conflicting_labels") }
-
-  if next.label is :blank { :reason("blank_label") } else { :label(next.label) }
-}
-
-// Returns none if the row is left to its next outcome.
-fn window_answer(given: ModelWindow, cutoff: When, own: [OutcomeLine]) -> Answer? {
-  (start, end) = (cutoff.last + 1, cutoff.last + 2 * given.length.hours)
-  if end > given.observed_until.last { return :reason("window_open") }
-  final_labels = given.endings.map(ending => ending.label)
-  if own.any(one => final_labels.has(one.label) and one.when.first < start) {
-    return :reason("already_ended")
-  }
-
-  if own.all(one => one.when.last < start or end < one.when.first) { return :defaulted }
-  if own.any(one => start <= one.when.first and one.when.last <= end) { return none }
-  :reason("outcome_on_edge")
-}
-
-fn ModelWindow.command(self) -> Text {
-  endings = @endings.map(ending => " --final-label '{padded(ending.label.text, ending.padding)}'")
-  window_command(@length.cell, @observed_until.cell, "nothing") + endings.join("")
-}
-
-fn OutcomeLine.text(self) -> Text {
-  label = padded(@label.text, @padding).replace(`"`, `""`)
-  "{@entity.cell},{@when.cell},\"{label}\"\n"
-}
-
-test "all three files match a simple model" (rows: List<FeatureLine>, all: List<OutcomeLine>)
-    with scenarios {
-  expect_model_files(rows, all, none)
-}
-
-test "with a window, all three files match a simple model" (
-  rows: List<FeatureLine>,
-  all: List<OutcomeLine>,
-  within: ModelWindow,
-) with scenarios {
-  expect_model_files(rows, all, within)
-}
-
-test "with --ignore-id-case, a run matches a simple model" (
-  rows: List<FeatureLine>,
-  all: List<OutcomeLine>,
-  within: ModelWindow?,
-) with scenarios {
-  expect_model_files(rows, all, within, ignores_case: true)
-}
-
-fn expect_model_files(
-  rows: [FeatureLine],
-  all: [OutcomeLine],
-  within: ModelWindow?,
-  ignores_case: Bool = false,
-) {
-  var input = "n,cutoff,entity\n", withheld = "line,entity,cutoff,reason\n"
-  var train = "n,cutoff,entity,label\n", tested = "n,cutoff,entity,label\n"
-  var people = List<Entity>()
-  for n, row in rows {
-    line = n + 2
-    match row {
-      :extra_cell => {
-        input.add("{n},2026-01-01,ann,0\n")
-        withheld.add("{line},ann,2026-01-01,wrong_cell_count\n")
-      }
-      :no_entity => {
-        input.add("{n},2026-01-01, \n")
-        withheld.add("{line},,2026-01-01,blank_entity\n")
-      }
-      :no_cutoff => {
-        input.add("{n},,cy\n")
-        withheld.add("{line},cy,,bad_cutoff\n")
-      }
-      :valid(entity, cutoff) => {
-        record = "{n},{cutoff.cell},{entity.cell}"
-        input.add("{record}\n")
-        person = entity.person(ignores_case)
-        people.push(person)
-        edit set = if person.in_test { tested } else { train }
-        own = all.filter(one => one.entity.person(ignores_case) == person)
-        match model_answer(cutoff, own, within) {
-          :label(label) => set.add("{record},{label.cell}\n")
-          :defaulted => set.add("{record},nothing\n")
-          :reason(reason) => withheld.add("{line},{entity.id},{cutoff.cell},{reason}\n")
-        }
-      }
-    }
-  }
-
-  with_tool(() => {
-    write_file("features", input)
-    write_file("outcomes", "entity,time,label\n" + all.map(one => one.text()).join(""))
-    flag = if ignores_case { "--ignore-id-case" } else { "" }
-    ran = run_command("{within?.command() else command} --date-zone UTC {flag}")
-    if within is some(given) and given.observed_until is :far_future {
-      expect ran == future_failure(When.far_future.cell) and read_file("out/train.csv") is none
-      return
-    }
-
-    expect ran.exit_code == 0
-    expect read_file("out/train.csv") == train
-    expect read_file("out/test.csv") == tested
-    expect read_file("out/withheld.csv") == withheld
-
-    unmatched = all.count(one => not people.has(one.entity.person(ignores_case)))
-    expect ran.stdout.cut_text("\noutcomes: ").1
-      == if within is none { none } else { some("{all.size}\n  unmatched: {unmatched}\n") }
-  })
 }
 
 // Changes one byte of an input, or cuts the input off there.
