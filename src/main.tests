@@ -5,7 +5,7 @@ import server/scenarios {
 }
 import time
 
-const features = """
+pub const features = """
   entity,cutoff,spend
   ann,2026-01-31,120
   cy,2026-01-31,"1,5"
@@ -34,13 +34,13 @@ pub fn window_command(horizon: Str, observed_until: Str, default_label: Str = "0
     + "--default-label '{default_label}'"
 }
 
-fn write_features(rows: [Str]) { write_file("features", "entity,cutoff\n{rows.join("\n")}\n") }
+pub fn write_features(rows: [Str]) { write_file("features", "entity,cutoff\n{rows.join("\n")}\n") }
 
-fn write_outcomes(known: [Str]) {
+pub fn write_outcomes(known: [Str]) {
   write_file("outcomes", "entity,time,label\n{known.join("\n")}\n")
 }
 
-fn write_inputs(rows: [Str], known: [Str]) {
+pub fn write_inputs(rows: [Str], known: [Str]) {
   write_features(rows)
   write_outcomes(known)
 }
@@ -65,7 +65,7 @@ pub fn window_success(
   CommandResult { stdout: success(train, test, withheld).stdout + more }
 }
 
-fn failure(exit_code: u8, message: Str) -> CommandResult {
+pub fn failure(exit_code: u8, message: Str) -> CommandResult {
   CommandResult { exit_code, stderr: "label-escrow: {message}\n" }
 }
 
@@ -91,6 +91,19 @@ pub fn future_failure(until: Str) -> CommandResult {
   failure(2, "--observed-until {until} ends in the future, so the outcomes can't be complete yet")
 }
 
+// What each city's clocks are set to in early July 2026.
+pub table City | zone: Str            | offset: Str {
+  greenwich    | "UTC"                | "Z"
+  new_york     | "America/New_York"   | "-04:00"
+  st_johns     | "America/St_Johns"   | "-02:30"
+  pago_pago    | "Pacific/Pago_Pago"  | "-11:00"
+  kathmandu    | "Asia/Kathmandu"     | "+05:45"
+  tokyo        | "Asia/Tokyo"         | "+09:00"
+  kiritimati   | "Pacific/Kiritimati" | "+14:00"
+}
+
+pub type JulyDay = Int where 1 <= it <= 3
+
 test "a run writes both sets and the report, and prints the counts" with scenarios {
   with_tool(() => {
     expect run_command(command) == CommandResult {
@@ -108,43 +121,6 @@ test "a run writes both sets and the report, and prints the counts" with scenari
   })
 }
 
-test "the columns can have other names" with scenarios {
-  with_tool(() => {
-    write_file("features", "label,as_of,id\nvip,2026-01-31,cy\n")
-    write_file("outcomes", "churned,id,seen,label\n1,cy,2026-02-15,other\n")
-    names = "--entity-column id --cutoff-column as_of --time-column seen --label-column churned"
-    expect run_command("{command} {names}").exit_code == 0
-    expect read_file("out/train.csv") == "label,as_of,id,churned\nvip,2026-01-31,cy,1\n"
-  })
-}
-
-test "a column can be named just as its header spells it" with scenarios {
-  with_tool(() => {
-    write_file("features", "entity, as_of\ncy, 2026-01-31\n")
-    expect run_command("{command} --cutoff-column ' as_of'") == success(train: 1)
-  })
-}
-
-test "whitespace around a name never matters, in a header or in an option" (
-  in_header: (Padding, Padding),
-  in_option: (Padding, Padding),
-) with scenarios {
-  [id, as_of, seen, left] =
-    ["id", "as_of", "seen", "left"].map(name => padded(name, in_header)) else panic("four names")
-  names = [("entity", "id"), ("cutoff", "as_of"), ("time", "seen"), ("label", "left")]
-  options = names.map(((option, name)) => "--{option}-column '{padded(name, in_option)}'").join(" ")
-  with_tool(() => {
-    write_file("outcomes", "{id},{seen},{left}\ncy,2026-02-15,1\n")
-    write_file("features", "{id},{as_of},{left}\ncy,2026-01-31,0\n")
-    expect run_command("{command} {options}")
-      == failure(1, "features: there's already a column called left, which the join adds")
-
-    write_file("features", "{id},{as_of}\ncy,2026-01-31\n")
-    expect run_command("{command} {options}").exit_code == 0
-    expect read_file("out/train.csv") == "{id},{as_of},left\ncy,2026-01-31,1\n"
-  })
-}
-
 // Joining exported files end to end leaves their byte-order marks at the start of rows.
 test "a byte-order mark before an id doesn't make it another entity" with scenarios {
   with_tool(() => {
@@ -156,161 +132,6 @@ test "a byte-order mark before an id doesn't make it another entity" with scenar
     expect read_file("out/train.csv") == "entity,cutoff,label\n"
     expect read_file("out/test.csv")
       == "entity,cutoff,label\nann,2026-01-01,next\n\"\u{feff}ann\",2026-01-02,next\n"
-  })
-}
-
-test "times with no offset are only read with --assume-utc" with scenarios {
-  with_tool(() => {
-    write_features(["cy,2026-01-31 09:00:00"])
-    expect run_command("features outcomes --seed 1 --out strict").stdout.contains("bad_cutoff: 1")
-
-    write_outcomes(["cy,2026-01-31 09:00:01,1"])
-    expect run_command(command).exit_code == 1
-    expect run_command("{command} --assume-utc").exit_code == 0
-    expect read_file("out/train.csv") == "entity,cutoff,label\ncy,2026-01-31 09:00:00,1\n"
-  })
-}
-
-test "a row dated in local days doesn't get the label of that same evening" with scenarios {
-  with_tool(() => {
-    write_inputs(["cy,2026-03-01"], ["cy,2026-03-01T19:00:00-05:00,churned"])
-    unzoned = run_command(command)
-    expect read_file("out/train.csv") is none
-    expect unzoned.exit_code == 1
-      and unzoned.stdout == ""
-      and unzoned.stderr.contains("--date-zone")
-
-    expect run_command("{command} --date-zone America/New_York")
-      == success(withheld: [("outcome_not_after_cutoff", 1)])
-  })
-}
-
-test "a dated cutoff ends at its zone's midnight, with daylight saving" with scenarios {
-  with_tool(() => {
-    write_inputs(
-      ["cy,2026-03-01", "ann,2026-03-08", "ann,2026-11-01"],
-      [
-        "cy,2026-03-01T19:00:00-05:00,churned", "ann,2026-03-09T03:59:59Z,churned",
-        "ann,2026-03-09T04:00:00Z,renewed", "ann,2026-11-02T04:30:00Z,churned",
-      ],
-    )
-    expect run_command("{command} --date-zone America/New_York")
-      == success(test: 1, withheld: [("outcome_not_after_cutoff", 2)])
-    expect read_file("out/test.csv") == "entity,cutoff,label\nann,2026-03-08,renewed\n"
-  })
-}
-
-test "a dated outcome starts at its zone's midnight" with scenarios {
-  with_tool(() => {
-    write_inputs(
-      ["cy,2026-03-02T08:00:00+09:00", "ann,2026-03-01T23:59:59+09:00", "ann,2026-03-01 12:00:00"],
-      ["cy,2026-03-02,churned", "ann,2026-03-02,renewed"],
-    )
-    expect run_command("{command} --date-zone Asia/Tokyo")
-      == success(test: 1, withheld: [("bad_cutoff", 1), ("outcome_not_after_cutoff", 1)])
-    expect read_file("out/test.csv")
-      == "entity,cutoff,label\nann,2026-03-01T23:59:59+09:00,renewed\n"
-  })
-}
-
-test "a skipped date withholds a feature row, and refuses the outcomes" with scenarios {
-  with_tool(() => {
-    write_features(["cy,2011-12-30"])
-    expect run_command("features outcomes --seed 1 --out kept --date-zone Pacific/Apia").exit_code
-      == 0
-    expect read_file("kept/withheld.csv")
-      == "line,entity,cutoff,reason\n2,cy,2011-12-30,bad_cutoff\n"
-
-    write_outcomes(["cy,2011-12-30,1"])
-    expect run_command("{command} --date-zone Pacific/Apia")
-      == failure(1, "outcomes: line 2: the time isn't like 2026-03-01 or 2026-03-01T09:30:00Z")
-  })
-}
-
-test "an unknown zone is a wrong command line, whatever the inputs are" with scenarios {
-  name = each("America/Gotham", "america/new_york", "", "+02:00", "JST-9", "../UTC", "America")
-  with_tool(() => {
-    expect run_command(
-      "{each("features", "missing")} outcomes --seed 1 --out out --date-zone '{name}'"
-    ) == failure(2, "--date-zone has to be an IANA name such as America/New_York, not \"{name}\"")
-    expect read_file("out/train.csv") is none
-  })
-}
-
-fn mix_failure(date: Str, timestamp: Str) -> CommandResult {
-  advice = "so give the dates' time zone with --date-zone"
-  failure(1, "{date} has a date and {timestamp} has a timestamp, {advice}")
-}
-
-test "a mix is refused in either file or across them, unless an option gives the zone"
-    with scenarios {
-  (day, noon) = ("2026-03-01", "2026-03-01T12:00:00Z")
-  (rows, known, date, timestamp) = each(
-    ("cy,{day}", "cy,{noon},1", "features: line 2", "outcomes: line 2"),
-    ("\ncy,{noon}", "cy,{day},1", "outcomes: line 2", "features: line 3"),
-    ("cy,{noon}\nann, {day}", "", "features: line 3", "features: line 2"),
-    ("", "dee,{day},\"1\n2\"\ncy,{noon},1\nann,{day},1", "outcomes: line 2", "outcomes: line 4"),
-  )
-  with_tool(() => {
-    write_inputs([rows], [known])
-    expect run_command(command) == mix_failure(date, timestamp)
-    expect read_file("out/train.csv") is none
-    expect run_command("{command} {each("--assume-utc", "--date-zone UTC")}").exit_code == 0
-  })
-}
-
-test "a row that's withheld for its own fault doesn't make a mix" with scenarios {
-  with_tool(() => {
-    write_inputs(
-      [
-        "cy,2026-03-01",
-        ",2026-03-01T10:00:00Z",
-        "ann,2026-03-01T10:00:00Z,extra",
-        "ann,2026-03-01 10:00:00",
-      ],
-      ["cy,2026-03-01,churned", "cy,2026-03-02,renewed"],
-    )
-    expect run_command(command) == success(train: 1, withheld: [
-      ("bad_cutoff", 1),
-      ("blank_entity", 1),
-      ("wrong_cell_count", 1),
-    ])
-    expect read_file("out/train.csv") == "entity,cutoff,label\ncy,2026-03-01,renewed\n"
-  })
-}
-
-// What each city's clocks are set to in early July 2026.
-table City   | zone: Str            | offset: Str {
-  greenwich  | "UTC"                | "Z"
-  new_york   | "America/New_York"   | "-04:00"
-  st_johns   | "America/St_Johns"   | "-02:30"
-  pago_pago  | "Pacific/Pago_Pago"  | "-11:00"
-  kathmandu  | "Asia/Kathmandu"     | "+05:45"
-  tokyo      | "Asia/Tokyo"         | "+09:00"
-  kiritimati | "Pacific/Kiritimati" | "+14:00"
-}
-
-type JulyDay = Int where 1 <= it <= 3
-
-test "wherever the user is, a date and a timestamp give a label only across a local midnight" (
-  city: City,
-  cutoff_day: JulyDay,
-  outcome_day: JulyDay,
-  clock: time.TimeOfDay,
-  cutoff_is_date: Bool,
-) with scenarios {
-  within_day = "T{clock}{city.offset}"
-  cutoff = "2026-07-0{cutoff_day}{if cutoff_is_date { "" } else { within_day }}"
-  outcome = "2026-07-0{outcome_day}{if cutoff_is_date { within_day } else { "" }}"
-  with_tool(() => {
-    write_inputs(["cy,{cutoff}"], ["cy,{outcome},1"])
-
-    // Until it's told the zone, no answer is right for every place.
-    expect run_command(command).exit_code == 1 and read_file("out/train.csv") is none
-
-    expect run_command("{command} --date-zone {city.zone}").exit_code == 0
-    labeled = if cutoff_day < outcome_day { "cy,{cutoff},1\n" } else { "" }
-    expect read_file("out/train.csv") == "entity,cutoff,label\n{labeled}"
   })
 }
 
@@ -478,15 +299,6 @@ test "every --final-label ends a story, and two of them can still conflict" with
   })
 }
 
-test "any other repeated option keeps its last value" with scenarios {
-  with_tool(() => {
-    write_inputs(["cy,2026-03-01"], [])
-    again = "--horizon 1d --observed-until 2026-03-02 --default-label last"
-    expect run_command("{window_command("90d", "2026-01-01", "first")} {again}").exit_code == 0
-    expect read_file("out/train.csv") == "entity,cutoff,label\ncy,2026-03-01,last\n"
-  })
-}
-
 test "whitespace doesn't hide the final label, in an outcome or in the option" with scenarios {
   with_tool(() => {
     write_features(["cy,2026-01-31", "ann,2026-01-31", "dee,2026-01-31"])
@@ -554,40 +366,6 @@ test "the default label is written exactly as it was given" with scenarios {
     write_inputs(["cy,2026-03-01"], [])
     expect run_command(window_command("1d", "2026-03-02", label)).exit_code == 0
     expect read_file("out/train.csv") == "entity,cutoff,label\ncy,2026-03-01,{cell}\n"
-  })
-}
-
-test "an outcome after --observed-until is still checked" with scenarios {
-  with_tool(() => {
-    write_inputs(["cy,2026-03-01"], [",2027-01-01,1"])
-    expect run_command(window_command("1d", "2026-03-02"))
-      == failure(1, "outcomes: line 2: the entity is blank")
-  })
-}
-
-test "--observed-until counts toward a mix, after both files" with scenarios {
-  (day, noon, option) = ("2026-03-01", "2026-03-01T10:00:00Z", "--observed-until")
-  (cutoff, known, until, date, timestamp) = each(
-    (noon, "2026-03-02T10:00:00Z", "2026-03-31", option, "features: line 2"),
-    (noon, noon, " {day} ", option, "features: line 2"),
-    ("soon", day, noon, "outcomes: line 2", option),
-    (noon, day, day, "outcomes: line 2", "features: line 2"),
-  )
-  with_tool(() => {
-    write_inputs(["cy,{cutoff}"], ["cy,{known},1"])
-    windowed = window_command("7d", until)
-    expect run_command(windowed) == mix_failure(date, timestamp)
-    expect read_file("out/train.csv") is none
-    expect run_command("{windowed} {each("--assume-utc", "--date-zone UTC")}").exit_code == 0
-  })
-}
-
-test "--observed-until is read with the run's options, and hours don't make a mix" with scenarios {
-  (until, options) = each(("2026-03-02", ""), ("2026-03-03 00:00:00", "--assume-utc"))
-  with_tool(() => {
-    write_inputs(["cy,2026-03-01", "cy,2026-03-02"], [])
-    expect run_command("{window_command("24h", until)} {options}")
-      == window_success(train: 1, withheld: [("window_open", 1)], defaulted: 1)
   })
 }
 
@@ -743,43 +521,6 @@ test "with --ignore-id-case, an outcome matches a row whatever its case of A to 
   })
 }
 
-fn expect_wrong_command(arguments: Str, message: Str) {
-  with_tool(() => {
-    write_file("features", each(features, ""))  // The command line is checked first.
-    expect run_command(arguments) == failure(2, message)
-    expect read_file("out/train.csv") is none
-  })
-}
-
-test "a window's options go together, and the missing ones are named" with scenarios {
-  (given, missing) = each(
-    ("--horizon 7d --default-label 0", "--observed-until"),
-    ("--horizon 7d --observed-until 2026-03-31", "--default-label"),
-    ("--observed-until 2026-03-31 --default-label 0", "--horizon"),
-    ("--horizon 7d", "--observed-until and --default-label"),
-    ("--observed-until 2026-03-31", "--horizon and --default-label"),
-    ("--default-label 0", "--horizon and --observed-until"),
-    ("--final-label gone", "--horizon and --observed-until and --default-label"),
-  )
-  expect_wrong_command("{command} {given}", "a window also needs {missing}")
-}
-
-test "a bad horizon is named" with scenarios {
-  horizon = each("", "0d", "-1d", "100000h", "90")
-  expect_wrong_command(
-    window_command(horizon, "2026-03-31"),
-    "--horizon has to be a whole number from 1 to 99999 and then d or h, not \"{horizon}\"",
-  )
-}
-
-test "a bad --observed-until is named" with scenarios {
-  until = each("", "soon", "2026-02-30", "2026-03-31 10:00:00", "2011-12-30")
-  expect_wrong_command(
-    "{window_command("7d", until)} --date-zone Pacific/Apia",
-    "--observed-until has to be a time like 2026-03-01 or 2026-03-01T09:30:00Z, not \"{until}\"",
-  )
-}
-
 test "an --observed-until that ends in the future is refused before either file is read"
     with scenarios {
   until = each("2027-12-31", "2926-06-30", "9999-12-31", "2027-01-07", "2027-01-07T12:00:01Z")
@@ -827,42 +568,6 @@ test "wherever the user is, --observed-until is accepted just when it's over by 
   })
 }
 
-test "a blank label in an option is named" with scenarios {
-  blank = each("", " ", "\u{a0}\u{200b}")
-  (arguments, option) = each(
-    (window_command("7d", "2026-03-31", blank), "--default-label"),
-    ("{window_command("7d", "2026-03-31")} --final-label '{blank}'", "--final-label"),
-    (
-      "{window_command("7d", "2026-03-31")} --final-label '{blank}' --final-label a",
-      "--final-label",
-    ),
-  )
-  expect_wrong_command(arguments, "{option} can't be blank")
-}
-
-test "a byte-order mark, CR LF, an empty line and a cell of two lines are all read" with scenarios {
-  names = "--entity-column id --cutoff-column as_of --time-column seen --label-column churned"
-  with_tool(() => {
-    write_file(
-      "features",
-      "\u{feff}note,as_of,id\r\n\"two\r\nlines\",2026-01-31,cy\r\n\r\n"
-        + "vip,2026-01-31,ann\r\nnew,2026-01-31,dee\r\n",
-    )
-    write_file("outcomes", "churned,id,seen\n\"left, for good\",cy,2026-02-15\n0,ann,2026-02-01\n")
-    expect run_command("{command} {names}")
-      == success(train: 1, test: 1, withheld: [("no_outcome", 1)])
-
-    // A second run leaves the first one's files as they were.
-    expect run_command("features outcomes --seed 2 --out out {names}")
-      == failure(3, "out already exists, so give --out a new or empty folder")
-    expect read_file("out/train.csv")
-      == "note,as_of,id,churned\n\"two\r\nlines\",2026-01-31,cy,\"left, for good\"\n"
-    expect read_file("out/test.csv") == "note,as_of,id,churned\nvip,2026-01-31,ann,0\n"
-    expect read_file("out/withheld.csv")
-      == "line,entity,cutoff,reason\n6,dee,2026-01-31,no_outcome\n"
-  })
-}
-
 test "labels that are blank in different ways agree, and conflict with any other" with scenarios {
   with_tool(() => {
     write_inputs(
@@ -883,122 +588,6 @@ test "labels that are blank in different ways agree, and conflict with any other
     expect read_file("out/withheld.csv")
       == "line,entity,cutoff,reason\n2,cy,2026-01-31,blank_label\n"
         + "3,ann,2026-01-31,conflicting_labels\n"
-  })
-}
-
-test "a value that's replaced by a later one isn't checked" with scenarios {
-  with_tool(() => {
-    write_inputs(["cy,2026-03-01", "ann,2026-03-02"], ["cy,2026-03-03,1"])
-    again = "--horizon 1d --observed-until 2026-03-02 --default-label last"
-    expect run_command("{window_command("90d", "2926-01-01", "first")} {again}")
-      == window_success(train: 1, withheld: [("window_open", 1)], defaulted: 1, outcome_count: 1)
-    expect read_file("out/train.csv") == "entity,cutoff,label\ncy,2026-03-01,last\n"
-  })
-}
-
-test "with both options, a date is in the zone, and a time with no offset is UTC" with scenarios {
-  with_tool(() => {
-    write_inputs(
-      ["cy,2026-01-31", "ann,2026-01-31"],
-      ["cy,2026-01-31 15:00:00,1", "ann,2026-01-31 14:59:59,1"],
-    )
-    expect run_command("{command} --date-zone Asia/Tokyo --assume-utc")
-      == success(train: 1, withheld: [("outcome_not_after_cutoff", 1)])
-    expect read_file("out/train.csv") == "entity,cutoff,label\ncy,2026-01-31,1\n"
-  })
-}
-
-// Each case also has a fault that's checked later than the one that's named.
-test "of several wrong options, the same one is always named" with scenarios {
-  (options, message) = each(
-    (
-      "--final-label '' --date-zone Mars",
-      `--date-zone has to be an IANA name such as America/New_York, not "Mars"`,
-    ),
-    ("--final-label ''", "--final-label can't be blank"),
-    ("--horizon 0d --observed-until soon", "a window also needs --default-label"),
-    (
-      "--horizon 0d --observed-until soon --default-label ''",
-      `--horizon has to be a whole number from 1 to 99999 and then d or h, not "0d"`,
-    ),
-    (
-      "--horizon 1d --observed-until soon --default-label ''",
-      `--observed-until has to be a time like 2026-03-01 or 2026-03-01T09:30:00Z, not "soon"`,
-    ),
-    (
-      "--horizon 1d --observed-until 2926-01-01 --default-label ''",
-      "--default-label can't be blank",
-    ),
-  )
-  expect_wrong_command("{command} {options}", message)
-}
-
-test "with no rows, each file has just its header" with scenarios {
-  with_tool(() => {
-    write_file("features", "entity,cutoff\n")
-    expect run_command(command) == success()
-    expect read_file("out/train.csv") == "entity,cutoff,label\n"
-    expect read_file("out/test.csv") == "entity,cutoff,label\n"
-    expect read_file("out/withheld.csv") == "line,entity,cutoff,reason\n"
-  })
-}
-
-test "bad input is named, and nothing is written" with scenarios {
-  with_tool(() => {
-    expect run_command("x outcomes --seed 1 --out out") == failure(1, "x: no such file or folder")
-    expect run_command("outcomes features --seed 1 --out out")
-      == failure(1, "outcomes: there's no column called cutoff")
-
-    write_outcomes(["ann,secret,2026-02-15"])
-    expect run_command(command)
-      == failure(1, "outcomes: line 2: the time isn't like 2026-03-01 or 2026-03-01T09:30:00Z")
-
-    write_file("features", "entity,cutoff\n\"ann\n")
-    expect run_command(command) == failure(1, "features: line 2: a quote isn't closed")
-    expect read_file("out/train.csv") is none
-  })
-}
-
-test "each fault in a file has its own message" with scenarios {
-  (name, text, message) = each(
-    ("features", "", "there's no header row"),
-    ("features", "entity,cutoff,cutoff\n", "more than one column is called cutoff"),
-    (
-      "features",
-      "entity,cutoff,label\n",
-      "there's already a column called label, which the join adds",
-    ),
-    (
-      "features",
-      "entity,cutoff, label\ncy,2026-01-31,1\n",
-      "there's already a column called label, which the join adds",
-    ),
-    ("outcomes", "entity,time,label\n\n,2026-02-15,secret\n", "line 3: the entity is blank"),
-    (
-      "outcomes",
-      "entity,time,label\ncy,2026-02-10,1\n\ndee,2026-02-30,1\n",
-      "line 4: the time isn't like 2026-03-01 or 2026-03-01T09:30:00Z",
-    ),
-    (
-      "outcomes",
-      "entity,time,label\nann,secret\n",
-      "line 2: the row doesn't have one cell for each column",
-    ),
-  )
-  with_tool(() => {
-    write_file(name, text)
-    expect run_command(command) == failure(1, "{name}: {message}")
-    expect read_file("out/train.csv") is none
-  })
-}
-
-test "the seed is required, and has to be a whole number that fits" with scenarios {
-  with_tool(() => {
-    for seed in ["", "--seed x", "--seed -1", "--seed 18446744073709551616"] {
-      expect run_command("features outcomes --out out {seed}").exit_code == 2
-    }
-
-    expect run_command("features outcomes --out out --seed 18446744073709551615").exit_code == 0
   })
 }
 
