@@ -2,40 +2,28 @@
 # Runs the built program with and without a window, on one entity with many rows and outcomes. A
 # scan of its outcomes for each row would hang, and so would comparing their labels. Then it does
 # the same on many entities, where a scan of the rows for each outcome would hang.
-import datetime, os, resource, shutil, subprocess
+import datetime
+from helpers import check_not_much_slower, timed_run, write_features, write_outcomes
 
 COUNT = 200_000
 FINAL = "x" * 100_000 + "gone"
+ZONE = ["--assume-utc", "--date-zone", "America/New_York"]
 WINDOW = ["--horizon", "30d", "--observed-until", "2026-12-31", "--default-label", "0",
           "--final-label", FINAL]
 
 
-# Returns what the run printed, and its processor time, which a busy machine barely alters.
-def run(options):
-    shutil.rmtree("out", ignore_errors=True)
-    command = [os.environ["PROGRAM"], "features.csv", "outcomes.csv", "--seed", "1", "--out", "out",
-               "--assume-utc", "--date-zone", "America/New_York", *options]
-    before = resource.getrusage(resource.RUSAGE_CHILDREN).ru_utime
-    printed = subprocess.check_output(command, timeout=60, text=True)
-    return printed, resource.getrusage(resource.RUSAGE_CHILDREN).ru_utime - before
-
-
 def check_files(rows, outcomes, expected, unmatched):
-    with open("features.csv", "w") as file:
-        file.write("entity,cutoff\n")
-        file.writelines(f"{row}\n" for row in rows)
-    with open("outcomes.csv", "w") as file:
-        file.write("entity,time,label\n")
-        file.writelines(f"{outcome}\n" for outcome in outcomes)
-    (_, plain), (printed, windowed) = run([]), run(WINDOW)
+    write_features(rows)
+    write_outcomes(outcomes)
+    (_, plain), (printed, windowed) = timed_run(ZONE), timed_run(ZONE + WINDOW)
     matching = f"outcomes: {len(outcomes)}\n  unmatched: {unmatched}\n"
     assert printed == f"read: {COUNT}\n{expected}{matching}", printed
-    assert windowed < 2 * plain + 0.5, f"{expected}: {windowed:.1f} s, up from {plain:.1f} s"
+    check_not_much_slower(windowed, plain, expected)
 
 
 def check(cutoff, outcomes, expected):
-    lines = [f"cy,{time},{label}" for time, label in outcomes]
-    check_files([f"cy,{cutoff}"] * COUNT, lines, expected, unmatched=0)
+    own = [("cy", time, label) for time, label in outcomes]
+    check_files([("cy", cutoff)] * COUNT, own, expected, unmatched=0)
 
 
 def labeled(defaulted):
@@ -58,6 +46,6 @@ check("2026-03-01T20:00:00Z", crowd + [("2026-03-01", "1")], withheld("outcome_o
 check("2026-01-30T05:30:00Z", crowd + [("2026-03-01", "1")] * COUNT, withheld("outcome_on_edge"))
 
 # Every other outcome's id was exported as a float.
-check_files([f"{n},2026-12-15" for n in range(COUNT)],
-            [f"{float(n) if n % 2 else n},2026-12-20,1" for n in range(COUNT)],
+check_files([(str(n), "2026-12-15") for n in range(COUNT)],
+            [(str(float(n) if n % 2 else n), "2026-12-20", "1") for n in range(COUNT)],
             withheld("window_open"), unmatched=COUNT // 2)
