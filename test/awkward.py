@@ -13,6 +13,11 @@ DATES = ["0001-01-03", "1969-12-31", "1970-01-01", "2024-02-29", "2024-03-01", "
 NEARBY_DATES = ["2024-03-09", "2024-03-10", "2024-03-11", "2024-11-02", "2024-11-03", "2024-11-04"]
 FINAL_LABELS = ["a", " a\n", "A", "\ufeff7", ",", "語\u00a0"]
 Window = collections.namedtuple("Window", "count unit observed_until default_label final_labels")
+Options = collections.namedtuple("Options", "seed date_zone window ignore_case")
+# `cutoff` is None if the row's cell isn't a time.
+Row = collections.namedtuple("Row", "line cells cutoff")
+Outcome = collections.namedtuple("Outcome", "id first last label")
+HEADER = ['a "note",\nhere', " entity", "cutoff"]
 
 
 def siphash(seed, data):
@@ -81,6 +86,44 @@ def add_row(file, cells):
     return line
 
 
+def write_input(path, contents):
+    with open(path, "w", newline="", encoding=rng.choice(["utf-8", "utf-8-sig"])) as file:
+        file.write(contents.getvalue())
+
+
+# Writes both input files, and returns the rows and the outcomes that they hold.
+def draw_inputs(options):
+    def spell(entity):
+        return respell(entity) if options.ignore_case else entity
+
+    dates = NEARBY_DATES if options.window else DATES
+    ids = [draw_text() for _ in range(300)]
+    if options.ignore_case:
+        ids += [entity.upper() for entity in ids if "é" in entity]
+
+    outcomes_file, outcomes = io.StringIO(newline=""), []
+    strangers = [f"{entity}.0" for entity in ids[:30]]  # These have no feature rows.
+    add_row(outcomes_file, ["label", "time", "note", "entity"])
+    for entity in rng.choices([entity for entity in ids if trim(entity)] + strangers, k=600):
+        (text, first, last), label = draw_time(dates, options.date_zone), draw_text()
+        add_row(outcomes_file, [label, text, draw_text(), spell(entity)])
+        outcomes.append(Outcome(entity, first, last, label))
+
+    features_file, rows = io.StringIO(newline=""), []
+    add_row(features_file, HEADER)
+    for entity in map(spell, rng.choices(ids, k=2000)):
+        if rng.random() < 0.9:
+            text, _, cutoff = draw_time(dates, options.date_zone)
+        else:
+            text, cutoff = draw_text(), None
+        cells = [draw_text(), entity, text] + ["extra"] * (rng.random() < 0.05)
+        rows.append(Row(add_row(features_file, cells), cells, cutoff))
+
+    write_input("features", features_file)
+    write_input("outcomes", outcomes_file)
+    return rows, outcomes
+
+
 # An outcome's best chance is its earliest moment after the cutoff, with the others out of the way.
 def could_be_next(first, last, cutoff, own):
     moment = max(first, cutoff + 1)
@@ -130,77 +173,88 @@ def reason_or_label(cells, cutoff, own, window, date_zone):
     return (None, label) if label else ("blank_label", None)
 
 
-def check(seed, date_zone, window=None, ignore_case=False):
+# Returns the rows of each file that a run should write, and the lines that it should print.
+def model(rows, outcomes, options):
     def key(entity):
-        return trim(entity).encode().lower() if ignore_case else trim(entity).encode()  # A to Z
+        spelled = trim(entity).encode()
+        return spelled.lower() if options.ignore_case else spelled  # Bytes only fold A to Z.
 
-    dates = NEARBY_DATES if window else DATES
-    ids = [draw_text() for _ in range(300)]
-    if ignore_case:
-        ids += [entity.upper() for entity in ids if "é" in entity]
-    features, outcomes = io.StringIO(newline=""), io.StringIO(newline="")
     known = collections.defaultdict(list)
-    strangers = [f"{entity}.0" for entity in ids[:30]]  # These have no feature rows.
-    add_row(outcomes, ["label", "time", "note", "entity"])
-    for entity in rng.choices([entity for entity in ids if trim(entity)] + strangers, k=600):
-        (text, first, last), label = draw_time(dates, date_zone), draw_text()
-        add_row(outcomes, [label, text, draw_text(), respell(entity) if ignore_case else entity])
-        known[key(entity)].append((first, last, trim(label)))
+    for outcome in outcomes:
+        known[key(outcome.id)].append((outcome.first, outcome.last, trim(outcome.label)))
 
-    header = ['a "note",\nhere', " entity", "cutoff"]
-    expected = {"train": [header + ["label"]], "test": [header + ["label"]],
-                "withheld": [["line", "entity", "cutoff", "reason"]]}
-    add_row(features, header)
-    defaulted, matched = 0, set()
-    for entity in rng.choices(ids, k=2000):
-        if ignore_case:
-            entity = respell(entity)
-        is_time = rng.random() < 0.9
-        text, _, cutoff = draw_time(dates, date_zone) if is_time else (draw_text(), None, None)
-        cells = [draw_text(), entity, text] + ["extra"] * (rng.random() < 0.05)
-        line = add_row(features, cells)
-        reason, label = reason_or_label(cells, cutoff, known[key(entity)], window, date_zone)
+    files = {"train": [HEADER + ["label"]], "test": [HEADER + ["label"]],
+             "withheld": [["line", "entity", "cutoff", "reason"]]}
+    window, defaulted, matched = options.window, 0, set()
+    for line, cells, cutoff in rows:
+        entity = key(cells[1])
+        reason, label = reason_or_label(cells, cutoff, known[entity], window, options.date_zone)
         if reason not in ("wrong_cell_count", "blank_entity", "bad_cutoff"):
-            matched.add(key(entity))
+            matched.add(entity)
         if reason == "defaulted":
             reason, label, defaulted = None, window.default_label, defaulted + 1
         if reason:
-            expected["withheld"].append([str(line), trim(entity), trim(text), reason])
+            files["withheld"].append([str(line), trim(cells[1]), trim(cells[2]), reason])
         else:
-            side = "test" if siphash(seed, key(entity)) % 5 == 0 else "train"
-            expected[side].append(cells + [label])
+            side = "test" if siphash(options.seed, entity) % 5 == 0 else "train"
+            files[side].append(cells + [label])
 
-    for name, contents in [("features", features), ("outcomes", outcomes)]:
-        with open(name, "w", newline="", encoding=rng.choice(["utf-8", "utf-8-sig"])) as file:
-            file.write(contents.getvalue())
-    command = [os.environ["PROGRAM"], "features", "outcomes", "--assume-utc",
-               "--seed", str(seed), "--out", f"out{seed}"]
-    command += ["--date-zone", date_zone] if date_zone else []
-    command += ["--ignore-id-case"] if ignore_case else []
+    counts = [f"read: {len(rows)}"] + [f"{name}: {len(table) - 1}" for name, table in files.items()]
+    counts += [f"  {reason}: {count}" for reason, count in sorted(reasons_in(files).items())]
     if window:
+        unmatched = sum(len(own) for entity, own in known.items() if entity not in matched)
+        counts += [f"defaulted: {defaulted}", f"outcomes: {len(outcomes)}",
+                   f"  unmatched: {unmatched}"]
+    return files, counts
+
+
+def reasons_in(files):
+    return collections.Counter(row[3] for row in files["withheld"][1:])
+
+
+# Returns the rows of each file that the built program wrote, and the lines that it printed.
+def run(options):
+    folder = f"out{options.seed}"
+    command = [os.environ["PROGRAM"], "features", "outcomes", "--assume-utc",
+               "--seed", str(options.seed), "--out", folder]
+    command += ["--date-zone", options.date_zone] if options.date_zone else []
+    command += ["--ignore-id-case"] if options.ignore_case else []
+    if window := options.window:
         command += ["--horizon", f"{window.count}{window.unit}", "--observed-until",
                     window.observed_until, "--default-label", window.default_label]
         command += [word for label in window.final_labels for word in ["--final-label", label]]
     printed = subprocess.run(command, check=True, timeout=60, capture_output=True, text=True).stdout
 
-    for name, rows in expected.items():
-        with open(f"out{seed}/{name}.csv", newline="", encoding="utf-8") as file:
-            found = list(csv.reader(file, strict=True))
-        assert len(rows) > 1, f"the input has no rows for {name}"
-        for found_row, row in zip(found, rows):
-            assert found_row == row, (seed, name, found_row, row)
-        assert len(found) == len(rows), (seed, name)
+    files = {}
+    for name in ["train", "test", "withheld"]:
+        with open(f"{folder}/{name}.csv", newline="", encoding="utf-8") as file:
+            files[name] = list(csv.reader(file, strict=True))
+    return files, printed.splitlines()
 
-    reasons = collections.Counter(row[3] for row in expected["withheld"][1:])
-    assert len(reasons) == (8 if window else 7), f"the input gives only {sorted(reasons)}"
-    unmatched = sum(len(own) for entity, own in known.items() if entity not in matched)
-    window_counts = [f"defaulted: {defaulted}", "outcomes: 600", f"  unmatched: {unmatched}"]
-    assert printed.splitlines() == (
-        ["read: 2000"]
-        + [f"{name}: {len(rows) - 1}" for name, rows in expected.items()]
-        + [f"  {reason}: {count}" for reason, count in sorted(reasons.items())]
-        + (window_counts if window else [])
-    ), printed
+
+# The drawn inputs are only a fair test if they reach every file, and every reason that can apply.
+def check_coverage(files, options):
+    for name, rows in files.items():
+        assert len(rows) > 1, f"the input has no rows for {name}"
+    reasons = reasons_in(files)
+    assert len(reasons) == (8 if options.window else 7), f"the input gives only {sorted(reasons)}"
+
+
+def compare_files(found, expected, options):
+    for name, rows in expected.items():
+        for found_row, row in zip(found[name], rows):
+            assert found_row == row, (options, name, found_row, row)
+        assert len(found[name]) == len(rows), (options, name)
+
+
+def check(seed, date_zone, window=None, ignore_case=False):
+    options = Options(seed, date_zone, window, ignore_case)
+    rows, outcomes = draw_inputs(options)
+    expected_files, expected_counts = model(rows, outcomes, options)
+    check_coverage(expected_files, options)
+    files, counts = run(options)
+    compare_files(files, expected_files, options)
+    assert counts == expected_counts, (options, counts, expected_counts)
 
 
 for seed in [0, 1, 0x0123_4567_89AB_CDEF, 2**64 - 1]:
