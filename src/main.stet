@@ -12,7 +12,7 @@ import ./failures { BadInput, BadOption, NotSaved }
 import ./inputs { Row }
 import ./join
 import ./mixing
-import ./options { Options }
+import ./options { Options, are_final_labels }
 import ./rules
 import ./saving { save }
 import ./times
@@ -82,9 +82,8 @@ fn run(options: Options) {
 
   claim before inputs.read_outcomes(text, layout, final_labels) {
     is_text_of(options.outcomes, text)
-      and (last Options.check returned checked
-        and identical(layout, checked.layout)
-        and final_labels == checked.final_labels())
+      and are_final_labels(final_labels, options.final_labels)
+      and (last Options.check returned checked and identical(layout, checked.layout))
   }
 
   claim before join.join(rows, outcomes, given) {

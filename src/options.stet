@@ -172,7 +172,7 @@ fn read_final_labels(arguments: [Text]) -> Set<Text> {
 }
 
 // True if each argument gives a label, without the whitespace around it, and there are no others.
-spec fn are_final_labels(labels: Set<Text>, arguments: [Text]) -> Bool {
+pub spec fn are_final_labels(labels: Set<Text>, arguments: [Text]) -> Bool {
   (every typed in arguments {
     any label in labels { is_trimmed_from(label, typed) }
   })
