@@ -9,7 +9,7 @@
    The one exception is the default label, which is only given if no outcome of the entity could be
    in the window.
 3. With a window, a row is only labeled if its whole window was observed and has already ended, and
-   its entity can't have had any final label by the cutoff, whatever whitespace surrounds that label.
+   its entity can't have had any final label by the cutoff, whatever whitespace is around it.
 4. Rows written plus rows withheld equals rows read. A row is withheld just when one of the reasons
    that README.md lists is true of it, and it gives only the first of them.
 5. Whether a row is withheld as `window_open` never depends on the outcomes.
